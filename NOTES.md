@@ -1,0 +1,19 @@
+# Notes
+
+## Open questions about the spec
+- **Is a zero reading enough if it's taken after the command, but before the valve has closed?** We
+  say no, since a pipe can be still for a moment with its valve open. The meter is asked only once
+  the valve reads closed.
+- **Should a shutoff outlast a restart of the server?** The spec doesn't ask for a record, so nothing
+  is saved. After a restart the operator asks again, and earlier replies count for nothing.
+- **Should a valve that comes back after it was reported silent still be closed?** We say no. The
+  operator has been told that the shutoff failed, and decides whether to ask again.
+
+## Rules that must always hold
+1. I'm never told that the water is off unless the valve reads closed, and its own meter shows zero
+   flow in a reading taken after that.
+2. An old or repeated reply never confirms my request, even after a reconnection or a restart.
+3. I always get an answer in good time, and if the shutoff failed it says why: the water kept
+   running, the valve refused or didn't close, the valve went quiet or the meter went quiet.
+4. Once I've been told how a request ended, that never changes.
+5. Only an operator can shut off my water, and no device can speak for another.
