@@ -1,0 +1,30 @@
+// leak-valve --listen HOST:PORT --tokens FILE
+//
+// Negotiates remote water shutoffs among operators, valves and flow meters.
+
+import cli
+import net
+import tasks
+import server/config
+import server/listener
+import ./talk
+
+data Options is cli.Cli {
+  listen: net.Address,  // where operators and devices connect
+  tokens: cli.File,     // each client's name, role and token
+}
+
+// The exit code is 2 for a bad option, and 1 for any other failure.
+fn main() {
+  options = cli.read<Options>("leak-valve")
+  tokens = config.tokens_from_file(options.tokens.path())
+  has_listened = listener.serve(
+    options.listen.host,
+    options.listen.port,
+    talk.options,
+    port => Console.line("listening on {options.listen.line_with_port(port)}"),
+    connection => talk.handle_connection(edit connection, tokens),
+    talk.send_goodbye,
+  )
+  if not has_listened { tasks.quit(1) }
+}

@@ -1,0 +1,80 @@
+// Handles one connection: it signs the client in, reads each frame, and sends what the client is
+// owed.
+import net
+import server/auth_throttle
+import server/config
+import server/listener
+import ./frames
+import ./protocol { FromClient, FromServer, GoodbyeReason, Welcome }
+
+pub const options: listener.Options = listener.Options {
+  idle_timeout: 10s,
+  request_read_timeout: 10s,
+  shutdown_timeout: 4s,
+  files_per_connection: 0,
+}
+
+pub fn handle_connection(edit connection: listener.Connection, tokens: config.Tokens) {
+  {
+    name = sign_in(edit connection, tokens)
+    converse(edit connection, name)
+  } catch GoodbyeReason(reason) {
+    connection.send(protocol.goodbye(reason).frame())
+  }
+}
+
+// Returns the client's name.
+fn sign_in(edit connection: listener.Connection, tokens: config.Tokens) -> Text {
+  connection.mark_idle()
+  :hello(hello) = read_message(edit connection) else fail GoodbyeReason.not_signed_in
+  match auth_throttle.verify_token_text(connection.socket, hello.token, tokens) {
+    :valid(name) => name
+    :invalid => fail GoodbyeReason.bad_token
+    :try_later => fail GoodbyeReason.try_later
+  }
+}
+
+fn converse(edit connection: listener.Connection, name: Str) {
+  connection.idle_timeout = forever  // A device may only listen. TCP keepalive drops a dead one.
+  connection.send(FromServer.welcome(Welcome { name }).frame())
+  loop {
+    connection.mark_idle()  // A shutdown doesn't wait for a connection that is between messages.
+    match read_message(edit connection) {
+      :ping => connection.send(FromServer.pong.frame())
+      :hello(_) => fail GoodbyeReason.not_allowed
+    }
+  }
+}
+
+fn read_message(edit connection: listener.Connection) -> FromClient {
+  loop {
+    if take_message(edit connection) is some(message) { return message }
+    connection.fill_buffer()
+  }
+}
+
+// Takes the next message from the input, if all of it has arrived.
+fn take_message(edit connection: listener.Connection) -> FromClient? {
+  match frames.front(connection.buffered()) {
+    :partial => none
+    :too_long => fail GoodbyeReason.too_long
+    :whole(body) => {
+      message = protocol.parse(body) else fail GoodbyeReason.bad_message
+      connection.skip(frames.header_size + body.size)
+      message
+    }
+  }
+}
+
+// The listener calls this whenever a connection ends, unless handle_connection returned normally.
+pub fn send_goodbye(socket: net.Conn, end: listener.EndReason) {
+  reason: GoodbyeReason = match end {
+    :full => :try_later
+    :idle => :too_slow
+    :draining => :shutting_down
+    :too_long => :too_long
+    :stopped(_) | :closed | :aborted => return
+  }
+
+  _ = Net.write(socket, protocol.goodbye(reason).frame())
+}
