@@ -1,0 +1,144 @@
+// One shutoff, from its command to its outcome. These rules never wait, and are given the time and
+// their random numbers.
+//
+// The valve is sent a command with a challenge, which all of its replies echo. Once it reads
+// closed, the meter is sent a challenge of its own, which is good for one reading. Nobody can know
+// that challenge any sooner, so it dates the reading without trusting a device's clock.
+import uuid
+
+const reply_time = 10s  // How long a device may be quiet while we wait for it.
+const closing_time = 60s  // From the request until the valve has to read closed.
+const draining_time = 30s  // From when the valve first reads closed until the flow has to be zero.
+const reading_interval = 1s  // The pause after a reading that shows flow.
+
+pub type Challenge = uuid.Uuid
+pub type Position = open | closing | closed
+
+// Milliliters a minute. It's negative if the water runs backward.
+pub type Flow = Int
+
+pub type ValveReply = accept | refuse(reason: Text) | position(sequence: Int, position: Position)
+
+pub type Event =
+  | valve_replied(echo: Challenge, reply: ValveReply)
+  | meter_replied(echo: Challenge, flow: Flow)
+  | time_passed
+
+pub type Outcome =
+  | confirmed
+  | refused(reason: Text)
+  | valve_silent
+  | valve_not_closed
+  | meter_silent
+  | still_flowing(Flow)
+
+pub type Stage =
+  | commanded  // The valve has yet to accept.
+  | accepted
+  | open
+  | closing
+  | measuring(Challenge)  // The valve reads closed, and the meter has been sent this challenge.
+  | pausing  // The valve reads closed, but there was flow. The meter will be asked again.
+  | ended(Outcome)
+
+pub type Shutoff {
+  pub readonly stage: Stage = :commanded,
+  pub readonly command: Challenge,
+  pub readonly last_sequence: Int? = none,  // of the position reports for this command
+  pub readonly last_flow: Flow? = none,
+  has_closed: Bool = false,
+  stage_deadline: MonotonicTime,  // when the awaited device is silent, or the pause is over
+  deadline: MonotonicTime,        // when the shutoff fails, however much the devices say
+}
+
+pub fn Shutoff.new(command: Challenge, now: MonotonicTime) -> Shutoff {
+  Shutoff { command, stage_deadline: now + reply_time, deadline: now + closing_time }
+}
+
+pub fn Shutoff.is_running(self) -> Bool { @stage is not :ended(_) }
+
+// Whether the shutoff has something to do on :time_passed.
+pub fn Shutoff.is_due(self, now: MonotonicTime) -> Bool {
+  @is_running() and now >= min(@stage_deadline, @deadline)
+}
+
+// Returns false if the event was ignored. `fresh` has to be a challenge that has never been used.
+pub fn Shutoff.apply(edit self, event: Event, now: MonotonicTime, fresh: Challenge) -> Bool {
+  if not @is_running() { return false }
+
+  // Look at the time first, so that a late reply can't win a race with the timer.
+  if @timeout(now) is some(outcome) {
+    @stage = :ended(outcome)
+    return false
+  }
+
+  match event {
+    :valve_replied(echo, reply) => echo == @command and @hear_valve(reply, now, fresh)
+    :meter_replied(echo, flow) => {
+      if @stage != :measuring(echo) { return false }
+      @hear_meter(flow, now)
+      true
+    }
+    :time_passed => {
+      if @stage is :pausing and now >= @stage_deadline { @wait_in(:measuring(fresh), now) }
+      true
+    }
+  }
+}
+
+fn Shutoff.reads_closed(self) -> Bool { @stage is :measuring(_) | :pausing }
+
+// If both deadlines have passed, the earlier one decides.
+fn Shutoff.timeout(self, now: MonotonicTime) -> Outcome? {
+  if @stage is not :pausing and @stage_deadline <= min(now, @deadline) {
+    return if @reads_closed() { :meter_silent } else { :valve_silent }
+  }
+
+  if now < @deadline { return none }
+  if not @reads_closed() { return :valve_not_closed }
+  if @last_flow is some(flow) { :still_flowing(flow) } else { :meter_silent }
+}
+
+fn Shutoff.wait_in(edit self, take stage: Stage, now: MonotonicTime) {
+  @stage = stage
+  @stage_deadline = now + reply_time
+}
+
+fn Shutoff.hear_valve(edit self, reply: ValveReply, now: MonotonicTime, fresh: Challenge) -> Bool {
+  match reply {
+    :accept => {
+      if @stage is not :commanded { return false }
+      @wait_in(:accepted, now)
+    }
+    :refuse(reason) => @stage = :ended(:refused(reason))
+    :position(sequence, position) => {
+      if @stage is :commanded { return false }
+      if @last_sequence is some(last) and sequence <= last { return false }
+      @last_sequence = sequence
+      @hear_position(position, now, fresh)
+    }
+  }
+
+  true
+}
+
+fn Shutoff.hear_position(edit self, position: Position, now: MonotonicTime, fresh: Challenge) {
+  match position {
+    :open => @wait_in(:open, now)
+    :closing => @wait_in(:closing, now)
+    :closed => {
+      if @reads_closed() { return }
+      @wait_in(:measuring(fresh), now)
+
+      // The deadline is set only once, or a valve that kept reopening could put it off forever.
+      if not @has_closed { @deadline = now + draining_time }
+      @has_closed = true
+    }
+  }
+}
+
+fn Shutoff.hear_meter(edit self, flow: Flow, now: MonotonicTime) {
+  @last_flow = flow
+  @stage = if flow == 0 { :ended(:confirmed) } else { :pausing }
+  @stage_deadline = now + reading_interval
+}

@@ -1,0 +1,129 @@
+// A shutoff with a clock, and a supply of challenges that never repeats.
+type Bench { shutoff: Shutoff, now: MonotonicTime, issued: Int = 0 }
+
+fn challenge(number: Int) -> Challenge { uuid.Uuid { high: 0, low: u64(number) } }
+
+fn Bench.new() -> Bench {
+  now = Clock.monotonic()
+  Bench { shutoff: Shutoff(challenge(0), now), now }
+}
+
+fn Bench.apply(edit self, event: Event) -> Bool {
+  @issued += 1
+  @shutoff.apply(event, @now, challenge(@issued))
+}
+
+fn Bench.wait(edit self, time: Duration) {
+  @now += time
+  _ = @apply(:time_passed)
+}
+
+fn Bench.reply(edit self, reply: ValveReply) -> Bool {
+  @apply(:valve_replied(@shutoff.command, reply))
+}
+
+fn Bench.probe(self) -> Challenge {
+  :measuring(probe) = @shutoff.stage else panic("the meter hasn't been asked")
+  probe
+}
+
+fn Bench.measure(edit self, flow: Flow) -> Bool { @apply(:meter_replied(@probe(), flow)) }
+
+fn Bench.outcome(self) -> Outcome? {
+  if @shutoff.stage is :ended(outcome) { outcome } else { none }
+}
+
+fn with_closed_valve() -> Bench {
+  var bench = Bench()
+  expect bench.reply(:accept) and bench.reply(:position(1, :closed))
+  bench
+}
+
+test "a closed valve and then zero flow confirm a shutoff" {
+  var bench = with_closed_valve()
+  expect bench.outcome() is none
+  expect bench.measure(0) and bench.outcome() == :confirmed
+}
+
+test "an acknowledgment proves nothing, and a repeat of it buys no time" {
+  var bench = Bench()
+  bench.wait(9s)
+  expect bench.reply(:accept)
+  bench.wait(9_999ms)
+  expect not bench.reply(:accept) and bench.outcome() is none
+  bench.wait(1ms)
+  expect bench.outcome() == :valve_silent
+}
+
+test "a position doesn't count before the valve accepts, or with another challenge" {
+  var bench = Bench()
+  expect not bench.reply(:position(1, :closed))
+  expect bench.reply(:accept)
+  expect not bench.apply(:valve_replied(challenge(99), :position(1, :closed)))
+  expect bench.shutoff.stage is :accepted
+}
+
+test "a valve may refuse, even after it has accepted" {
+  var bench = each(Bench(), with_closed_valve())
+  expect bench.reply(:refuse("jammed")) and bench.outcome() == :refused("jammed")
+  expect not bench.reply(:accept) and bench.outcome() == :refused("jammed")
+}
+
+test "a valve that keeps reporting has a minute to close" {
+  var bench = Bench()
+  expect bench.reply(:accept)
+  for sequence in 0..12 {
+    expect bench.reply(:position(sequence, :closing))
+    bench.wait(5s)
+  }
+
+  expect bench.outcome() == :valve_not_closed
+}
+
+test "a valve that reopens voids the meter's challenge, and its old report can't close it" {
+  var bench = with_closed_valve()
+  probe = bench.probe()
+  expect bench.reply(:position(2, :open))
+  expect not bench.reply(:position(each(1, 2), :closed))
+  expect not bench.apply(:meter_replied(probe, 0))
+
+  expect bench.reply(:position(3, :closed))
+  expect not bench.apply(:meter_replied(probe, 0))
+  expect bench.measure(0) and bench.outcome() == :confirmed
+}
+
+test "a meter's challenge is good for one reading, and the valve's is good for none" {
+  var bench = with_closed_valve()
+  probe = bench.probe()
+  expect not bench.apply(:meter_replied(bench.shutoff.command, 0))
+  expect bench.measure(500)
+  expect not bench.apply(:meter_replied(probe, 0))
+  bench.wait(1s)
+  expect not bench.apply(:meter_replied(probe, 0))
+  expect bench.measure(0) and bench.outcome() == :confirmed
+}
+
+test "any flow, in either direction, has thirty seconds to stop" {
+  var bench = with_closed_valve()
+  flow = each(1, -1, Int.max_value(), Int.min_value())
+  for _ in 0..30 {
+    expect bench.measure(flow)
+    bench.wait(1s)
+  }
+
+  expect bench.outcome() == :still_flowing(flow)
+}
+
+test "a valve's reports buy no time for a quiet meter" {
+  var bench = with_closed_valve()
+  bench.wait(9s)
+  expect bench.reply(:position(2, :closed))
+  bench.wait(1s)
+  expect bench.outcome() == :meter_silent
+}
+
+test "a late reading doesn't count, even if it comes before the timer" {
+  var bench = with_closed_valve()
+  bench.now += each(10s, 1h)
+  expect not bench.measure(0) and bench.outcome() == :meter_silent
+}
