@@ -1,29 +1,34 @@
-// leak-valve --listen HOST:PORT --tokens FILE
+// leak-valve --listen HOST:PORT --tokens FILE --pairs FILE
 //
 // Negotiates remote water shutoffs among operators, valves and flow meters.
 
 import cli
 import net
+import settings
 import tasks
 import server/config
 import server/listener
+import ./site { Site }
 import ./talk
 
 data Options is cli.Cli {
   listen: net.Address,  // where operators and devices connect
   tokens: cli.File,     // each client's name, role and token
+  pairs: cli.File,      // the meter for each valve
 }
 
-// The exit code is 2 for a bad option, and 1 for any other failure.
+// The exit code is 2 for a bad option or file, and 1 for any other failure.
 fn main() {
   options = cli.read<Options>("leak-valve")
   tokens = config.tokens_from_file(options.tokens.path())
+  meters = settings.json_file<Map<Text, Text>>(options.pairs.path())
+  site = Site(tokens, meters) catch e { fail settings.invalid("--tokens and --pairs", e.text()) }
   has_listened = listener.serve(
     options.listen.host,
     options.listen.port,
     talk.options,
     port => Console.line("listening on {options.listen.line_with_port(port)}"),
-    connection => talk.handle_connection(edit connection, tokens),
+    connection => talk.handle_connection(edit connection, tokens, site),
     talk.send_goodbye,
   )
   if not has_listened { tasks.quit(1) }

@@ -1,6 +1,6 @@
 // These tests run the real main on a simulated network and clock.
 import tasks
-import server/scenarios { checkpoint, send_sigterm, wait }
+import server/scenarios { checkpoint, run_command, send_sigterm, wait, write_file }
 import ./clients { frame, goodbye, hello, receive, send, send_bytes, sign_in, token_of }
 
 with scenarios
@@ -8,13 +8,53 @@ with scenarios
 const ping = `{"type":"ping"}`
 const pong = `{"type":"pong"}`
 
+const arguments = "--listen 127.0.0.1:8090 --tokens tokens --pairs pairs.json"
+const members = "ann 1, bo 1, riser 2, riser-meter 3, garden 2, garden-meter 3"
+const pairs = `{"riser": "riser-meter", "garden": "garden-meter"}`
+
+// Gives a token to each name and role in a list like `members`.
+fn tokens_file(list: Str) -> Text {
+  list.split_text(", ").map(member => "{member} {token_of(member.cut(' ').0)}\n").join("")
+}
+
 fn with_server(scenario: fn()) {
   scenarios.run(
     main,
-    settings: ["--listen", "127.0.0.1:8090", "--tokens", "tokens"],
-    files: [("tokens", "ann 1 {token_of("ann")}\n")],
+    settings: arguments.words().list(),
+    files: [("tokens", tokens_file(members)), ("pairs.json", pairs)],
     scenario,
   )
+}
+
+// ## Starting
+
+// Returns what the server says as it refuses to start with these files.
+fn complaint(tokens: Str, pairs_json: Str) -> Text {
+  write_file("tokens", tokens)
+  write_file("pairs.json", pairs_json)
+  run = run_command(arguments)
+  expect run.exit_code == 2
+  run.stderr
+}
+
+test "the server won't start unless each valve has a meter of its own" {
+  scenarios.run(main, autostart: false, () => {
+    tokens = tokens_file("v 2, w 2, m 3")
+    expect complaint(tokens, `{"v": "v"}`).contains("has no meter's token")
+    expect complaint(tokens, `{"m": "v"}`).contains("has no valve's token")
+    expect complaint(tokens, `{"v": "m", "w": "m"}`).contains("is paired with two valves")
+    expect complaint(tokens, `{"v": "m"}`).contains("isn't in any pair")
+    expect complaint(tokens, `{"v": "m", "v": "m"}`).contains("pairs.json")
+  })
+}
+
+test "the server won't start unless each name is short and has one role" {
+  scenarios.run(main, autostart: false, () => {
+    two_roles = "v 2 {token_of("a")}\nv 3 {token_of("b")}\n"
+    expect complaint(two_roles, `{"v": "v"}`).contains("two roles")
+    expect complaint(tokens_file("ann 4"), "\{}").contains("a role other than")
+    expect complaint(tokens_file("{"a".repeat(65)} 1"), "\{}").contains("too long")
+  })
 }
 
 // ## Frames
@@ -57,6 +97,13 @@ test "a frame has ten seconds to arrive" {
 }
 
 // ## Connections
+
+test "a client's token decides its name and role" {
+  with_server(() => {
+    expect send("a", hello("ann")) == [`{"type":"welcome","name":"ann","role":"operator"}`]
+    expect send("b", hello("riser")) == [`{"type":"welcome","name":"riser","role":"valve"}`]
+  })
+}
 
 test "a client has to sign in first, and only once" {
   with_server(() => {

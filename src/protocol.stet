@@ -1,16 +1,16 @@
 // The messages. Each is the body of one frame, and is a JSON object whose "type" names its case.
 import json { Json }
 import ./frames
+import ./site { Member }
 
 pub type FromClient = hello(Hello) | ping
 
-pub type FromServer = welcome(Welcome) | pong | goodbye(Goodbye)
+pub type FromServer = welcome(Member) | pong | goodbye(Goodbye)
 
 pub FromClient is Json { tag = :member("type") }
 pub FromServer is Json { tag = :member("type") }
 
 pub data Hello { token: Text }
-pub data Welcome { name: Text }
 
 // The last message before the server closes a connection.
 pub data Goodbye { reason: GoodbyeReason }

@@ -5,7 +5,8 @@ import server/auth_throttle
 import server/config
 import server/listener
 import ./frames
-import ./protocol { FromClient, FromServer, GoodbyeReason, Welcome }
+import ./protocol { FromClient, FromServer, GoodbyeReason }
+import ./site { Member, Site }
 
 pub const options: listener.Options = listener.Options {
   idle_timeout: 10s,
@@ -14,10 +15,10 @@ pub const options: listener.Options = listener.Options {
   files_per_connection: 0,
 }
 
-pub fn handle_connection(edit connection: listener.Connection, tokens: config.Tokens) {
+pub fn handle_connection(edit connection: listener.Connection, tokens: config.Tokens, site: Site) {
   {
     name = sign_in(edit connection, tokens)
-    converse(edit connection, name)
+    converse(edit connection, site.member(name))
   } catch GoodbyeReason(reason) {
     connection.send(protocol.goodbye(reason).frame())
   }
@@ -34,9 +35,9 @@ fn sign_in(edit connection: listener.Connection, tokens: config.Tokens) -> Text 
   }
 }
 
-fn converse(edit connection: listener.Connection, name: Str) {
+fn converse(edit connection: listener.Connection, member: Member) {
   connection.idle_timeout = forever  // A device may only listen. TCP keepalive drops a dead one.
-  connection.send(FromServer.welcome(Welcome { name }).frame())
+  connection.send(FromServer.welcome(member).frame())
   loop {
     connection.mark_idle()  // A shutdown doesn't wait for a connection that is between messages.
     match read_message(edit connection) {
