@@ -8,6 +8,7 @@ import settings
 import tasks
 import server/config
 import server/listener
+import ./hub { Shared }
 import ./site { Site }
 import ./talk
 
@@ -23,13 +24,15 @@ fn main() {
   tokens = config.tokens_from_file(options.tokens.path())
   meters = settings.json_file<Map<Text, Text>>(options.pairs.path())
   site = Site(tokens, meters) catch e { fail settings.invalid("--tokens and --pairs", e.text()) }
-  has_listened = listener.serve(
-    options.listen.host,
-    options.listen.port,
-    talk.options,
-    port => Console.line("listening on {options.listen.line_with_port(port)}"),
-    connection => talk.handle_connection(edit connection, tokens, site),
-    talk.send_goodbye,
-  )
-  if not has_listened { tasks.quit(1) }
+  with Shared = hub.new() {
+    has_listened = listener.serve(
+      options.listen.host,
+      options.listen.port,
+      talk.options,
+      port => Console.line("listening on {options.listen.line_with_port(port)}"),
+      connection => talk.handle_connection(edit connection, tokens, site),
+      talk.send_goodbye,
+    )
+    if not has_listened { tasks.quit(1) }
+  }
 }

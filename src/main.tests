@@ -1,7 +1,7 @@
 // These tests run the real main on a simulated network and clock.
 import tasks
 import server/scenarios { checkpoint, run_command, send_sigterm, wait, write_file }
-import ./clients { frame, goodbye, hello, receive, send, send_bytes, sign_in, token_of }
+import ./clients { frame, goodbye, hello, receive, send, send_bytes, sign_in, sign_in_on, token_of }
 
 with scenarios
 
@@ -122,6 +122,23 @@ test "a client has ten seconds to sign in, and may then stay quiet" {
     expect receive("stranger") == goodbye("too_slow")
     wait(1h)
     expect send("ann", ping) == [pong]
+  })
+}
+
+test "messages may follow the hello without waiting for the welcome" {
+  with_server(() => {
+    expect send_bytes("ann", concat([frame(hello("ann")), frame(ping)]))[1..] == [pong]
+  })
+}
+
+test "a device's new connection replaces its old one, but an operator may have several" {
+  with_server(() => {
+    sign_in(["ann", "riser"])
+    expect sign_in_on("ann's phone", "ann") == [] and sign_in_on("riser again", "riser") == []
+    expect receive("riser") == goodbye("replaced")
+    for connection in ["ann", "ann's phone", "riser again"] {
+      expect send(connection, ping) == [pong]
+    }
   })
 }
 

@@ -22,6 +22,7 @@ pub type GoodbyeReason =
   | not_signed_in
   | bad_token
   | not_allowed
+  | replaced
   | try_later
   | shutting_down
 

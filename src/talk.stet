@@ -1,11 +1,14 @@
 // Handles one connection: it signs the client in, reads each frame, and sends what the client is
 // owed.
 import net
+import shared_state
 import server/auth_throttle
 import server/config
 import server/listener
 import ./frames
-import ./protocol { FromClient, FromServer, GoodbyeReason }
+import ./hub { Shared }
+import ./protocol { FromClient, GoodbyeReason }
+import ./sessions { Session }
 import ./site { Member, Site }
 
 pub const options: listener.Options = listener.Options {
@@ -35,15 +38,37 @@ fn sign_in(edit connection: listener.Connection, tokens: config.Tokens) -> Text 
   }
 }
 
+// However the connection ends, even in a panic, its SignedIn is dropped and the session is closed.
+unique type SignedIn { session: Session } cleanup sign_out(session)
+
+fn sign_out(session: Session) {
+  shared_state.change(Shared, (hub, _) => hub.sessions.close(session))
+}
+
 fn converse(edit connection: listener.Connection, member: Member) {
-  connection.idle_timeout = forever  // A device may only listen. TCP keepalive drops a dead one.
-  connection.send(FromServer.welcome(member).frame())
+  client = SignedIn {
+    session: shared_state.change(Shared, (hub, tx) => hub.connect(edit tx, member)),
+  }
+
+  id = client.session.id
   loop {
+    outgoing = shared_state.change(Shared, (hub, _) => hub.sessions.take_messages(id))
+    for message in outgoing { connection.send(message.frame()) }
+
     connection.mark_idle()  // A shutdown doesn't wait for a connection that is between messages.
-    match read_message(edit connection) {
-      :ping => connection.send(FromServer.pong.frame())
-      :hello(_) => fail GoodbyeReason.not_allowed
+    if take_message(edit connection) is some(message) {
+      shared_state.change(Shared, (hub, tx) => hub.receive(edit tx, client.session, message))
+      continue
     }
+
+    if listener.is_draining() { fail listener.EndReason.draining }
+
+    // A device may only listen for months. TCP keepalive drops a dead one.
+    _ = connection.wait_for_more_input_or(
+      sessions.news_for(id),
+      forever,
+      () => shared_state.read(Shared, hub => hub.sessions.has_news(id)),
+    )
   }
 }
 

@@ -1,0 +1,93 @@
+// The clients that are signed in, each with an outbox. Only a session's own task writes to its
+// socket, so its messages stay in order and a slow client holds up nobody else.
+import shared_state { Queue, Table, Tx, Visitor }
+import tasks
+import ./protocol { FromServer, GoodbyeReason }
+import ./site { Member }
+
+const message_added = tasks.Notify.new()
+
+// This has room for a whole shutoff of every valve at once.
+const max_outbox_size = 100_000
+
+pub type SessionId = distinct Int
+pub data Session { id: SessionId, member: Member }
+
+// Once `dismissal` is set, the session is told nothing else, and nothing that it says counts.
+data Outbox { messages: Queue<FromServer> = Queue(), dismissal: GoodbyeReason? = none }
+
+pub type Sessions {
+  outboxes: Table<SessionId, Outbox> = Table(),
+  devices: Table<Text, SessionId> = Table(),  // An operator may have several sessions at once.
+  opened: Int = 0,
+}
+
+pub fn Sessions.new() -> Sessions { Sessions {} }
+
+pub fn Sessions.visit_tables(edit self, edit visitor: Visitor) {
+  @outboxes.visit_with_rows(edit visitor, Outbox.visit_tables)
+  @devices.visit(edit visitor)
+}
+
+fn Outbox.visit_tables(edit self, edit visitor: Visitor) { @messages.visit(edit visitor) }
+
+// What a session's task waits on for `has_news`.
+pub fn news_for(id: SessionId) -> tasks.Notify { message_added.derive(Int(id)) }
+
+// A device's new session replaces its old one, which may have died without our noticing.
+pub fn Sessions.open(edit self, edit tx: Tx, member: Member) -> Session {
+  @opened += 1
+  id = SessionId(@opened)
+  @outboxes.put(id, Outbox {})
+  if member.role is not :operator {
+    if @devices.get(member.name) is some(earlier) { @dismiss(edit tx, earlier, :replaced) }
+    @devices.put(member.name, id)
+  }
+
+  Session { id, member }
+}
+
+pub fn Sessions.close(edit self, session: Session) {
+  @outboxes.remove(session.id)
+  if @devices.get(session.member.name) == session.id { @devices.remove(session.member.name) }
+}
+
+pub fn Sessions.is_active(self, id: SessionId) -> Bool {
+  @outboxes.get(id) is some(outbox) and outbox.dismissal is none
+}
+
+fn Sessions.dismiss(edit self, edit tx: Tx, id: SessionId, reason: GoodbyeReason) {
+  @outboxes.put(id, Outbox { dismissal: reason })
+  tx.wake_all(news_for(id))
+}
+
+// Does nothing if the session is over.
+pub fn Sessions.tell(edit self, edit tx: Tx, id: SessionId, take message: FromServer) {
+  if not @is_active(id) { return }
+  if @outboxes.at(id).messages.size() >= max_outbox_size { return @dismiss(edit tx, id, :too_slow) }
+  @outboxes.at_to_edit(id).messages.push_back(message)
+  tx.wake_all(news_for(id))
+}
+
+pub fn Sessions.has_news(self, id: SessionId) -> Bool {
+  outbox = @outboxes.at(id)
+  outbox.dismissal is not none or not outbox.messages.is_empty()
+}
+
+// Fails if the session has been dismissed.
+pub fn Sessions.take_messages(edit self, id: SessionId) -> List<FromServer> fails GoodbyeReason {
+  edit outbox = @outboxes.at_to_edit(id)
+  if outbox.dismissal is some(reason) { fail reason }
+  var messages = List<FromServer>()
+  while outbox.messages.pop_front() is some(message) { messages.push(message) }
+  messages
+}
+
+test "a client that falls too far behind is dismissed, and isn't left with a gap" {
+  var sessions = Sessions(), tx = Tx.for_test()
+  id = sessions.open(edit tx, Member { name: "ann", role: :operator }).id
+  for _ in 0..max_outbox_size { sessions.tell(edit tx, id, :pong) }
+  expect sessions.is_active(id)
+  sessions.tell(edit tx, id, :pong)
+  expect sessions.take_messages(id) fails :too_slow
+}
