@@ -1,5 +1,6 @@
 // Plays the server's clients in a scene. It makes and reads frames by itself, so that the tests
 // check what's on the wire.
+import json
 import server/scenarios { write_bytes }
 
 pub fn frame(body: Str) -> List<u8> { concat([u32(body.size).be_bytes(), body]) }
@@ -43,3 +44,51 @@ pub fn sign_in_on(connection: Str, name: Str) -> List<Text> {
 pub fn sign_in(names: [Str]) {
   for name in names { expect sign_in_on(name, name) == [] }
 }
+
+pub fn field(message: Str, name: Str) -> Text { json.parse(message).at(name).text() }
+
+// ## Operators
+
+pub fn shut_off(valve: Str) -> Text { "\{\"type\":\"shut_off\",\"valve\":{json.quote(valve)}}" }
+
+// Sums up an operator's messages, as in "started, commanded, measuring 40, confirmed 0!". A status
+// is its state, any flow, and a ! if it's final.
+pub fn story(messages: [Text]) -> Text { messages.map(message => summary(message)).join(", ") }
+
+fn summary(message: Str) -> Text {
+  doc = json.parse(message)
+  match doc.at("type").text() {
+    "status" => {
+      flow = doc.at("flow").opt_int().map(number => " {number}") else ""
+      "{doc.at("state").text()}{flow}{if doc.at("final").bool() { "!" } else { "" }}"
+    }
+    "rejected" => doc.at("reason").text()
+    other => other
+  }
+}
+
+// ## Devices
+
+// Returns the challenge in the only message, which has to be of this type.
+pub fn challenge_in(messages: [Text], kind: Str) -> Text {
+  expect messages.size == 1 and field(messages[0], "type") == kind
+  field(messages[0], "challenge")
+}
+
+fn echo(kind: Str, challenge: Str, rest: Str = "") -> Text {
+  "\{\"type\":\"{kind}\",\"challenge\":\"{challenge}\"{rest}}"
+}
+
+pub fn accept(challenge: Str) -> Text { echo("accept", challenge) }
+
+pub fn refuse(challenge: Str, reason: Str) -> Text {
+  echo("refuse", challenge, ",\"reason\":{json.quote(reason)}")
+}
+
+pub fn position(challenge: Str, sequence: Int, reads: Str) -> Text {
+  echo("position", challenge, ",\"sequence\":{sequence},\"position\":\"{reads}\"")
+}
+
+pub fn reading(challenge: Str, flow: Str) -> Text { echo("reading", challenge, ",\"flow\":{flow}") }
+
+pub fn ignored(challenge: Str) -> List<Text> { [echo("ignored", challenge)] }

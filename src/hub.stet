@@ -1,17 +1,41 @@
 // The state that all connections share, and what each message does to it. A change runs on a draft,
 // so if it fails or panics, the state stays as it was and the other connections carry on.
-import shared_state { SharedState, Tx, Visitor }
-import ./protocol { FromClient, GoodbyeReason }
+import shared_state { SharedState, Table, Tx, Visitor }
+import uuid
+import ./protocol { Challenged, FromClient, GoodbyeReason, Rejected, RejectionReason, Started }
+import ./request { Request }
 import ./sessions { Session, Sessions }
-import ./site { Member }
+import ./shutoff { Challenge, Event, Shutoff, ValveReply }
+import ./site { Member, Site }
 
 pub shared port Shared = SharedState<Hub>
 
-pub type Hub { pub sessions: Sessions = Sessions() }
+pub type Hub {
+  pub sessions: Sessions = Sessions(),
+  meters: Table<Text, Text> = Table(),       // by valve
+  valves: Table<Text, Text> = Table(),       // by meter
+  requests: Table<Text, Request> = Table(),  // each valve's latest
+}
 
-fn Hub.visit_tables(edit self, edit visitor: Visitor) { @sessions.visit_tables(edit visitor) }
+fn Hub.visit_tables(edit self, edit visitor: Visitor) {
+  @sessions.visit_tables(edit visitor)
+  @meters.visit(edit visitor)
+  @valves.visit(edit visitor)
+  @requests.visit(edit visitor)
+}
 
-pub fn new() -> SharedState<Hub> { shared_state.new(Hub {}, Hub.visit_tables) }
+pub fn new(site: Site) -> SharedState<Hub> {
+  var hub = Hub {}
+  for pair in site.pairs {
+    hub.meters.put(pair.valve, pair.meter)
+    hub.valves.put(pair.meter, pair.valve)
+  }
+
+  shared_state.new(hub, Hub.visit_tables)
+}
+
+// A counter would repeat itself after a restart, and a device could answer ahead of time.
+fn random_id() -> uuid.Uuid { uuid.v4(Random.bytes(16)) }
 
 pub fn Hub.connect(edit self, edit tx: Tx, member: Member) -> Session {
   session = @sessions.open(edit tx, member)
@@ -22,8 +46,85 @@ pub fn Hub.connect(edit self, edit tx: Tx, member: Member) -> Session {
 pub fn Hub.receive(edit self, edit tx: Tx, session: Session, message: FromClient)
     fails GoodbyeReason {
   if not @sessions.is_active(session.id) { return }
+  if not message.may_come_from(session.member.role) { fail GoodbyeReason.not_allowed }
   match message {
+    :hello(_) => panic("nobody may sign in twice")
     :ping => @sessions.tell(edit tx, session.id, :pong)
-    :hello(_) => fail GoodbyeReason.not_allowed
+    :shut_off(target) => @shut_off(edit tx, session, target.valve) catch reason {
+      @sessions.tell(edit tx, session.id, :rejected(Rejected { valve: target.valve, reason }))
+    }
+    :accept(it) => @hear_valve(edit tx, session, it.challenge, :accept)
+    :refuse(it) => @hear_valve(edit tx, session, it.challenge, :refuse(it.reason))
+    :position(it) =>
+      @hear_valve(edit tx, session, it.challenge, :position(it.sequence, it.position))
+    :reading(it) => @hear_meter(edit tx, session, it.challenge, it.flow)
   }
+}
+
+// ## Operators
+
+// A second request can't share one that's running, whose replies are older than it is.
+fn Hub.shut_off(edit self, edit tx: Tx, operator: Session, valve: Str) fails RejectionReason {
+  if not @meters.has(valve) { fail RejectionReason.unknown_valve }
+  if @requests.get(valve) is some(latest) and latest.shutoff.is_running() {
+    fail RejectionReason.already_running
+  }
+
+  started = Request {
+    id: random_id(),
+    valve,
+    requested_at: Clock.now(),
+    shutoff: Shutoff(random_id(), Clock.monotonic()),
+    watchers: [operator.id],
+  }
+
+  tx.log_after_commit("request {started.id}: {operator.member.name} asks to shut off {valve}")
+  @sessions.tell(edit tx, operator.id, :started(Started { valve, request: started.id }))
+  @send_command(edit tx, started)
+  @publish(edit tx, started)
+  @requests.put(valve, started)
+}
+
+fn Hub.publish(edit self, edit tx: Tx, changed: Request) {
+  status = changed.status()
+  for watcher in changed.watchers { @sessions.tell(edit tx, watcher, :status(status)) }
+  if status.final {
+    tx.log_after_commit("request {changed.id}: {changed.valve} ended as {status.state.name}")
+  }
+}
+
+// ## Devices
+
+fn Hub.send_command(edit self, edit tx: Tx, running: Request) {
+  @sessions.tell_device(edit tx, running.valve, :close(Challenged {
+    challenge: running.shutoff.command,
+  }))
+}
+
+// A reply doesn't name a valve. Its session decides which shutoff it's for.
+fn Hub.hear_valve(edit self, edit tx: Tx, valve: Session, echo: Challenge, take reply: ValveReply) {
+  if not @advance(edit tx, valve.member.name, :valve_replied(echo, reply)) {
+    @sessions.tell(edit tx, valve.id, :ignored(Challenged { challenge: echo }))
+  }
+}
+
+fn Hub.hear_meter(edit self, edit tx: Tx, meter: Session, echo: Challenge, flow: shutoff.Flow) {
+  if not @advance(edit tx, @valves.at(meter.member.name), :meter_replied(echo, flow)) {
+    @sessions.tell(edit tx, meter.id, :ignored(Challenged { challenge: echo }))
+  }
+}
+
+// Applies an event to a valve's shutoff, and sends each party what's new to it. Returns false if
+// the event was ignored.
+fn Hub.advance(edit self, edit tx: Tx, valve: Str, event: Event) -> Bool {
+  before = @requests.get(valve) else return false
+  var after = copy before
+  has_counted = after.shutoff.apply(event, Clock.monotonic(), random_id())
+  if after.shutoff.stage is :measuring(challenge) and after.shutoff.stage != before.shutoff.stage {
+    @sessions.tell_device(edit tx, @meters.at(valve), :measure(Challenged { challenge }))
+  }
+
+  if after.status() != before.status() { @publish(edit tx, after) }
+  @requests.put(valve, after)
+  has_counted
 }

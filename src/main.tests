@@ -1,7 +1,10 @@
 // These tests run the real main on a simulated network and clock.
 import tasks
 import server/scenarios { checkpoint, run_command, send_sigterm, wait, write_file }
-import ./clients { frame, goodbye, hello, receive, send, send_bytes, sign_in, sign_in_on, token_of }
+import ./clients {
+  accept, challenge_in, field, frame, goodbye, hello, ignored, position, reading, receive, refuse,
+  send, send_bytes, shut_off, sign_in, sign_in_on, story, token_of,
+}
 
 with scenarios
 
@@ -150,5 +153,124 @@ test "a shutdown says goodbye to an idle client, and doesn't wait for it" {
     expect messages == goodbye("shutting_down")
     expect since.exit_codes() == [0]
     expect checkpoint().at - since.at < 1000
+  })
+}
+
+// ## Shutoffs
+
+// Has ann ask to shut off the riser, and returns the valve's challenge.
+fn command_riser() -> Text {
+  expect story(send("ann", shut_off("riser"))) == "started, commanded"
+  challenge_in(receive("riser"), "close")
+}
+
+// Has the riser accept and close, and returns the meter's challenge.
+fn close_riser(command: Str) -> Text {
+  expect send("riser", accept(command)) + send("riser", position(command, 1, "closed")) == []
+  expect story(receive("ann")) == "accepted, measuring"
+  challenge_in(receive("riser-meter"), "measure")
+}
+
+fn with_riser(scenario: fn()) {
+  with_server(() => {
+    sign_in(["ann", "riser", "riser-meter"])
+    scenario()
+  })
+}
+
+test "an operator watches a shutoff from its command to its confirmation" {
+  with_riser(() => {
+    opening = send("ann", shut_off("riser"))
+    expect story(opening) == "started, commanded"
+    command = challenge_in(receive("riser"), "close")
+    expect send("riser", accept(command)) == []
+    for sequence, reads in ["open", "closing", "closing"] {
+      expect send("riser", position(command, sequence, reads)) == []
+    }
+
+    expect story(receive("ann")) == "accepted, open, closing"
+    expect receive("riser-meter") == []
+
+    expect send("riser", position(command, 3, "closed")) == []
+    expect story(receive("ann")) == "measuring"
+    probe = challenge_in(receive("riser-meter"), "measure")
+    expect send("riser-meter", reading(probe, "0")) == []
+
+    ending = receive("ann")
+    expect story(ending) == "confirmed 0!"
+    expect field(ending[0], "request") == field(opening[0], "request")
+    expect field(ending[0], "valve") == "riser"
+    expect Set.of([command, probe, field(opening[0], "request")]).size == 3
+  })
+}
+
+test "the operator is told why a valve refused, even in the longest words" {
+  with_riser(() => {
+    reason = each("manual override", "\u{1}".repeat(500))
+    expect send("riser", refuse(command_riser(), reason)) == []
+    ending = receive("ann")
+    expect story(ending) == "refused!" and field(ending[0], "reason") == reason
+  })
+}
+
+test "a request has to name a valve" {
+  with_riser(() => {
+    name = each("cellar", "riser-meter", "", "\u{1}".repeat(64))
+    expect story(send("ann", shut_off(name))) == "unknown_valve"
+    expect send("ann", shut_off("x".repeat(65))) == goodbye("bad_message")
+  })
+}
+
+test "a flow that isn't a whole number is never taken for zero" {
+  with_riser(() => {
+    probe = close_riser(command_riser())
+    flow =
+      each("0.4", "1e-400", "null", `"0"`, `7,"flow":0`, `0,"fault":true`, "18446744073709551616")
+    expect send("riser-meter", reading(probe, flow)) == goodbye("bad_message")
+    expect receive("ann") == []
+  })
+}
+
+test "the replies that confirmed one request do nothing for the next" {
+  with_riser(() => {
+    old_command = command_riser()
+    old_probe = close_riser(old_command)
+    expect send("riser-meter", reading(old_probe, "0")) == []
+    expect story(receive("ann")) == "confirmed 0!"
+
+    command = command_riser()
+    expect send("riser", accept(old_command)) == ignored(old_command)
+    expect send("riser", position(old_command, 2, "closed")) == ignored(old_command)
+    _ = close_riser(command)
+    expect send("riser-meter", reading(old_probe, "0")) == ignored(old_probe)
+    expect receive("ann") == []
+  })
+}
+
+test "knowing a challenge doesn't let a client speak for another" {
+  with_riser(() => {
+    sign_in(["bo", "garden", "garden-meter"])
+    command = command_riser()
+    expect send("garden", accept(command)) == ignored(command)
+    probe = close_riser(command)
+    expect send("garden-meter", reading(probe, "0")) == ignored(probe)
+
+    expect send("riser", reading(probe, "0")) == goodbye("not_allowed")
+    expect send("bo", reading(probe, "0")) == goodbye("not_allowed")
+    expect send("riser-meter", position(command, 2, "open")) == goodbye("not_allowed")
+    expect send("garden", shut_off("garden")) == goodbye("not_allowed")
+    expect receive("ann") == []
+  })
+}
+
+test "when operators ask at once, the valve gets one command" {
+  with_riser(() => {
+    sign_in(["bo"])
+    stories = simulate(only: [], () => {
+      tasks.map(["ann", "bo"], operator => story(send(operator, shut_off("riser"))))
+    })
+
+    expect stories.sorted() == ["already_running", "started, commanded"]
+    _ = challenge_in(receive("riser"), "close")
   })
 }

@@ -69,6 +69,11 @@ pub fn Sessions.tell(edit self, edit tx: Tx, id: SessionId, take message: FromSe
   tx.wake_all(news_for(id))
 }
 
+// Does nothing if the device isn't connected.
+pub fn Sessions.tell_device(edit self, edit tx: Tx, name: Str, take message: FromServer) {
+  if @devices.get(name) is some(id) { @tell(edit tx, id, message) }
+}
+
 pub fn Sessions.has_news(self, id: SessionId) -> Bool {
   outbox = @outboxes.at(id)
   outbox.dismissal is not none or not outbox.messages.is_empty()

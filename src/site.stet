@@ -2,7 +2,7 @@
 import server/config
 
 const max_valves = 10_000
-const max_name_size = 64
+pub const max_name_size = 64
 
 // A role's code is how the tokens file gives it.
 pub table Role | code: Int {
