@@ -1,12 +1,15 @@
 // The state that all connections share, and what each message does to it. A change runs on a draft,
 // so if it fails or panics, the state stays as it was and the other connections carry on.
 import shared_state { SharedState, Table, Tx, Visitor }
+import tasks
 import uuid
 import ./protocol { Challenged, FromClient, GoodbyeReason, Rejected, RejectionReason, Started }
 import ./request { Request }
 import ./sessions { Session, Sessions }
 import ./shutoff { Challenge, Event, Shutoff, ValveReply }
 import ./site { Member, Site }
+
+const timer_interval = 100ms
 
 pub shared port Shared = SharedState<Hub>
 
@@ -127,4 +130,21 @@ fn Hub.advance(edit self, edit tx: Tx, valve: Str, event: Event) -> Bool {
   if after.status() != before.status() { @publish(edit tx, after) }
   @requests.put(valve, after)
   has_counted
+}
+
+// ## Time
+
+// Ends the shutoffs whose time is up, and asks meters again. A panic here is left to end the
+// server, since operators would otherwise wait for answers that never come.
+pub fn run_timers() {
+  while tasks.sleep(timer_interval) is :woke {
+    now = Clock.monotonic()
+    due = shared_state.read(
+      Shared,
+      hub => hub.requests.keys_where((_, it) => it.shutoff.is_due(now)),
+    )
+    for valve in due {
+      _ = shared_state.change(Shared, (hub, tx) => hub.advance(edit tx, valve, :time_passed))
+    }
+  }
 }

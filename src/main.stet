@@ -32,6 +32,7 @@ fn main() {
       port => Console.line("listening on {options.listen.line_with_port(port)}"),
       connection => talk.handle_connection(edit connection, tokens, site),
       talk.send_goodbye,
+      background: hub.run_timers,
     )
     if not has_listened { tasks.quit(1) }
   }

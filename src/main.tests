@@ -1,6 +1,6 @@
 // These tests run the real main on a simulated network and clock.
 import tasks
-import server/scenarios { checkpoint, run_command, send_sigterm, wait, write_file }
+import server/scenarios { checkpoint, move_clock, run_command, send_sigterm, wait, write_file }
 import ./clients {
   accept, challenge_in, field, frame, goodbye, hello, ignored, position, reading, receive, refuse,
   send, send_bytes, shut_off, sign_in, sign_in_on, story, token_of,
@@ -272,5 +272,91 @@ test "when operators ask at once, the valve gets one command" {
 
     expect stories.sorted() == ["already_running", "started, commanded"]
     _ = challenge_in(receive("riser"), "close")
+  })
+}
+
+// ## Time
+
+test "the operator is told after ten seconds that a valve is quiet" {
+  with_riser(() => {
+    command = command_riser()
+    wait(9500ms)
+    expect receive("ann") == []
+    wait(500ms)
+    expect story(receive("ann")) == "valve_silent!"
+    expect send("riser", accept(command)) == ignored(command)
+  })
+}
+
+test "the operator is told that a meter is quiet, and a late reading changes nothing" {
+  with_riser(() => {
+    probe = close_riser(command_riser())
+    wait(10s)
+    expect story(receive("ann")) == "meter_silent!"
+    expect send("riser-meter", reading(probe, "0")) == ignored(probe)
+    expect receive("ann") == []
+  })
+}
+
+test "the operator is told that a valve is stuck" {
+  with_riser(() => {
+    command = command_riser()
+    expect send("riser", accept(command)) == []
+    for sequence in 0..12 {
+      expect send("riser", position(command, sequence, "closing")) == []
+      wait(5s)
+    }
+
+    expect story(receive("ann")) == "accepted, closing, valve_not_closed!"
+  })
+}
+
+test "the meter is asked again, with a new challenge, until the pipe has drained" {
+  with_riser(() => {
+    var probe = close_riser(command_riser())
+    for flow in ["900", "40"] {
+      expect send("riser-meter", reading(probe, flow)) == []
+      wait(1s)
+      next = challenge_in(receive("riser-meter"), "measure")
+      expect send("riser-meter", reading(probe, "0")) == ignored(probe)
+      probe = next
+    }
+
+    expect send("riser-meter", reading(probe, "0")) == []
+    expect story(receive("ann")) == "measuring 900, measuring 40, confirmed 0!"
+  })
+}
+
+test "the operator is told that water keeps running" {
+  with_riser(() => {
+    var probe = close_riser(command_riser())
+    for _ in 0..5 {
+      expect send("riser-meter", reading(probe, "900")) == []
+      wait(5s)
+      probe = challenge_in(receive("riser-meter"), "measure")
+    }
+
+    expect story(receive("ann")) == "measuring 900"
+    wait(4s)
+    expect story(receive("ann")) == "still_flowing 900!"
+  })
+}
+
+test "changing the date neither ends a shutoff nor extends it" {
+  with_riser(() => {
+    _ = command_riser()
+    move_clock(each(-1h, 1h))
+    wait(5s)
+    expect receive("ann") == []
+    wait(5s)
+    expect story(receive("ann")) == "valve_silent!"
+  })
+}
+
+test "half a frame from an operator doesn't hold up its news" {
+  with_riser(() => {
+    command = command_riser()
+    expect send_bytes("ann", frame(ping)[..6]) == []
+    _ = close_riser(command)
   })
 }
