@@ -51,6 +51,8 @@ pub fn field(message: Str, name: Str) -> Text { json.parse(message).at(name).tex
 
 pub fn shut_off(valve: Str) -> Text { "\{\"type\":\"shut_off\",\"valve\":{json.quote(valve)}}" }
 
+pub fn watch(valve: Str) -> Text { "\{\"type\":\"watch\",\"valve\":{json.quote(valve)}}" }
+
 // Sums up an operator's messages, as in "started, commanded, measuring 40, confirmed 0!". A status
 // is its state, any flow, and a ! if it's final.
 pub fn story(messages: [Text]) -> Text { messages.map(message => summary(message)).join(", ") }

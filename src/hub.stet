@@ -43,6 +43,12 @@ fn random_id() -> uuid.Uuid { uuid.v4(Random.bytes(16)) }
 pub fn Hub.connect(edit self, edit tx: Tx, member: Member) -> Session {
   session = @sessions.open(edit tx, member)
   @sessions.tell(edit tx, session.id, :welcome(member))
+  match member.role {
+    :operator => {}
+    :valve => _ = @advance(edit tx, member.name, :valve_connected)
+    :meter => _ = @advance(edit tx, @valves.at(member.name), :meter_connected)
+  }
+
   session
 }
 
@@ -54,7 +60,10 @@ pub fn Hub.receive(edit self, edit tx: Tx, session: Session, message: FromClient
     :hello(_) => panic("nobody may sign in twice")
     :ping => @sessions.tell(edit tx, session.id, :pong)
     :shut_off(target) => @shut_off(edit tx, session, target.valve) catch reason {
-      @sessions.tell(edit tx, session.id, :rejected(Rejected { valve: target.valve, reason }))
+      @reject(edit tx, session, target.valve, reason)
+    }
+    :watch(target) => @watch(edit tx, session, target.valve) catch reason {
+      @reject(edit tx, session, target.valve, reason)
     }
     :accept(it) => @hear_valve(edit tx, session, it.challenge, :accept)
     :refuse(it) => @hear_valve(edit tx, session, it.challenge, :refuse(it.reason))
@@ -86,6 +95,19 @@ fn Hub.shut_off(edit self, edit tx: Tx, operator: Session, valve: Str) fails Rej
   @send_command(edit tx, started)
   @publish(edit tx, started)
   @requests.put(valve, started)
+}
+
+// Shows the valve's latest request, and follows it to its end if it's still running.
+fn Hub.watch(edit self, edit tx: Tx, operator: Session, valve: Str) fails RejectionReason {
+  if not @meters.has(valve) { fail RejectionReason.unknown_valve }
+  edit latest = @requests.get_to_edit(valve) else fail RejectionReason.no_request
+  latest.watchers.retain(watcher => @sessions.is_active(watcher))
+  if latest.shutoff.is_running() { latest.watchers.push_unique(operator.id) }
+  @sessions.tell(edit tx, operator.id, :status(latest.status()))
+}
+
+fn Hub.reject(edit self, edit tx: Tx, operator: Session, valve: Str, reason: RejectionReason) {
+  @sessions.tell(edit tx, operator.id, :rejected(Rejected { valve, reason }))
 }
 
 fn Hub.publish(edit self, edit tx: Tx, changed: Request) {
@@ -120,9 +142,10 @@ fn Hub.hear_meter(edit self, edit tx: Tx, meter: Session, echo: Challenge, flow:
 // Applies an event to a valve's shutoff, and sends each party what's new to it. Returns false if
 // the event was ignored.
 fn Hub.advance(edit self, edit tx: Tx, valve: Str, event: Event) -> Bool {
-  before = @requests.get(valve) else return false
+  before = copy (@requests.get(valve) else return false)
   var after = copy before
   has_counted = after.shutoff.apply(event, Clock.monotonic(), random_id())
+  if after.shutoff.command != before.shutoff.command { @send_command(edit tx, after) }
   if after.shutoff.stage is :measuring(challenge) and after.shutoff.stage != before.shutoff.stage {
     @sessions.tell_device(edit tx, @meters.at(valve), :measure(Challenged { challenge }))
   }

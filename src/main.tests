@@ -1,9 +1,11 @@
 // These tests run the real main on a simulated network and clock.
 import tasks
-import server/scenarios { checkpoint, move_clock, run_command, send_sigterm, wait, write_file }
+import server/scenarios {
+  checkpoint, close, kill, move_clock, run_command, send_sigterm, start, wait, write_file,
+}
 import ./clients {
   accept, challenge_in, field, frame, goodbye, hello, ignored, position, reading, receive, refuse,
-  send, send_bytes, shut_off, sign_in, sign_in_on, story, token_of,
+  send, send_bytes, shut_off, sign_in, sign_in_on, story, token_of, watch,
 }
 
 with scenarios
@@ -358,5 +360,152 @@ test "half a frame from an operator doesn't hold up its news" {
     command = command_riser()
     expect send_bytes("ann", frame(ping)[..6]) == []
     _ = close_riser(command)
+  })
+}
+
+// ## Reconnecting
+
+test "devices that connect during a shutoff are sent what they missed" {
+  with_server(() => {
+    sign_in(["ann"])
+    expect story(send("ann", shut_off("riser"))) == "started, commanded"
+    command = challenge_in(sign_in_on("riser", "riser"), "close")
+    expect send("riser", accept(command)) + send("riser", position(command, 1, "closed")) == []
+    probe = challenge_in(sign_in_on("riser-meter", "riser-meter"), "measure")
+    expect send("riser-meter", reading(probe, "0")) == []
+    expect story(receive("ann")) == "accepted, measuring, confirmed 0!"
+  })
+}
+
+test "a valve that connects after it was reported silent isn't sent the command" {
+  with_server(() => {
+    sign_in(["ann"])
+    expect story(send("ann", shut_off("riser"))) == "started, commanded"
+    wait(10s)
+    expect story(receive("ann")) == "valve_silent!"
+    expect sign_in_on("riser", "riser") == []
+  })
+}
+
+test "a valve that reconnects has to show again that it's closed" {
+  with_riser(() => {
+    old_command = command_riser()
+    old_probe = close_riser(old_command)
+    close("riser")
+    command = challenge_in(sign_in_on("riser", "riser"), "close")
+    expect send("riser", accept(old_command)) == ignored(old_command)
+    expect send("riser", position(old_command, 2, "closed")) == ignored(old_command)
+    expect send("riser-meter", reading(old_probe, "0")) == ignored(old_probe)
+    expect story(receive("ann")) == "commanded"
+
+    expect send("riser-meter", reading(close_riser(command), "0")) == []
+    expect story(receive("ann")) == "confirmed 0!"
+  })
+}
+
+test "a meter that reconnects gets a new challenge, even after its old connection ends" {
+  with_riser(() => {
+    old_probe = close_riser(command_riser())
+    probe = challenge_in(sign_in_on("again", "riser-meter"), "measure")
+    expect receive("riser-meter") == goodbye("replaced")
+    expect send("again", reading(old_probe, "0")) == ignored(old_probe)
+    expect send("again", reading(probe, "8")) == []
+    wait(1s)
+    expect send("again", reading(challenge_in(receive("again"), "measure"), "0")) == []
+    expect story(receive("ann")) == "measuring 8, confirmed 0!"
+  })
+}
+
+test "replies from before a restart do nothing after it" {
+  with_riser(() => {
+    old_command = command_riser()
+    old_probe = close_riser(old_command)
+    kill()
+    start([])
+    for name in ["ann", "riser", "riser-meter"] { close(name) }
+    sign_in(["ann", "riser", "riser-meter"])
+    expect send("riser-meter", reading(old_probe, "0")) == ignored(old_probe)
+
+    command = command_riser()
+    expect send("riser", accept(old_command)) == ignored(old_command)
+    _ = close_riser(command)
+    expect send("riser-meter", reading(old_probe, "0")) == ignored(old_probe)
+    expect receive("ann") == []
+  })
+}
+
+test "when a reading races with the valve's reconnection, everyone is told the same winner" {
+  with_riser(() => {
+    probe = close_riser(command_riser())
+    (to_meter, to_valve) = simulate(
+      only: [],
+      () => tasks.all(
+        () => send("riser-meter", reading(probe, "0")),
+        () => sign_in_on("again", "riser"),
+      ),
+    )
+
+    if to_meter == [] {
+      expect story(receive("ann")) == "confirmed 0!" and to_valve == []
+    } else {
+      expect story(receive("ann")) == "commanded" and to_meter == ignored(probe)
+      _ = challenge_in(to_valve, "close")
+    }
+  })
+}
+
+// ## Watching
+
+test "only an operator may watch, and only a valve that has had a request" {
+  with_riser(() => {
+    expect story(send("ann", watch("cellar"))) == "unknown_valve"
+    expect story(send("ann", watch("riser"))) == "no_request"
+    expect send("riser-meter", watch("riser")) == goodbye("not_allowed")
+  })
+}
+
+test "a watcher hears each step once, and nothing of the next request" {
+  with_riser(() => {
+    sign_in(["bo"])
+    command = command_riser()
+    for _ in 0..2 { expect story(send("bo", watch("riser"))) == "commanded" }
+    expect send("riser-meter", reading(close_riser(command), "0")) == []
+    expect story(receive("bo")) == "accepted, measuring, confirmed 0!"
+    expect story(receive("ann")) == "confirmed 0!"
+
+    _ = command_riser()
+    expect receive("bo") == []
+  })
+}
+
+test "a shutoff goes on without its operator, who can come back for the outcome" {
+  with_riser(() => {
+    opening = send("ann", shut_off("riser"))
+    probe = close_riser(challenge_in(receive("riser"), "close"))
+    close("ann")
+    expect send("riser-meter", reading(probe, "0")) == []
+
+    wait(1m)
+    sign_in(["ann"])
+    ending = send("ann", watch("riser"))
+    expect story(ending) == "confirmed 0!"
+    for name in ["request", "requested_at"] {
+      expect field(ending[0], name) == field(opening[1], name)
+    }
+  })
+}
+
+test "an operator who starts to watch as a shutoff ends is told its outcome once" {
+  with_riser(() => {
+    sign_in(["bo"])
+    probe = close_riser(command_riser())
+    (_, seen) = simulate(
+      only: [],
+      () => tasks.all(
+        () => send("riser-meter", reading(probe, "0")),
+        () => send("bo", watch("riser")),
+      ),
+    )
+    expect story(seen + receive("bo")) is "measuring, confirmed 0!" | "confirmed 0!"
   })
 }

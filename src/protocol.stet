@@ -9,6 +9,7 @@ pub type FromClient =
   | hello(Hello)
   | ping
   | shut_off(Target)
+  | watch(Target)
   | accept(Challenged)
   | refuse(Refusal)
   | position(PositionReport)
@@ -33,7 +34,7 @@ pub fn FromClient.may_come_from(self, role: Role) -> Bool {
   match self {
     :hello(_) => false
     :ping => true
-    :shut_off(_) => role is :operator
+    :shut_off(_) | :watch(_) => role is :operator
     :accept(_) | :refuse(_) | :position(_) => role is :valve
     :reading(_) => role is :meter
   }
@@ -53,7 +54,7 @@ pub data Reading { challenge: Challenge, flow: Flow }
 
 pub data Started { valve: Text, request: uuid.Uuid }
 pub data Rejected { valve: Text, reason: RejectionReason }
-pub type RejectionReason = unknown_valve | already_running
+pub type RejectionReason = unknown_valve | already_running | no_request
 
 pub data Status {
   valve: Text,

@@ -22,6 +22,8 @@ pub type ValveReply = accept | refuse(reason: Text) | position(sequence: Int, po
 pub type Event =
   | valve_replied(echo: Challenge, reply: ValveReply)
   | meter_replied(echo: Challenge, flow: Flow)
+  | valve_connected
+  | meter_connected
   | time_passed
 
 pub type Outcome =
@@ -79,6 +81,15 @@ pub fn Shutoff.apply(edit self, event: Event, now: MonotonicTime, fresh: Challen
       @hear_meter(flow, now)
       true
     }
+    :valve_connected => {
+      @command_again(now, fresh)
+      true
+    }
+    :meter_connected => {
+      // Connecting isn't an answer, so it buys no time.
+      if @stage is :measuring(_) { @stage = :measuring(fresh) }
+      true
+    }
     :time_passed => {
       if @stage is :pausing and now >= @stage_deadline { @wait_in(:measuring(fresh), now) }
       true
@@ -102,6 +113,15 @@ fn Shutoff.timeout(self, now: MonotonicTime) -> Outcome? {
 fn Shutoff.wait_in(edit self, take stage: Stage, now: MonotonicTime) {
   @stage = stage
   @stage_deadline = now + reply_time
+}
+
+// A valve that reconnects may have missed its command, or rebooted and moved, so nothing that it
+// said before counts. It only gets more time if it didn't owe us a reply.
+fn Shutoff.command_again(edit self, now: MonotonicTime, fresh: Challenge) {
+  if @reads_closed() { @stage_deadline = now + reply_time }
+  @stage = :commanded
+  @command = fresh
+  @last_sequence = none
 }
 
 fn Shutoff.hear_valve(edit self, reply: ValveReply, now: MonotonicTime, fresh: Challenge) -> Bool {

@@ -127,3 +127,26 @@ test "a late reading doesn't count, even if it comes before the timer" {
   bench.now += each(10s, 1h)
   expect not bench.measure(0) and bench.outcome() == :meter_silent
 }
+
+test "reconnecting buys no time for a device that owes a reply" {
+  (start, event, outcome) = each(
+    (Bench(), Event.valve_connected, Outcome.valve_silent),
+    (with_closed_valve(), Event.meter_connected, Outcome.meter_silent),
+  )
+  var bench = start
+  bench.wait(9s)
+  expect bench.apply(event)
+  bench.wait(1s)
+  expect bench.outcome() == outcome
+}
+
+test "a valve that keeps reconnecting and closing can't put off the outcome" {
+  var bench = with_closed_valve()
+  for _ in 0..6 {
+    expect bench.apply(:valve_connected)
+    expect bench.reply(:accept) and bench.reply(:position(1, :closed)) and bench.measure(70)
+    bench.wait(5s)
+  }
+
+  expect bench.outcome() == :still_flowing(70)
+}
