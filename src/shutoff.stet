@@ -4,6 +4,10 @@
 // The valve is sent a command with a challenge, which all of its replies echo. Once it reads
 // closed, the meter is sent a challenge of its own, which is good for one reading. Nobody can know
 // that challenge any sooner, so it dates the reading without trusting a device's clock.
+must not panic
+
+part history
+
 import uuid
 
 const reply_time = 10s  // How long a device may be quiet while we wait for it.
@@ -52,6 +56,8 @@ pub type Shutoff {
   stage_deadline: MonotonicTime,  // when the awaited device is silent, or the pause is over
   deadline: MonotonicTime,        // when the shutoff fails, however much the devices say
 }
+  // A zero reading ends it, so water is never said to be running at a flow of zero.
+  claim if @last_flow == 0 { @stage is :ended(:confirmed) }
 
 pub fn Shutoff.new(command: Challenge, now: MonotonicTime) -> Shutoff {
   Shutoff { command, stage_deadline: now + reply_time, deadline: now + closing_time }
@@ -66,6 +72,52 @@ pub fn Shutoff.is_due(self, now: MonotonicTime) -> Bool {
 
 // Returns false if the event was ignored. `fresh` has to be a challenge that has never been used.
 pub fn Shutoff.apply(edit self, event: Event, now: MonotonicTime, fresh: Challenge) -> Bool {
+  spec was = old @stage
+  spec is_in_time = now < old @deadline and now < old @stage_deadline
+
+  // **Confirming.** It takes a timely zero that echoes the meter's challenge, and that's enough.
+  claim if was is not :ended(_) {
+    (@stage is :ended(:confirmed))
+      == (is_in_time and was is :measuring(asked) and event == :meter_replied(asked, 0))
+  }
+
+  // **Finality.** An outcome never changes.
+  claim if was is :ended(_) { identical(self, old self) }
+
+  // **Stray replies.** One that doesn't echo the current challenge does nothing, and buys no time.
+  claim if is_in_time and event is :valve_replied(echo, _) and echo != old @command {
+    identical(self, old self)
+  }
+
+  claim if is_in_time and event is :meter_replied(echo, _) and was != :measuring(echo) {
+    identical(self, old self)
+  }
+
+  // **Reopening.** A newer report that the valve isn't closed withdraws the meter's challenge, and
+  // a report that isn't newer does nothing.
+  claim if event is :valve_replied(echo, :position(sequence, position)) and echo == old @command {
+    if old @last_sequence is some(last) and sequence <= last {
+      not is_in_time or identical(self, old self)
+    } else {
+      position is :closed or @stage is not :measuring(_) | :pausing
+    }
+  }
+
+  // **Blame.** A failure names the party that we were waiting for.
+  claim if was is not :ended(_) and @stage is :ended(outcome) {
+    match outcome {
+      :confirmed => true
+      :refused(reason) => event == :valve_replied(old @command, :refuse(reason))
+      :valve_silent | :valve_not_closed =>
+        not is_in_time and was is :commanded | :accepted | :open | :closing
+      :meter_silent => not is_in_time and was is :measuring(_) | :pausing
+      :still_flowing(flow) => now >= old @deadline
+        and was is :measuring(_) | :pausing
+        and flow != 0
+        and @last_flow == flow
+    }
+  }
+
   if not @is_running() { return false }
 
   // Look at the time first, so that a late reply can't win a race with the timer.
@@ -111,6 +163,8 @@ fn Shutoff.timeout(self, now: MonotonicTime) -> Outcome? {
 }
 
 fn Shutoff.wait_in(edit self, take stage: Stage, now: MonotonicTime) {
+  proved require @is_running()
+
   @stage = stage
   @stage_deadline = now + reply_time
 }
@@ -118,6 +172,8 @@ fn Shutoff.wait_in(edit self, take stage: Stage, now: MonotonicTime) {
 // A valve that reconnects may have missed its command, or rebooted and moved, so nothing that it
 // said before counts. It only gets more time if it didn't owe us a reply.
 fn Shutoff.command_again(edit self, now: MonotonicTime, fresh: Challenge) {
+  proved require @is_running()
+
   if @reads_closed() { @stage_deadline = now + reply_time }
   @stage = :commanded
   @command = fresh
@@ -125,6 +181,8 @@ fn Shutoff.command_again(edit self, now: MonotonicTime, fresh: Challenge) {
 }
 
 fn Shutoff.hear_valve(edit self, reply: ValveReply, now: MonotonicTime, fresh: Challenge) -> Bool {
+  proved require @is_running()
+
   match reply {
     :accept => {
       if @stage is not :commanded { return false }
@@ -143,6 +201,8 @@ fn Shutoff.hear_valve(edit self, reply: ValveReply, now: MonotonicTime, fresh: C
 }
 
 fn Shutoff.hear_position(edit self, position: Position, now: MonotonicTime, fresh: Challenge) {
+  proved require @is_running()
+
   match position {
     :open => @wait_in(:open, now)
     :closing => @wait_in(:closing, now)
