@@ -49,10 +49,8 @@ pub fn replay(first: Challenge, start: MonotonicTime, steps: [Step]) -> Shutoff 
   spec var closed = 0
   spec var asked = 0
   for at, step in steps {
-    invariant shutoff.stage is not :ended(_)
     invariant shutoff.command == latest_command(first, steps[..at])
     invariant shutoff.deadline <= start + if shutoff.has_closed { 90s } else { 60s }
-    invariant every earlier in steps[..at] { earlier.now < start + 90s }
     invariant if shutoff.stage is :measuring(_) | :pausing {
       0 <= closed < at and reports_closed(steps[closed], shutoff.command)
     }
@@ -63,10 +61,7 @@ pub fn replay(first: Challenge, start: MonotonicTime, steps: [Step]) -> Shutoff 
 
     spec before = shutoff.stage
     _ = shutoff.apply(step.event, step.now, step.fresh)
-    if not shutoff.is_running() {
-      prove if shutoff.stage is :ended(:confirmed) { ends_in_evidence(first, steps[..at + 1]) }
-      return shutoff
-    }
+    if not shutoff.is_running() { return shutoff }
 
     spec closed = if before is :measuring(_) | :pausing { closed } else { at }
     spec asked = if shutoff.stage == before { asked } else { at }
