@@ -17,3 +17,20 @@
    running, the valve refused or didn't close, the valve went quiet or the meter went quiet.
 4. Once I've been told how a request ended, that never changes.
 5. Only an operator can shut off my water, and no device can speak for another.
+
+## Other rules
+- Any operator may shut off or watch any valve, and may have several connections at once.
+- A valve has one request running at a time. A second is rejected, and its operator can watch the
+  first.
+- A shutoff goes on if its operator disconnects. Only a valve's latest request is remembered.
+- A final status says how that request ended. The valve and meter aren't watched afterward, and the
+  server never opens a valve.
+- A device that isn't connected counts as quiet, and gets its message if it connects in time.
+  Connecting gives it no more time, unless it's a valve that had already read closed.
+- A valve that disconnects after it reads closed still counts as closed, unless it reconnects.
+- A valve may refuse even after it has accepted.
+- Backward flow, which is negative, counts as running water.
+- A device's new connection replaces its old one.
+- A client that's silent for 10 s before signing in, takes 10 s over a frame, or falls 100,000
+  messages behind is disconnected. Once signed in, it may stay silent for as long as it likes.
+- Stopping the server drops the shutoffs that are running, with no final status.

@@ -1,3 +1,85 @@
 # Leak valve server
 
-A TCP server that negotiates remote water shutoffs. SPEC.md says what it's for.
+A TCP server for shutting off water from afar. An operator asks, the server commands the valve, and
+the shutoff is confirmed only once the valve reads closed and a separate meter then shows zero flow.
+Otherwise the operator is told what went wrong, within about 90 seconds at most.
+
+## Running it
+
+    stet build
+    tmp/main --listen 127.0.0.1:7400 --tokens demo/tokens --pairs demo/pairs.json
+
+In another terminal, this plays an operator, a valve and a meter, and prints their messages. In
+place of `works`, try `refuses`, `leaks`, `valve-quiet` or `meter-quiet`.
+
+    python3 demo/play.py 7400 works
+
+- **The tokens file** has a line for each client: its name (up to 64 bytes), its role (1 operator,
+  2 valve, 3 meter) and its token. Make each token from 16 random bytes. In place of the token, a
+  line may have `sha256:` and the token's hash in hex.
+- **The pairs file** is a JSON object that gives each valve's meter, for up to 10,000 valves. Every
+  valve and meter has to be in exactly one pair, or the server won't start.
+
+Both are read at startup. Each connection needs a file descriptor, so for a large site raise
+`ulimit -n` to half as much again as the number of clients. Nothing is encrypted, so keep the server
+on a private network or behind a TLS tunnel. Nothing is saved, but each request and its outcome go
+to the log on standard error.
+
+## The protocol
+
+A frame is a four-byte big-endian size, and then that many bytes of JSON, 4,096 at most. Its `type`
+names the message. Every field below is required, and no others are allowed.
+
+| From | Message | Meaning |
+|-|-|-|
+| anyone | `hello` token | Comes first. The reply is `welcome` with a name and a role. |
+| anyone | `ping` | The reply is `pong`. Use it to notice a dead connection. |
+| operator | `shut_off` valve | The reply is `started` with the valve and a request id. A `status` follows for each step. |
+| operator | `watch` valve | The reply is the `status` of the valve's latest request, and more follow until it ends. |
+| server | `close` challenge | Tells a valve to close, or to report that it already has. |
+| valve | `accept` challenge | The valve will close. |
+| valve | `refuse` challenge, reason | It won't. The reason is text of up to 500 bytes. |
+| valve | `position` challenge, sequence, position | Follows `accept`. The position is `open`, `closing` or `closed`. The sequence is an integer, higher than in any earlier report for that challenge. |
+| server | `measure` challenge | Asks a meter for one reading, which it has to take after this arrives. |
+| meter | `reading` challenge, flow | The flow is in whole milliliters a minute. Round away from zero, since only 0 confirms. |
+| server | `ignored` challenge | A device's reply was old, repeated, late or out of turn. |
+| server | `rejected` valve, reason | The reason is `unknown_valve`, `already_running` or `no_request`. |
+| server | `goodbye` reason | The connection is closing: `bad_message`, `too_long`, `too_slow`, `not_signed_in`, `bad_token`, `not_allowed`, `replaced`, `try_later` or `shutting_down`. |
+
+A `status` has `valve`, `request`, `requested_at`, `state` and `final`. It also has `flow` once the
+meter has answered, and `reason` if the valve refused. The state goes through `commanded`,
+`accepted`, any `open` or `closing`, and `measuring`, and the final one is among these:
+
+| State | Meaning |
+|-|-|
+| `confirmed` | The valve read closed, and then its meter showed zero flow. |
+| `still_flowing` | Water was still running 30 s after the valve first read closed. |
+| `refused` | The valve refused. |
+| `valve_not_closed` | The valve didn't read closed within 60 s of the request, or no longer did when the 30 s were up. |
+| `valve_silent` | The valve owed a reply for 10 s. It has to report at least that often until it's closed. |
+| `meter_silent` | The meter owed a reading for 10 s, or had given none when the 30 s were up. |
+
+A challenge is a random UUID. The meter gets its own, only once the valve reads closed, and a new
+one a second after each reading that shows flow. A device that connects during a shutoff gets a new
+challenge, which voids its old one, and a valve then starts again from `accept`.
+
+## What's proved
+
+These are about the rules of one shutoff (src/shutoff.stet and src/history.stet), for any events in
+any order:
+- It's confirmed only by a zero reading whose challenge was made after the valve reported closed, in
+  answer to its latest command. Such a reading does confirm it, if it's in time and that challenge
+  still stands. A newer report that the valve isn't closed withdraws the challenge.
+- A reply with any other challenge never confirms it. While a device still has time to answer, such
+  a reply changes nothing at all, and nor does a position report that's no newer than the last.
+- It's over by the first event or timer that comes 90 seconds after the request, and its outcome
+  never changes.
+- A timeout blames only the device that it was waiting for, and running water is never reported with
+  a flow of zero.
+- These rules never panic.
+
+The rest is only tested: the frames and messages, signing in and roles, the pairing, that each
+message reaches the right party, that a status shows the shutoff as it is, that the timers run, the
+10, 30 and 60 second limits, reconnections and restarts, and 10,000 shutoffs at once. That no
+challenge is used twice rests on 122 random bits. The server can't tell if a device lies, or answers
+a new challenge with an old measurement.
