@@ -403,6 +403,15 @@ test "a valve that reconnects has to show again that it's closed" {
   })
 }
 
+test "a valve that has read closed needn't stay connected" {
+  with_riser(() => {
+    probe = close_riser(command_riser())
+    close("riser")
+    expect send("riser-meter", reading(probe, "0")) == []
+    expect story(receive("ann")) == "confirmed 0!"
+  })
+}
+
 test "a meter that reconnects gets a new challenge, even after its old connection ends" {
   with_riser(() => {
     old_probe = close_riser(command_riser())

@@ -103,6 +103,13 @@ pub fn Shutoff.apply(edit self, event: Event, now: MonotonicTime, fresh: Challen
     }
   }
 
+  // The last report is remembered until a newer one comes, or the valve reconnects.
+  claim match event {
+    :valve_replied(_, :position(sequence, _)) if result => @last_sequence == sequence
+    :valve_connected => true
+    else => @last_sequence == old @last_sequence
+  }
+
   // **Blame.** A failure names the party that we were waiting for.
   claim if was is not :ended(_) and @stage is :ended(outcome) {
     match outcome {

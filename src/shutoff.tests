@@ -150,3 +150,19 @@ test "a valve that keeps reconnecting and closing can't put off the outcome" {
 
   expect bench.outcome() == :still_flowing(70)
 }
+
+test "when the thirty seconds are up, a valve that has reopened is at fault, and else the meter" {
+  var bench = with_closed_valve()
+  (last_position, outcome) =
+    each((Position.open, Outcome.valve_not_closed), (Position.closed, Outcome.meter_silent))
+  for sequence in 2..5 {
+    expect bench.reply(:position(sequence, :open))
+    bench.wait(9s)
+  }
+
+  expect bench.reply(:position(5, last_position))
+  bench.wait(2_999ms)
+  expect bench.outcome() is none
+  bench.wait(1ms)
+  expect bench.outcome() == outcome
+}
