@@ -112,8 +112,9 @@ fn main() {
   port = settings.port("PORT") else panic("PORT isn't set")
 
   save_site(valve_count + 1)
-  if Exec.stream(start_server(port), :output)?.next() is not none {
-    panic("one valve too many was allowed")
+  oversized = start_server(port)
+  if tasks.limit_waits(30s, () => Exec.wait(oversized)) is not :exited(2) {
+    panic("one valve too many wasn't refused")
   }
 
   save_site(valve_count)
