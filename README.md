@@ -53,11 +53,11 @@ meter has answered, and `reason` if the valve refused. The state goes through `c
 | State | Meaning |
 |-|-|
 | `confirmed` | The valve read closed, and then its meter showed zero flow. |
-| `still_flowing` | Water was still running 30 s after the valve first read closed. |
+| `still_flowing` | Water was still running 30 s after the valve first read closed, by a reading from the last 11 s. |
 | `refused` | The valve refused. |
 | `valve_not_closed` | The valve didn't read closed within 60 s of the request, or no longer did when the 30 s were up. |
 | `valve_silent` | The valve owed a reply for 10 s. It has to report at least that often until it's closed. |
-| `meter_silent` | The meter owed a reading for 10 s, or had given none when the 30 s were up. |
+| `meter_silent` | The meter owed a reading for 10 s, or had given none in the last 11 s when the 30 s were up. |
 
 A challenge is a random UUID. The meter gets its own, only once the valve reads closed, and a new
 one a second after each reading that shows flow. A device that connects during a shutoff gets a new

@@ -15,6 +15,9 @@ const closing_time = 60s  // From the request until the valve has to read closed
 const draining_time = 30s  // From when the valve first reads closed until the flow has to be zero.
 const reading_interval = 1s  // The pause after a reading that shows flow.
 
+// How long a reading says that water is still running: until the next one is due.
+const reading_lifetime = reading_interval + reply_time
+
 pub type Challenge = uuid.Uuid
 pub type Position = open | closing | closed
 
@@ -53,8 +56,9 @@ pub type Shutoff {
   pub readonly last_sequence: Int? = none,  // of the position reports for this command
   pub readonly last_flow: Flow? = none,
   has_closed: Bool = false,
+  measured_at: MonotonicTime = MonotonicTime.distant_past(),  // when last_flow came
   stage_deadline: MonotonicTime,  // when the awaited device is silent, or the pause is over
-  deadline: MonotonicTime,        // when the shutoff fails, however much the devices say
+  deadline: MonotonicTime,  // when the shutoff fails, however much the devices say
 }
   // A zero reading ends it, so water is never said to be running at a flow of zero.
   claim if @last_flow == 0 { @stage is :ended(:confirmed) }
@@ -110,18 +114,23 @@ pub fn Shutoff.apply(edit self, event: Event, now: MonotonicTime, fresh: Challen
     else => @last_sequence == old @last_sequence
   }
 
-  // **Blame.** A failure names the party that we were waiting for.
+  // **Blame.** A failure names the party that we were waiting for, and the limit that ran out
+  // first.
   claim if was is not :ended(_) and @stage is :ended(outcome) {
     match outcome {
       :confirmed => true
       :refused(reason) => event == :valve_replied(old @command, :refuse(reason))
-      :valve_silent | :valve_not_closed =>
-        not is_in_time and was is :commanded | :accepted | :open | :closing
+      :valve_silent => old @stage_deadline <= min(now, old @deadline)
+        and was is :commanded | :accepted | :open | :closing
+      :valve_not_closed => old @deadline <= now
+        and old @deadline < old @stage_deadline
+        and was is :commanded | :accepted | :open | :closing
       :meter_silent => not is_in_time and was is :measuring(_) | :pausing
       :still_flowing(flow) => now >= old @deadline
         and was is :measuring(_) | :pausing
         and flow != 0
         and @last_flow == flow
+        and old @deadline <= @measured_at + 11s
     }
   }
 
@@ -166,7 +175,13 @@ fn Shutoff.timeout(self, now: MonotonicTime) -> Outcome? {
 
   if now < @deadline { return none }
   if not @reads_closed() { return :valve_not_closed }
-  if @last_flow is some(flow) { :still_flowing(flow) } else { :meter_silent }
+
+  // A valve that reopens or reconnects restarts the meter's time, so the last reading may be old.
+  if @last_flow is some(flow) and @deadline <= @measured_at + reading_lifetime {
+    :still_flowing(flow)
+  } else {
+    :meter_silent
+  }
 }
 
 fn Shutoff.wait_in(edit self, take stage: Stage, now: MonotonicTime) {
@@ -226,6 +241,7 @@ fn Shutoff.hear_position(edit self, position: Position, now: MonotonicTime, fres
 
 fn Shutoff.hear_meter(edit self, flow: Flow, now: MonotonicTime) {
   @last_flow = flow
+  @measured_at = now
   @stage = if flow == 0 { :ended(:confirmed) } else { :pausing }
   @stage_deadline = now + reading_interval
 }

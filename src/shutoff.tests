@@ -166,3 +166,35 @@ test "when the thirty seconds are up, a valve that has reopened is at fault, and
   bench.wait(1ms)
   expect bench.outcome() == outcome
 }
+
+test "a meter that has died isn't hidden by a valve that keeps reconnecting" {
+  var bench = with_closed_valve()
+  expect bench.measure(70)
+  for _ in 0..3 {
+    bench.wait(9s)
+    expect bench.apply(:valve_connected)
+    expect bench.reply(:accept) and bench.reply(:position(1, :closed))
+  }
+
+  bench.wait(3s)
+  expect bench.outcome() == :meter_silent
+}
+
+test "water is said to be running only on a reading from the last eleven seconds" {
+  (age, outcome) = each((11s, Outcome.still_flowing(70)), (11_001ms, Outcome.meter_silent))
+  var bench = with_closed_valve()
+  for sequence in 2..4 {
+    expect bench.reply(:position(sequence, :open))
+    bench.wait(9s)
+  }
+
+  expect bench.reply(:position(4, :closed))
+  bench.wait(12s - age)
+  expect bench.measure(70)
+
+  // The valve reopens for a moment, so the meter is never ten seconds late with a reading.
+  bench.wait(6s)
+  expect bench.reply(:position(5, :open)) and bench.reply(:position(6, :closed))
+  bench.wait(age - 6s)
+  expect bench.outcome() == outcome
+}
