@@ -31,6 +31,8 @@
 - A device that isn't connected counts as quiet, and gets its message if it connects in time.
   Connecting gives it no more time, unless it's a valve that had already read closed.
 - A valve that disconnects after it reads closed still counts as closed, unless it reconnects.
+- A position report that comes before `accept` is ignored, but later ones still need a higher
+  sequence.
 - A valve may refuse even after it has accepted.
 - Backward flow, which is negative, counts as running water.
 - A device's new connection replaces its old one.

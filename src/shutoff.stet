@@ -107,9 +107,12 @@ pub fn Shutoff.apply(edit self, event: Event, now: MonotonicTime, fresh: Challen
     }
   }
 
-  // The last report is remembered until a newer one comes, or the valve reconnects.
+  // The newest report is remembered until a newer one comes, or the valve reconnects.
   claim match event {
     :valve_replied(_, :position(sequence, _)) if result => @last_sequence == sequence
+    :valve_replied(echo, :position(sequence, _))
+      if was is :commanded and is_in_time and echo == old @command =>
+        @last_sequence == max(sequence, old @last_sequence else sequence)
     :valve_connected => true
     else => @last_sequence == old @last_sequence
   }
@@ -212,9 +215,11 @@ fn Shutoff.hear_valve(edit self, reply: ValveReply, now: MonotonicTime, fresh: C
     }
     :refuse(reason) => @stage = :ended(:refused(reason))
     :position(sequence, position) => {
-      if @stage is :commanded { return false }
       if @last_sequence is some(last) and sequence <= last { return false }
+
+      // A report that comes too early doesn't count, but it still makes the ones before it old.
       @last_sequence = sequence
+      if @stage is :commanded { return false }
       @hear_position(position, now, fresh)
     }
   }

@@ -63,6 +63,14 @@ test "a position doesn't count before the valve accepts, or with another challen
   expect bench.shutoff.stage is :accepted
 }
 
+test "an old report can't close a valve whose newer one came before it accepted" {
+  var bench = Bench()
+  expect not bench.reply(:position(1, :closed)) and not bench.reply(:position(2, :open))
+  expect bench.reply(:accept)
+  expect not bench.reply(:position(1, :closed))
+  expect bench.reply(:position(3, :closed))
+}
+
 test "a valve may refuse, even after it has accepted" {
   var bench = each(Bench(), with_closed_valve())
   expect bench.reply(:refuse("jammed")) and bench.outcome() == :refused("jammed")
