@@ -6,7 +6,7 @@ import uuid
 import ./protocol { Challenged, FromClient, GoodbyeReason, Rejected, RejectionReason, Started }
 import ./request { Request }
 import ./sessions { Session, Sessions }
-import ./shutoff { Challenge, Event, Shutoff, ValveReply }
+import ./shutoff { Challenge, Event, Step, ValveReply }
 import ./site { Member, Site }
 
 const timer_interval = 100ms
@@ -82,14 +82,8 @@ fn Hub.shut_off(edit self, edit tx: Tx, operator: Session, valve: Str) fails Rej
     fail RejectionReason.already_running
   }
 
-  started = Request {
-    id: random_id(),
-    valve,
-    requested_at: Clock.now(),
-    shutoff: Shutoff(random_id(), Clock.monotonic()),
-    watchers: [operator.id],
-  }
-
+  var started = Request(random_id(), valve, Clock.now(), random_id(), Clock.monotonic())
+  started.watchers.push(operator.id)
   tx.log_after_commit("request {started.id}: {operator.member.name} asks to shut off {valve}")
   @sessions.tell(edit tx, operator.id, :started(Started { valve, request: started.id }))
   @send_command(edit tx, started)
@@ -144,7 +138,7 @@ fn Hub.hear_meter(edit self, edit tx: Tx, meter: Session, echo: Challenge, flow:
 fn Hub.advance(edit self, edit tx: Tx, valve: Str, event: Event) -> Bool {
   before = copy (@requests.get(valve) else return false)
   var after = copy before
-  has_counted = after.shutoff.apply(event, Clock.monotonic(), random_id())
+  has_counted = after.apply(Step { event, now: Clock.monotonic(), fresh: random_id() })
   if after.shutoff.command != before.shutoff.command { @send_command(edit tx, after) }
   if after.shutoff.stage is :measuring(challenge) and after.shutoff.stage != before.shutoff.stage {
     @sessions.tell_device(edit tx, @meters.at(valve), :measure(Challenged { challenge }))

@@ -2,14 +2,61 @@
 import uuid
 import ./protocol { State, Status }
 import ./sessions { SessionId }
-import ./shutoff { Outcome, Shutoff }
+import ./shutoff { Challenge, Event, History, Outcome, Shutoff, Step }
 
-pub data Request {
-  id: uuid.Uuid,  // This isn't a challenge, since operators never see those.
-  valve: Text,
+// The claims hold for every request that the server has, whatever the devices send and in whatever
+// order.
+pub type Request {
+  pub readonly id: uuid.Uuid,  // This isn't a challenge, since operators never see those.
+  pub readonly valve: Text,
   requested_at: Moment,
-  shutoff: Shutoff,
-  watchers: List<SessionId>,
+  pub readonly shutoff: Shutoff,
+  pub readonly history: ProofOnly<History>,  // up to the step that ended the shutoff
+  pub watchers: List<SessionId>,
+}
+  claim if @shutoff.stage is not :ended(_) { @shutoff.follows(@history) }
+
+  // **No false comfort.** A shutoff is confirmed only on evidence that was made for it.
+  claim if @shutoff.stage is :ended(:confirmed) { @history.shows_water_is_off() }
+
+  // **No endless wait.** Nothing that the devices do keeps a shutoff running past 90 seconds, and
+  // by then the timer finds it due.
+  claim if @shutoff.stage is not :ended(_) { @history.is_before(@history.start() + 90s) }
+  claim if @shutoff.stage is not :ended(_) {
+    every now: MonotonicTime { now < @history.start() + 90s or @shutoff.is_due(now) }
+  }
+
+pub fn Request.new(
+  id: uuid.Uuid,
+  valve: Str,
+  requested_at: Moment,
+  command: Challenge,
+  now: MonotonicTime,
+) -> Request {
+  claim result.history == :requested(command, now)
+
+  Request {
+    id,
+    valve,
+    requested_at,
+    shutoff: Shutoff(command, now),
+    history: proof_only(:requested(command, now)),
+    watchers: [],
+  }
+}
+
+// Returns false if the event was ignored.
+pub fn Request.apply(edit self, step: Step) -> Bool {
+  // The history leaves nothing out, and makes nothing up.
+  claim if old @shutoff.stage is :ended(_) {
+    identical(self, old self)
+  } else {
+    @history == :then(old @history, step)
+  }
+
+  if not @shutoff.is_running() { return false }
+  @history = proof_only(:then(@history, step))
+  @shutoff.apply(step.event, step.now, step.fresh)
 }
 
 pub fn Request.status(self) -> Status {
