@@ -54,6 +54,38 @@ spec fn History.reads_closed(self) -> Bool {
   position is :closed and earlier.has_accepted()
 }
 
+// ## What the meter has said
+
+spec data Question { challenge: Challenge, since: MonotonicTime }
+spec data Answer { flow: Flow, at: MonotonicTime }
+
+// The reading that the meter owes. It's asked as the valve closes, and a second after each answer.
+spec fn History.question(self) -> Question? {
+  :then(earlier, step) = self else return none
+  asked_now = Question { challenge: step.fresh, since: step.now }
+  if not @reads_closed() { return none }
+  if not earlier.reads_closed() { return asked_now }
+  if earlier.question() is some(owed) {
+    match step.event {
+      :meter_connected => Question { ..owed, challenge: step.fresh }
+      :meter_replied(echo, _) if echo == owed.challenge => none
+      else => owed
+    }
+  } else {
+    has_paused = earlier.last_answer() is some(answer) and step.now >= answer.at + 1s
+    if step.event is :time_passed and has_paused { asked_now } else { none }
+  }
+}
+
+spec fn History.last_answer(self) -> Answer? {
+  :then(earlier, step) = self else return none
+  if step.event is :meter_replied(echo, flow) and earlier.question()?.challenge == echo {
+    Answer { flow, at: step.now }
+  } else {
+    earlier.last_answer()
+  }
+}
+
 // ## Evidence that the water is off
 
 // The valve read closed when this challenge was made, and has ever since. In that time the meter
@@ -89,6 +121,80 @@ pub spec fn History.is_before(self, time: MonotonicTime) -> Bool {
   step.now < time and earlier.is_before(time)
 }
 
+spec fn History.first_closed_at(self) -> MonotonicTime? {
+  :then(earlier, step) = self else return none
+  earlier.first_closed_at() else if @reads_closed() { step.now } else { none }
+}
+
+// The valve has 60 seconds to close, and then the flow has 30 to stop.
+spec fn History.time_limit(self) -> MonotonicTime {
+  if @first_closed_at() is some(closed) { closed + 30s } else { @start() + 60s }
+}
+
+// When the valve last said something new, or came to owe a reply by reconnecting.
+spec fn History.valve_quiet_since(self) -> MonotonicTime {
+  :then(earlier, step) = self else return @start()
+  restarts = if step.event is :valve_connected {
+    earlier.reads_closed()
+  } else if earlier.has_accepted() {
+    earlier.new_position_in(step.event) is not none
+  } else {
+    @has_accepted()
+  }
+
+  if restarts { step.now } else { earlier.valve_quiet_since() }
+}
+
+spec fn History.is_valve_late(self, time: MonotonicTime) -> Bool {
+  not @reads_closed() and time >= @valve_quiet_since() + 10s
+}
+
+spec fn History.is_meter_late(self, time: MonotonicTime) -> Bool {
+  @question() is some(owed) and time >= owed.since + 10s
+}
+
+pub spec fn History.has_timed_out(self, time: MonotonicTime) -> Bool {
+  time >= @time_limit() or @is_valve_late(time) or @is_meter_late(time)
+}
+
+// ## Outcomes
+
+// Whether the last step is one that ends a shutoff with this outcome.
+pub spec fn History.ends_as(self, outcome: Outcome) -> Bool {
+  :then(before, step) = self else return false
+  limit = before.time_limit()
+  is_in_time = not before.has_timed_out(step.now)
+
+  // A device isn't blamed for its silence after the time limit.
+  was_valve_late = before.is_valve_late(min(step.now, limit))
+  was_meter_late = before.is_meter_late(min(step.now, limit))
+  is_time_up = step.now >= limit and not was_valve_late and not was_meter_late
+  recent_flow: Flow? = if before.last_answer() is some(answer) and limit <= answer.at + 11s {
+    answer.flow
+  } else {
+    none
+  }
+
+  match outcome {
+    :confirmed => is_in_time
+      and before.question() is some(owed)
+      and step.event == :meter_replied(owed.challenge, 0)
+    :refused(reason) => is_in_time and before.reply_in(step.event) == :refuse(reason)
+    :valve_silent => was_valve_late
+    :valve_not_closed => is_time_up and not before.reads_closed()
+    :meter_silent =>
+      was_meter_late or (is_time_up and before.reads_closed() and recent_flow is none)
+    :still_flowing(flow) =>
+      is_time_up and before.reads_closed() and recent_flow == flow and flow != 0
+  }
+}
+
+// No outcome can stand for another.
+pub proof fn outcomes_differ(history: History, a: Outcome, b: Outcome) {
+  require history.ends_as(a), history.ends_as(b)
+  claim a == b
+}
+
 // ## The proof
 
 // What a running shutoff's fields have to do with its history.
@@ -98,5 +204,18 @@ pub spec fn Shutoff.follows(self, history: History) -> Bool {
     and @last_sequence == history.highest_sequence()
     and (@stage is :measuring(_) | :pausing) == history.reads_closed()
     and (if @stage is :measuring(asked) { history.is_open_question(asked) } else { true })
+    and @has_closed == (history.first_closed_at() is not none)
+    and @last_flow == history.last_answer()?.flow
+    and (if history.last_answer() is some(answer) { @measured_at == answer.at } else { true })
+    and match @stage {
+      :measuring(asked) => history.question() is some(owed)
+        and asked == owed.challenge
+        and @stage_deadline == owed.since + 10s
+      :pausing => history.question() is none
+        and history.last_answer() is some(answer)
+        and @stage_deadline == answer.at + 1s
+      else => @stage_deadline == history.valve_quiet_since() + 10s
+    }
+    and @deadline == history.time_limit()
     and @deadline <= history.start() + if @has_closed { 90s } else { 60s }
 }

@@ -19,6 +19,19 @@ pub type Request {
   // **No false comfort.** A shutoff is confirmed only on evidence that was made for it.
   claim if @shutoff.stage is :ended(:confirmed) { @history.shows_water_is_off() }
 
+  // **The true reason.** The outcome is the one that the history shows, and it isn't put off.
+  claim if @shutoff.stage is :ended(outcome) {
+    @history.ends_as(outcome)
+  } else {
+    every outcome: Outcome { not @history.ends_as(outcome) }
+  }
+
+  claim if @shutoff.stage is not :ended(_) {
+    every now: MonotonicTime {
+      if @history.has_timed_out(now) { @shutoff.is_due(now) }
+    }
+  }
+
   // **No endless wait.** Nothing that the devices do keeps a shutoff running past 90 seconds, and
   // by then the timer finds it due.
   claim if @shutoff.stage is not :ended(_) { @history.is_before(@history.start() + 90s) }
