@@ -19,6 +19,18 @@ pub type Hub {
   valves: Table<Text, Text> = Table(),       // by meter
   requests: Table<Text, Request> = Table(),  // each valve's latest
 }
+  claim every valve: Text {
+    if @requests.get(valve) is some(latest) { latest.valve == valve }
+  }
+
+  // **Nothing is made up.** A status shows its valve's request as the change leaves it.
+  claim every method {
+    every Sessions.tell(message: message) returned _ {
+      if message is :status(told) {
+        @requests.get(told.valve) is some(it) and told == it.status()
+      }
+    }
+  }
 
 fn Hub.visit_tables(edit self, edit visitor: Visitor) {
   @sessions.visit_tables(edit visitor)
@@ -87,8 +99,8 @@ fn Hub.shut_off(edit self, edit tx: Tx, operator: Session, valve: Str) fails Rej
   tx.log_after_commit("request {started.id}: {operator.member.name} asks to shut off {valve}")
   @sessions.tell(edit tx, operator.id, :started(Started { valve, request: started.id }))
   @send_command(edit tx, started)
-  @publish(edit tx, started)
   @requests.put(valve, started)
+  @publish(edit tx, valve)
 }
 
 // Shows the valve's latest request, and follows it to its end if it's still running.
@@ -104,7 +116,8 @@ fn Hub.reject(edit self, edit tx: Tx, operator: Session, valve: Str, reason: Rej
   @sessions.tell(edit tx, operator.id, :rejected(Rejected { valve, reason }))
 }
 
-fn Hub.publish(edit self, edit tx: Tx, changed: Request) {
+fn Hub.publish(edit self, edit tx: Tx, valve: Str) {
+  changed = @requests.at(valve)
   status = changed.status()
   for watcher in changed.watchers { @sessions.tell(edit tx, watcher, :status(status)) }
   if status.final {
@@ -144,8 +157,9 @@ fn Hub.advance(edit self, edit tx: Tx, valve: Str, event: Event) -> Bool {
     @sessions.tell_device(edit tx, @meters.at(valve), :measure(Challenged { challenge }))
   }
 
-  if after.status() != before.status() { @publish(edit tx, after) }
+  is_news = after.status() != before.status()
   @requests.put(valve, after)
+  if is_news { @publish(edit tx, valve) }
   has_counted
 }
 

@@ -8,9 +8,13 @@ import settings
 import tasks
 import server/config
 import server/listener
-import ./hub { Shared }
+import ./hub { Hub, Shared }
+import ./sessions { Sessions }
 import ./site { Site }
 import ./talk
+
+// Clients are only sent news by these methods, so nothing goes around the Hub's claims.
+claim never uses Sessions.tell except [Hub.connect, Hub.receive, Hub.advance]
 
 data Options is cli.Cli {
   listen: net.Address,  // where operators and devices connect

@@ -15,6 +15,7 @@ pub type Request {
   pub watchers: List<SessionId>,
 }
   claim if @shutoff.stage is not :ended(_) { @shutoff.follows(@history) }
+  claim if @shutoff.stage is :ended(:still_flowing(flow)) { @shutoff.last_flow == flow }
 
   // **No false comfort.** A shutoff is confirmed only on evidence that was made for it.
   claim if @shutoff.stage is :ended(:confirmed) { @history.shows_water_is_off() }
@@ -72,7 +73,31 @@ pub fn Request.apply(edit self, step: Step) -> Bool {
   @shutoff.apply(step.event, step.now, step.fresh)
 }
 
+// How an operator would take this status to say that its request ended.
+spec fn outcome_in(status: Status) -> Outcome? {
+  match status.state {
+    :commanded | :accepted | :open | :closing | :measuring => none
+    :confirmed => Outcome.confirmed
+    :refused => Outcome.refused(try status.reason)
+    :valve_silent => Outcome.valve_silent
+    :valve_not_closed => Outcome.valve_not_closed
+    :meter_silent => Outcome.meter_silent
+    :still_flowing => Outcome.still_flowing(try status.flow)
+  }
+}
+
 pub fn Request.status(self) -> Status {
+  claim result.valve == @valve and result.request == @id
+  claim if result.state is :confirmed { @history.shows_water_is_off() }
+
+  // A status is final once the shutoff has ended, and only then gives an outcome: the true one.
+  claim result.final == (@shutoff.stage is :ended(_))
+  claim if outcome_in(result) is some(outcome) {
+    result.final and @history.ends_as(outcome)
+  } else {
+    not result.final and result.state is :commanded | :accepted | :open | :closing | :measuring
+  }
+
   Status {
     valve: @valve,
     request: @id,
