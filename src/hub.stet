@@ -1,5 +1,7 @@
 // The state that all connections share, and what each message does to it. A change runs on a draft,
 // so if it fails or panics, the state stays as it was and the other connections carry on.
+part routing
+
 import shared_state { SharedState, Table, Tx, Visitor }
 import tasks
 import uuid
@@ -7,7 +9,7 @@ import ./protocol { Challenged, FromClient, GoodbyeReason, Rejected, RejectionRe
 import ./request { Request }
 import ./sessions { Session, Sessions }
 import ./shutoff { Challenge, Event, Step, ValveReply }
-import ./site { Member, Site }
+import ./site { Member, Role, Site }
 
 const timer_interval = 100ms
 
@@ -15,12 +17,23 @@ pub shared port Shared = SharedState<Hub>
 
 pub type Hub {
   pub sessions: Sessions = Sessions(),
-  meters: Table<Text, Text> = Table(),       // by valve
-  valves: Table<Text, Text> = Table(),       // by meter
+  meters: Table<Text, Text>,                 // by valve
+  valves: Table<Text, Text>,                 // by meter
   requests: Table<Text, Request> = Table(),  // each valve's latest
 }
   claim every valve: Text {
     if @requests.get(valve) is some(latest) { latest.valve == valve }
+  }
+
+  // A meter belongs to one valve, and that never changes.
+  claim every valve: Text {
+    every meter: Text {
+      (@meters.get(valve) == meter) == (@valves.get(meter) == valve)
+    }
+  }
+
+  claim every method {
+    every valve: Text { @meters.get(valve) == (old @meters).get(valve) }
   }
 
   // **Nothing is made up.** A status shows its valve's request as the change leaves it.
@@ -39,20 +52,49 @@ fn Hub.visit_tables(edit self, edit visitor: Visitor) {
   @requests.visit(edit visitor)
 }
 
-pub fn new(site: Site) -> SharedState<Hub> {
-  var hub = Hub {}
-  for pair in site.pairs {
-    hub.meters.put(pair.valve, pair.meter)
-    hub.valves.put(pair.meter, pair.valve)
+pub fn new(site: Site) -> SharedState<Hub> { shared_state.new(Hub(site), Hub.visit_tables) }
+
+fn Hub.new(site: Site) -> Hub {
+  claim every pair in site.pairs { result.meters.get(pair.valve) == pair.meter }
+
+  var meters = Table<Text, Text>(), valves = Table<Text, Text>()
+  for at, pair in site.pairs {
+    invariant every done in site.pairs[..at] { meters.get(done.valve) == done.meter }
+    invariant every later in site.pairs[at..] {
+      not meters.has(later.valve) and not valves.has(later.meter)
+    }
+
+    invariant every valve: Text {
+      every meter: Text { (meters.get(valve) == meter) == (valves.get(meter) == valve) }
+    }
+
+    meters.put(pair.valve, pair.meter)
+    valves.put(pair.meter, pair.valve)
   }
 
-  shared_state.new(hub, Hub.visit_tables)
+  Hub { meters, valves }
 }
 
 // A counter would repeat itself after a restart, and a device could answer ahead of time.
 fn random_id() -> uuid.Uuid { uuid.v4(Random.bytes(16)) }
 
 pub fn Hub.connect(edit self, edit tx: Tx, member: Member) -> Session {
+  claim result.member == member
+
+  // A device's own shutoff hears that it has connected, and no other does.
+  claim every valve: Text {
+    (before, after) = ((old @requests).get(valve), @requests.get(valve))
+    if @speaks_for(member, valve) {
+      has_heard(
+        before,
+        after,
+        if member.role is :valve { :valve_connected } else { :meter_connected },
+      )
+    } else {
+      is_unchanged(before, after)
+    }
+  }
+
   session = @sessions.open(edit tx, member)
   @sessions.tell(edit tx, session.id, :welcome(member))
   match member.role {
@@ -66,6 +108,23 @@ pub fn Hub.connect(edit self, edit tx: Tx, member: Member) -> Session {
 
 pub fn Hub.receive(edit self, edit tx: Tx, session: Session, message: FromClient)
     fails GoodbyeReason {
+  spec role = session.member.role
+  spec is_active = (old @sessions).is_active(session.id)
+
+  // **Who may do what.** A device's reply reaches its own valve's shutoff. An operator's `shut_off`
+  // starts one, unless one is running. Nothing else that a client says affects any request.
+  claim every valve: Text {
+    (before, after) = ((old @requests).get(valve), @requests.get(valve))
+    asks = role is :operator and message is :shut_off(target) and target.valve == valve
+    if is_active and @speaks_for(session.member, valve) and event_in(message, role) is some(event) {
+      succeeds and has_heard(before, after, event)
+    } else if is_active and asks and @meters.has(valve) and not is_running(before) {
+      succeeds and is_new(after, session)
+    } else {
+      is_unchanged(before, after)
+    }
+  }
+
   if not @sessions.is_active(session.id) { return }
   if not message.may_come_from(session.member.role) { fail GoodbyeReason.not_allowed }
   match message {
@@ -149,6 +208,11 @@ fn Hub.hear_meter(edit self, edit tx: Tx, meter: Session, echo: Challenge, flow:
 // Applies an event to a valve's shutoff, and sends each party what's new to it. Returns false if
 // the event was ignored.
 fn Hub.advance(edit self, edit tx: Tx, valve: Str, event: Event) -> Bool {
+  claim has_heard((old @requests).get(valve), @requests.get(valve), event)
+  claim every other: Text {
+    other == valve or identical(@requests.get(other), (old @requests).get(other))
+  }
+
   before = copy (@requests.get(valve) else return false)
   var after = copy before
   has_counted = after.apply(Step { event, now: Clock.monotonic(), fresh: random_id() })

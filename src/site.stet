@@ -14,8 +14,13 @@ pub table Role | code: Int {
 pub data Member { name: Text, role: Role }
 pub data Pair { valve: Text, meter: Text }
 
-// Each valve has one meter of its own, and each meter has one valve.
 pub type Site { pub readonly pairs: List<Pair>, roles: Map<Text, Role> }
+  // Each valve has one meter of its own, and each meter has one valve.
+  claim every j in 0..@pairs.size {
+    every i in 0..j {
+      @pairs[i].valve != @pairs[j].valve and @pairs[i].meter != @pairs[j].meter
+    }
+  }
 
 pub data BadSite { name: Text, problem: Problem }
 
@@ -37,9 +42,16 @@ BadSite is Shown {
 // `meters` gives the meter for each valve. Whatever looks like a slip is refused, since it would
 // otherwise first show when a pipe has burst.
 pub fn Site.new(tokens: config.Tokens, meters: Map<Text, Text>) -> Site {
+  claim if succeeds {
+    result.pairs.size == meters.size
+      and every pair in result.pairs { meters.get(pair.valve) == pair.meter }
+  }
+
   roles = roles_in(tokens)
   var pairs = List<Pair>(), paired = Set<Text>()
   for valve, meter in meters {
+    invariant every pair in pairs { paired.has(pair.meter) and not _rest.has(pair.valve) }
+
     if pairs.size == max_valves { fail BadSite { name: valve, problem: :too_many } }
     if roles.get(valve) != :valve { fail BadSite { name: valve, problem: :not_a_valve } }
     if roles.get(meter) != :meter { fail BadSite { name: meter, problem: :not_a_meter } }

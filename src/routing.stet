@@ -1,0 +1,52 @@
+// The words for the Hub's claims about who may affect which request.
+part of hub
+
+// A device speaks for one valve, and an operator for none.
+spec fn Hub.speaks_for(self, member: Member, valve: Text) -> Bool {
+  match member.role {
+    :operator => false
+    :valve => member.name == valve
+    :meter => @meters.get(valve) == member.name
+  }
+}
+
+// What a message says about a shutoff, if it comes from the right kind of device.
+spec fn event_in(message: FromClient, role: Role) -> Event? {
+  match message {
+    :accept(it) if role is :valve => Event.valve_replied(it.challenge, :accept)
+    :refuse(it) if role is :valve => Event.valve_replied(it.challenge, :refuse(it.reason))
+    :position(it) if role is :valve =>
+      Event.valve_replied(it.challenge, :position(it.sequence, it.position))
+    :reading(it) if role is :meter => Event.meter_replied(it.challenge, it.flow)
+    else => none
+  }
+}
+
+spec fn is_running(request: Request?) -> Bool {
+  request is some(it) and it.shutoff.stage is not :ended(_)
+}
+
+// Only its watchers may differ.
+spec fn is_unchanged(before: Request?, after: Request?) -> Bool {
+  was = before else return after is none
+  after is some(now)
+    and now.id == was.id
+    and now.history == was.history
+    and now.shutoff == was.shutoff
+}
+
+// A running request has taken one step, for this event. Any other is as it was.
+spec fn has_heard(before: Request?, after: Request?, event: Event) -> Bool {
+  if not is_running(before) { return is_unchanged(before, after) }
+  before is some(was)
+    and after is some(now)
+    and now.id == was.id
+    and now.history is :then(earlier, step)
+    and earlier == was.history
+    and step.event == event
+}
+
+// It has no history, so it owes nothing to an earlier request's replies.
+spec fn is_new(request: Request?, operator: Session) -> Bool {
+  request is some(it) and it.history is :requested(_, _) and it.watchers == [operator.id]
+}
