@@ -232,6 +232,9 @@ fn Hub.advance(edit self, edit tx: Tx, valve: Str, event: Event) -> Bool {
 // Ends the shutoffs whose time is up, and asks meters again. A panic here is left to end the
 // server, since operators would otherwise wait for answers that never come.
 pub fn run_timers() {
+  claim before Hub.advance(event: event) { event is :time_passed }
+  claim never uses Request.apply except [Hub.advance]
+
   while tasks.sleep(timer_interval) is :woke {
     now = Clock.monotonic()
     due = shared_state.read(

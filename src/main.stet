@@ -9,12 +9,17 @@ import tasks
 import server/config
 import server/listener
 import ./hub { Hub, Shared }
+import ./request { Request }
 import ./sessions { Sessions }
 import ./site { Site }
 import ./talk
 
-// Clients are only sent news by these methods, so nothing goes around the Hub's claims.
+// Nothing goes around the claims on these functions, to start a request, change one or send news.
+claim never uses Request.new except [Hub.receive]
+claim never uses Request.apply except [Hub.connect, Hub.receive, hub.run_timers]
 claim never uses Sessions.tell except [Hub.connect, Hub.receive, Hub.advance]
+claim never uses Hub.connect except [talk.handle_connection]
+claim never uses Hub.receive except [talk.handle_connection]
 
 data Options is cli.Cli {
   listen: net.Address,  // where operators and devices connect

@@ -89,5 +89,7 @@ fn roles_in(tokens: config.Tokens) -> Map<Text, Role> {
 
 // `name` has to be the owner of one of the site's tokens.
 pub fn Site.member(self, name: Str) -> Member {
+  claim result.name == name
+
   Member { name, role: @roles.get(name) else panic("every token's owner has a role") }
 }

@@ -6,9 +6,9 @@ import server/auth_throttle
 import server/config
 import server/listener
 import ./frames
-import ./hub { Shared }
-import ./protocol { FromClient, GoodbyeReason }
-import ./sessions { Session }
+import ./hub { Hub, Shared }
+import ./protocol { FromClient, FromServer, GoodbyeReason }
+import ./sessions { Session, Sessions }
 import ./site { Member, Site }
 
 pub const options: listener.Options = listener.Options {
@@ -19,12 +19,31 @@ pub const options: listener.Options = listener.Options {
 }
 
 pub fn handle_connection(edit connection: listener.Connection, tokens: config.Tokens, site: Site) {
+  // A client only ever acts as the owner of the token that it signed in with, and on what it sent.
+  claim before Hub.connect(member: member) { is_signed_in(member, site) }
+  claim before Hub.receive(session: session) { is_signed_in(session.member, site) }
+  claim before Hub.receive(message: message) {
+    last take_message returned some(taken) and taken == message
+  }
+
+  // Apart from a goodbye, it's only sent what the Hub left for its session.
+  claim before FromServer.frame(message) {
+    message is :goodbye(_)
+      or any Sessions.take_messages(id: id) returned messages {
+        messages.has(message) and any Hub.connect returned session { session.id == id }
+      }
+  }
+
   {
     name = sign_in(edit connection, tokens)
     converse(edit connection, site.member(name))
   } catch GoodbyeReason(reason) {
     connection.send(protocol.goodbye(reason).frame())
   }
+}
+
+spec fn is_signed_in(member: Member, site: Site) -> Bool {
+  any auth_throttle.verify_token_text returned :valid(name) { member == site.member(name) }
 }
 
 // Returns the client's name.
