@@ -76,7 +76,11 @@ fn Hub.new(site: Site) -> Hub {
 }
 
 // A counter would repeat itself after a restart, and a device could answer ahead of time.
-fn random_id() -> uuid.Uuid { uuid.v4(Random.bytes(16)) }
+fn random_id() -> uuid.Uuid {
+  claim any Random.bytes(count) returned bytes { count == 16 and result == uuid.v4(bytes) }
+
+  uuid.v4(Random.bytes(16))
+}
 
 pub fn Hub.connect(edit self, edit tx: Tx, member: Member) -> Session {
   claim result.member == member
@@ -148,6 +152,8 @@ pub fn Hub.receive(edit self, edit tx: Tx, session: Session, message: FromClient
 
 // A second request can't share one that's running, whose replies are older than it is.
 fn Hub.shut_off(edit self, edit tx: Tx, operator: Session, valve: Str) fails RejectionReason {
+  claim before Request.new(command: command, now: now) { is_drawn_now(command, now) }
+
   if not @meters.has(valve) { fail RejectionReason.unknown_valve }
   if @requests.get(valve) is some(latest) and latest.shutoff.is_running() {
     fail RejectionReason.already_running
@@ -176,6 +182,12 @@ fn Hub.reject(edit self, edit tx: Tx, operator: Session, valve: Str, reason: Rej
 }
 
 fn Hub.publish(edit self, edit tx: Tx, valve: Str) {
+  claim if @requests.get(valve) is some(it) {
+    every watcher in it.watchers {
+      Sessions.tell(id: watcher, message: :status(it.status())) called
+    }
+  }
+
   changed = @requests.at(valve)
   status = changed.status()
   for watcher in changed.watchers { @sessions.tell(edit tx, watcher, :status(status)) }
@@ -211,6 +223,13 @@ fn Hub.advance(edit self, edit tx: Tx, valve: Str, event: Event) -> Bool {
   claim has_heard((old @requests).get(valve), @requests.get(valve), event)
   claim every other: Text {
     other == valve or identical(@requests.get(other), (old @requests).get(other))
+  }
+
+  claim before Request.apply(step: step) { is_drawn_now(step.fresh, step.now) }
+
+  // A shutoff never ends without its watchers being told.
+  claim if is_running((old @requests).get(valve)) and not is_running(@requests.get(valve)) {
+    Hub.publish(valve: valve) called
   }
 
   before = copy (@requests.get(valve) else return false)

@@ -41,6 +41,7 @@ spec fn has_heard(before: Request?, after: Request?, event: Event) -> Bool {
   before is some(was)
     and after is some(now)
     and now.id == was.id
+    and now.watchers == was.watchers
     and now.history is :then(earlier, step)
     and earlier == was.history
     and step.event == event
@@ -49,4 +50,12 @@ spec fn has_heard(before: Request?, after: Request?, event: Event) -> Bool {
 // It has no history, so it owes nothing to an earlier request's replies.
 spec fn is_new(request: Request?, operator: Session) -> Bool {
   request is some(it) and it.history is :requested(_, _) and it.watchers == [operator.id]
+}
+
+// The challenge is the latest to be drawn in this call, and the time is the latest to be read.
+spec fn is_drawn_now(challenge: Challenge, now: MonotonicTime) -> Bool {
+  last random_id returned drawn
+    and drawn == challenge
+    and last Clock.monotonic returned time
+    and time == now
 }
