@@ -7,6 +7,8 @@ import ./clients {
   accept, challenge_in, field, frame, goodbye, hello, ignored, position, reading, receive, refuse,
   send, send_bytes, shut_off, sign_in, sign_in_on, story, token_of, watch,
 }
+import ./lockstep { Action, Lockstep, Reads }
+import ./model { Operator, Pipe }
 
 with scenarios
 
@@ -655,4 +657,78 @@ test "a valve that reopens just as its meter is asked again isn't confirmed" {
     witness.play(:measure(0, is_zero: true))
     expect witness.confirmations == 0
   })
+}
+
+// ## Against a model
+
+type Count = Int where 1 <= it <= 13
+
+// Single actions would seldom keep a shutoff going for long, so the other scenes each make several.
+type Scene =
+  | just(Action)
+  | accepts(Operator, Pipe)
+  | closes(Operator, Pipe)
+  | keeps_reporting(Pipe, Reads, Count)
+  | keeps_flowing(Pipe, Count)
+  | reconnects_closed(Pipe)
+  | idles(Count)
+
+type Scenes = List<Scene> where it.size <= 12
+
+fn actions_in(scene: Scene) -> List<Action> {
+  match scene {
+    :just(action) => [action]
+    :accepts(operator, pipe) => [:shut_off(operator, pipe), :accept(pipe, :newest)]
+    :closes(operator, pipe) =>
+      actions_in(:accepts(operator, pipe)) + [Action.report(pipe, :newest, 1, :closed)]
+    :keeps_reporting(pipe, reads, count) => repeated(:report(pipe, :newest, 1, reads), count)
+    :keeps_flowing(pipe, count) => repeated(:measure(pipe, :newest, 2), count)
+    :reconnects_closed(pipe) => [
+      :connect(:valve(pipe)),
+      :accept(pipe, :newest),
+      :report(pipe, :newest, 1, :closed),
+    ]
+    :idles(count) => List.filled(count, Action.nothing)
+  }
+}
+
+// Takes the action about every five seconds.
+fn repeated(action: Action, count: Count) -> List<Action> {
+  List.filled_by(count * 6, turn => if turn % 6 == 0 { action } else { Action.nothing })
+}
+
+// Plays the scenes until every shutoff has ended, and expects ann to be told these endings.
+fn play_in_lockstep(scenes: [Scene], endings: Str? = none) {
+  with_server(() => {
+    var lockstep = Lockstep()
+    for action in scenes.flat_map(scene => actions_in(scene)) { lockstep.play(action) }
+    while lockstep.is_running() { lockstep.play(:nothing) }
+    if endings is some(expected) { expect lockstep.endings.join(", ") == expected }
+  })
+}
+
+test "each client is told just what the model says, and when" (scenes: Scenes) {
+  play_in_lockstep([Scene.closes(:ann, :riser), :accepts(:bo, :garden)] + scenes)
+}
+
+test "the model and the server agree on each way for a shutoff to end" {
+  closes = Scene.closes(:ann, :riser)
+  reconnects: List<Scene> = [:idles(6), :reconnects_closed(:riser)]
+  stories: List<(List<Scene>, Text)> = [
+    ([closes, :keeps_flowing(:riser, 2), :just(:measure(:riser, :newest, 0))], "confirmed 0!"),
+    ([closes, :just(:refuse(:riser, :newest))], "refused!"),
+    ([:accepts(:ann, :riser)], "valve_silent!"),
+    ([:accepts(:ann, :riser), :keeps_reporting(:riser, :closing, 13)], "valve_not_closed!"),
+    ([closes, :keeps_reporting(:riser, :open, 6)], "valve_not_closed!"),
+    ([closes], "meter_silent!"),
+    ([closes, :keeps_flowing(:riser, 6)], "still_flowing 2!"),
+    (
+      [closes, :keeps_flowing(:riser, 1)] + reconnects[1..] + reconnects + reconnects,
+      "meter_silent 2!",
+    ),
+    ([:closes(:bo, :garden), :just(:watch(:ann, :garden))], "meter_silent!"),
+    ([closes, :just(:restart), closes, :just(:measure(:riser, :older, 0))], "meter_silent!"),
+  ]
+  (scenes, endings) = each(stories)
+  play_in_lockstep(scenes, endings)
 }

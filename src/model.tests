@@ -1,0 +1,222 @@
+// A plain model of the server, written from README.md and NOTES.md. It says exactly what each
+// client should be sent, and shares no code with the server. Times are in milliseconds.
+
+pub type Pipe = riser | garden
+pub type Operator = ann | bo
+pub type Party = operator(Operator) | valve(Pipe) | meter(Pipe)
+
+pub fn Party.name(self) -> Text {
+  match self {
+    :operator(operator) => operator.name
+    :valve(pipe) => pipe.name
+    :meter(pipe) => "{pipe.name}-meter"
+  }
+}
+
+// The model can't know the server's random ids, so it numbers them.
+pub type Id = Int
+
+// `json` has ID in the place of `id`.
+pub data Message { to: Party, json: Text, id: Id? = none }
+
+pub type Said = accept | refuse | position(sequence: Int, reads: Text)
+
+type Run {
+  id: Id,
+  requested_at: Int,
+  watchers: List<Operator>,
+  command: Id,
+  valve_due: Int,
+  limit: Int,
+  state: Text = "commanded",
+  is_final: Bool = false,
+  sequence: Int? = none,
+  has_closed: Bool = false,
+  probe: Id? = none,
+  asked_at: Int = 0,
+  flow: Int? = none,
+  read_at: Int = 0,
+}
+
+pub type Model {
+  pub now: Int = 0,
+  pub sent: List<Message> = [],
+  runs: Map<Pipe, Run> = Map(),
+  ids: Id = 0,
+}
+
+pub fn Model.new() -> Model { Model {} }
+
+// ## What clients do
+
+pub fn Model.shut_off(edit self, operator: Operator, pipe: Pipe) {
+  if @is_running(pipe) { return @reject(operator, pipe, "already_running") }
+  id = @new_id()
+  @runs[pipe] = Run {
+    id,
+    requested_at: @now,
+    watchers: [operator],
+    command: 0,
+    valve_due: @now + 10_000,
+    limit: @now + 60_000,
+  }
+
+  @tell(:operator(operator), "started", "\"valve\":\"{pipe.name}\",\"request\":\"ID\"", id)
+  @command(pipe)
+  @show(operator, pipe)
+}
+
+pub fn Model.watch(edit self, operator: Operator, pipe: Pipe) {
+  if not @runs.has(pipe) { return @reject(operator, pipe, "no_request") }
+  @runs[pipe].watchers.push_unique(operator)
+  @show(operator, pipe)
+}
+
+pub fn Model.valve_says(edit self, pipe: Pipe, echo: Id, said: Said) {
+  @check_limits(pipe)
+  if not @is_running(pipe) or echo != @runs[pipe].command { return @ignore(:valve(pipe), echo) }
+  run = copy @runs[pipe]
+  match said {
+    :refuse => return @end(pipe, "refused")
+    :accept => {
+      if run.state != "commanded" { return @ignore(:valve(pipe), echo) }
+      @enter(pipe, "accepted")
+    }
+    :position(sequence, reads) => {
+      is_old = run.sequence is some(highest) and sequence <= highest
+      if not is_old { @runs[pipe].sequence = sequence }
+      if is_old or run.state == "commanded" { return @ignore(:valve(pipe), echo) }
+      @enter(pipe, if reads == "closed" { "measuring" } else { reads })
+      if reads == "closed" and run.state != "measuring" {
+        if not run.has_closed { @runs[pipe].limit = @now + 30_000 }
+        @runs[pipe].has_closed = true
+        @runs[pipe].asked_at = @now
+        @ask(pipe)
+      }
+    }
+  }
+
+  @runs[pipe].valve_due = @now + 10_000
+}
+
+pub fn Model.meter_says(edit self, pipe: Pipe, echo: Id, flow: Int) {
+  @check_limits(pipe)
+  if not @is_running(pipe) or @runs[pipe].probe != echo { return @ignore(:meter(pipe), echo) }
+  edit run = @runs[pipe]
+  is_news = run.flow != flow
+  (run.flow, run.read_at, run.probe) = (flow, @now, none)
+  if flow == 0 { @end(pipe, "confirmed") } else if is_news { @publish(pipe) }
+}
+
+pub fn Model.connect(edit self, party: Party) {
+  match party {
+    :operator(_) => {}
+    :valve(pipe) => {
+      @check_limits(pipe)
+      if not @is_running(pipe) { return }
+      if @runs[pipe].state == "measuring" { @runs[pipe].valve_due = @now + 10_000 }
+      @command(pipe)
+      @enter(pipe, "commanded")
+    }
+    :meter(pipe) => {
+      @check_limits(pipe)
+      if @is_running(pipe) and @runs[pipe].probe is not none { @ask(pipe) }
+    }
+  }
+}
+
+pub fn Model.disconnect(edit self, party: Party) {
+  for _, edit run in @runs { run.watchers.retain(watcher => party != :operator(watcher)) }
+}
+
+pub fn Model.restart(edit self) { @runs.clear() }
+
+// ## Time
+
+pub fn Model.run_timers(edit self) {
+  for pipe in Pipe.all {
+    @check_limits(pipe)
+    if not @is_running(pipe) { continue }
+    edit run = @runs[pipe]
+    if run.state == "measuring" and run.probe is none and @now >= run.read_at + 1_000 {
+      run.asked_at = @now
+      @ask(pipe)
+    }
+  }
+}
+
+fn Model.check_limits(edit self, pipe: Pipe) {
+  if not @is_running(pipe) { return }
+  run = copy @runs[pipe]
+  time = min(@now, run.limit)
+  if run.state != "measuring" {
+    if time >= run.valve_due { return @end(pipe, "valve_silent") }
+    if time == run.limit { @end(pipe, "valve_not_closed") }
+  } else {
+    if run.probe is not none and time >= run.asked_at + 10_000 { return @end(pipe, "meter_silent") }
+    is_flowing = run.flow is not none and time - run.read_at <= 11_000
+    if time == run.limit {
+      @end(pipe, if is_flowing { "still_flowing" } else { "meter_silent" })
+    }
+  }
+}
+
+// ## What the server does
+
+pub fn Model.is_running(self, pipe: Pipe) -> Bool { @runs.get(pipe)?.is_final == false }
+
+fn Model.new_id(edit self) -> Id {
+  @ids += 1
+  @ids
+}
+
+fn Model.command(edit self, pipe: Pipe) {
+  id = @new_id()
+  edit run = @runs[pipe]
+  (run.command, run.sequence) = (id, none)
+  @tell(:valve(pipe), "close", `"challenge":"ID"`, id)
+}
+
+fn Model.ask(edit self, pipe: Pipe) {
+  id = @new_id()
+  @runs[pipe].probe = id
+  @tell(:meter(pipe), "measure", `"challenge":"ID"`, id)
+}
+
+fn Model.enter(edit self, pipe: Pipe, state: Str) {
+  edit run = @runs[pipe]
+  if run.state == state { return }
+  (run.state, run.probe) = (state, none)
+  @publish(pipe)
+}
+
+fn Model.end(edit self, pipe: Pipe, state: Str) {
+  @runs[pipe].is_final = true
+  @enter(pipe, state)
+}
+
+fn Model.publish(edit self, pipe: Pipe) {
+  for watcher in copy @runs[pipe].watchers { @show(watcher, pipe) }
+}
+
+fn Model.show(edit self, operator: Operator, pipe: Pipe) {
+  run = copy @runs[pipe]
+  var members = "\"valve\":\"{pipe.name}\",\"request\":\"ID\""
+  members.add(",\"requested_at\":\"{Moment.from_ms(run.requested_at)}\"")
+  members.add(",\"state\":\"{run.state}\",\"final\":{run.is_final}")
+  if run.flow is some(flow) { members.add(",\"flow\":{flow}") }
+  if run.state == "refused" { members.add(",\"reason\":\"{pipe.name} is jammed\"") }
+  @tell(:operator(operator), "status", members, run.id)
+}
+
+fn Model.reject(edit self, operator: Operator, pipe: Pipe, reason: Str) {
+  @tell(:operator(operator), "rejected", "\"valve\":\"{pipe.name}\",\"reason\":\"{reason}\"", none)
+}
+
+fn Model.ignore(edit self, device: Party, echo: Id) {
+  @tell(device, "ignored", `"challenge":"ID"`, echo)
+}
+
+fn Model.tell(edit self, to: Party, kind: Str, members: Str, id: Id?) {
+  @sent.push(Message { to, json: "\{\"type\":\"{kind}\",{members}}", id })
+}
