@@ -279,6 +279,24 @@ test "when operators ask at once, the valve gets one command" {
   })
 }
 
+test "no token is sent back or logged, and a refusal doesn't say how near a guess came" {
+  with_server(() => {
+    since = checkpoint()
+    token = token_of("ann")
+    for at, guess in ["ann", token[..token.size - 1], "{token}0", token.upper_ascii()] {
+      expect send("guess {at}", "\{\"type\":\"hello\",\"token\":\"{guess}\"}")
+        == goodbye("bad_token")
+    }
+
+    sign_in(["ann", "riser", "riser-meter"])
+    expect send("riser-meter", reading(close_riser(command_riser()), "0")) == []
+    expect send("riser", hello("ann")) == goodbye("not_allowed")
+    expect since.was_logged("ann asks to shut off riser")
+    expect since.was_logged("riser ended as confirmed")
+    expect not since.was_logged(token[4..token.size - 1])
+  })
+}
+
 // ## Time
 
 test "the operator is told after ten seconds that a valve is quiet" {
