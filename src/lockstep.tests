@@ -172,6 +172,9 @@ fn Lockstep.compare(edit self, messages: [Text], expected: [Message]) {
       expect not @uuids.values().has(uuid)
       @uuids[number] = uuid
       if to is not :operator(_) { @challenges.get_or_insert(to, []).push(number) }
+
+      // A valve numbers each command's reports anew.
+      if to is :valve(pipe) { @sequences[pipe] = 0 }
     }
 
     var exact = json.replace("ID", @uuids[id else 0])

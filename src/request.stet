@@ -2,7 +2,7 @@
 import uuid
 import ./protocol { State, Status }
 import ./sessions { SessionId }
-import ./shutoff { Challenge, Event, History, Outcome, Shutoff, Step }
+import ./shutoff { Challenge, History, Outcome, Shutoff, Step }
 
 // The claims hold for every request that the server has, whatever the devices send and in whatever
 // order.

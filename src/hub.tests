@@ -1,0 +1,17 @@
+// A scene can't time a message to arrive between a session's replacement and its goodbye.
+test "a valve's old session says nothing once a new one has replaced it" {
+  var meters = Table<Text, Text>(), valves = Table<Text, Text>()
+  meters.put("riser", "riser-meter")
+  valves.put("riser-meter", "riser")
+  var hub = Hub { meters, valves }, tx = Tx.for_test()
+  ann = hub.connect(edit tx, Member { name: "ann", role: :operator })
+  replaced = hub.connect(edit tx, Member { name: "riser", role: :valve })
+  current = hub.connect(edit tx, Member { name: "riser", role: :valve })
+  hub.receive(edit tx, ann, :shut_off(protocol.Target { valve: "riser" }))
+
+  accept = FromClient.accept(Challenged { challenge: hub.requests.at("riser").shutoff.command })
+  hub.receive(edit tx, replaced, accept)
+  expect hub.requests.at("riser").status().state is :commanded
+  hub.receive(edit tx, current, accept)
+  expect hub.requests.at("riser").status().state is :accepted
+}
