@@ -65,21 +65,49 @@ challenge, which voids its old one, and a valve then starts again from `accept`.
 
 ## What's proved
 
-These are about the rules of one shutoff (src/shutoff.stet and src/history.stet), for any events in
-any order:
-- It's confirmed only by a zero reading whose challenge was made after the valve reported closed, in
-  answer to its latest command. Such a reading does confirm it, if it's in time and that challenge
-  still stands. A newer report that the valve isn't closed withdraws the challenge.
-- A reply with any other challenge never confirms it. While a device still has time to answer, such
-  a reply changes nothing at all, and nor does a position report that's no newer than the last.
-- It's over by the first event or timer that comes 90 seconds after the request, and its outcome
-  never changes.
-- A timeout blames only the device that it was waiting for, and running water is never reported with
-  a flow of zero.
-- These rules never panic.
+**Of every request that the server holds** (src/request.stet, in the words of src/history.stet), for
+any events in any order:
+- It's confirmed only by a zero reading, the first to answer its challenge. From the making of that
+  challenge until the reading, the valve's newest report for its latest command said closed, and
+  neither device reconnected.
+- It ends with just the outcome that the table above gives for what happened, and no outcome can
+  stand for another. That covers the 10, 30 and 60 second limits, and that `still_flowing` rests on a
+  reading from the last 11 of the 30 seconds that wasn't zero. A timely zero does confirm it, and a
+  timely refusal does end it.
+- It's over by the first event or timer that comes after a limit has run out, and so by the first
+  that comes 90 seconds after the request. Its outcome never changes.
+- While a device still has time to answer, a reply with any other challenge changes nothing at all,
+  and nor does a position report that's no newer than the last.
+- The rules of a shutoff (src/shutoff.stet) never panic.
 
-The rest is only tested: the frames and messages, signing in and roles, the pairing, that each
-message reaches the right party, that a status shows the shutoff as it is, that the timers run, the
-10, 30 and 60 second limits, reconnections and restarts, and 10,000 shutoffs at once. That no
-challenge is used twice rests on 122 random bits. The server can't tell if a device lies, or answers
-a new challenge with an old measurement.
+**Of the server around them** (src/hub.stet, src/talk.stet and src/site.stet):
+- A client acts only under the name that the token check gave for it.
+- A device's replies reach its own valve's shutoff and no other, as does the news that it has
+  connected. Each meter belongs to the one valve that the pairs file gives it.
+- Only an operator's `shut_off` starts a request, and it does start one if that valve is known and
+  has none running. The new request remembers nothing of the last.
+- Each status that's queued for a client names a valve's latest request. It's final only once that
+  has ended, and then gives its true outcome, so it says `confirmed` only on the evidence above.
+- When a request ends, its status is handed to the outbox of each of its watchers.
+- Each challenge is newly drawn from the random source.
+
+**Where the proofs stop.** They start from a parsed message and a checked token, and stop at a
+client's outbox. They're about calls that return: a panic elsewhere drops its change and ends that
+connection, or the server if it's in the timer. That no challenge is used twice rests on 122 random
+bits. The server can't tell if a device lies, or answers a new challenge with an old measurement.
+
+## What's only tested
+
+- The frames and their JSON, reading the two files, and which name and role a token has.
+- That the timers run, and that each challenge is sent, and to the right device.
+- Who counts as a watcher, the states before the final one, and that outboxes deliver in order to
+  the right connection.
+- Replaced connections, restarts, and 10,000 shutoffs at once.
+- That no token is sent back or logged.
+
+Besides examples, two tests play generated events against the whole server. One knows only what
+would be false comfort. The other (src/lockstep.tests) has two operators and two pairs, with
+refusals, watchers, disconnections and restarts. In each turn of 0.9 s, it compares every message
+with what a plain model says (src/model.tests).
+
+The size of a frame that the server sends is checked at run time.
