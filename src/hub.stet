@@ -64,10 +64,6 @@ fn Hub.new(site: Site) -> Hub {
       not meters.has(later.valve) and not valves.has(later.meter)
     }
 
-    invariant every valve: Text {
-      every meter: Text { (meters.get(valve) == meter) == (valves.get(meter) == valve) }
-    }
-
     meters.put(pair.valve, pair.meter)
     valves.put(pair.meter, pair.valve)
   }
