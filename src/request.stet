@@ -68,6 +68,8 @@ pub fn Request.apply(edit self, step: Step) -> Bool {
     @history == :then(old @history, step)
   }
 
+  claim if (old @history).has_timed_out(step.now) { @shutoff.stage is :ended(_) }
+
   if not @shutoff.is_running() { return false }
   @history = proof_only(:then(@history, step))
   @shutoff.apply(step.event, step.now, step.fresh)
