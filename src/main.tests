@@ -364,6 +364,26 @@ test "the operator is told that water keeps running" {
   })
 }
 
+test "a meter has its ten seconds, even if the valve closes again at the last moment" {
+  with_riser(() => {
+    command = command_riser()
+    _ = close_riser(command)
+    for sequence in 2..6 {
+      expect send("riser", position(command, sequence, "open")) == []
+      wait(7s)
+    }
+
+    expect send("riser", position(command, 6, "closed")) == []
+    probe = challenge_in(receive("riser-meter"), "measure")
+    wait(9s)
+    expect story(receive("ann")) == "open, measuring"
+
+    (flow, ending) = each(("0", "confirmed 0!"), ("900", "measuring 900, still_flowing 900!"))
+    expect send("riser-meter", reading(probe, flow)) == []
+    expect story(receive("ann")) == ending
+  })
+}
+
 test "changing the date neither ends a shutoff nor extends it" {
   with_riser(() => {
     _ = command_riser()
