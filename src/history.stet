@@ -157,6 +157,19 @@ pub spec fn History.has_timed_out(self, time: MonotonicTime) -> Bool {
   time >= @time_limit() or @is_valve_late(time) or @is_meter_late(time)
 }
 
+// At the last step, the valve had owed a reply for 10 seconds.
+pub spec fn History.shows_valve_is_quiet(self) -> Bool {
+  self is :then(before, step) and before.is_valve_late(step.now)
+}
+
+// At the last step, a reading had been due for 10 seconds. One is due once it's asked for, or a
+// second after the last.
+pub spec fn History.shows_meter_is_quiet(self) -> Bool {
+  :then(before, step) = self else return false
+  if before.question() is not none { return before.is_meter_late(step.now) }
+  before.reads_closed() and before.last_answer() is some(answer) and step.now >= answer.at + 11s
+}
+
 // ## Outcomes
 
 // Whether the last step is one that ends a shutoff with this outcome.

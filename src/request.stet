@@ -20,6 +20,10 @@ pub type Request {
   // **No false comfort.** A shutoff is confirmed only on evidence that was made for it.
   claim if @shutoff.stage is :ended(:confirmed) { @history.shows_water_is_off() }
 
+  // **No false blame.** A device is called silent only once it has had all of its time to answer.
+  claim if @shutoff.stage is :ended(:valve_silent) { @history.shows_valve_is_quiet() }
+  claim if @shutoff.stage is :ended(:meter_silent) { @history.shows_meter_is_quiet() }
+
   // **The true reason.** The outcome is the one that the history shows, and it isn't put off.
   claim if @shutoff.stage is :ended(outcome) {
     @history.ends_as(outcome)
