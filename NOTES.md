@@ -8,16 +8,14 @@
   is saved. After a restart the operator asks again, and earlier replies count for nothing.
 - **Should a valve that comes back after it was reported silent still be closed?** We say no. The
   operator has been told that the shutoff failed, and decides whether to ask again.
-- **What failed, if a valve reopens and only closes again just before the 30 s are up?** With no
-  reading from the last 11 s we say that the meter went quiet, though it may have had only a moment
-  to answer. Giving it its full 10 s would put some answers off past 90 s.
 
 ## Rules that must always hold
 1. I'm never told that the water is off unless the valve reads closed, and its own meter shows zero
    flow in a reading taken after that.
 2. An old or repeated reply never confirms my request, even after a reconnection or a restart.
 3. I always get an answer in good time, and if the shutoff failed it says why: the water kept
-   running, the valve refused or didn't close, the valve went quiet or the meter went quiet.
+   running, the valve refused or didn't close, the valve went quiet or the meter went quiet. A
+   device is never called quiet before it has had its time to answer.
 4. Once I've been told how a request ended, that never changes.
 5. Only an operator can shut off my water, and no device can speak for another.
 

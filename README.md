@@ -2,7 +2,7 @@
 
 A TCP server for shutting off water from afar. An operator asks, the server commands the valve, and
 the shutoff is confirmed only once the valve reads closed and a separate meter then shows zero flow.
-Otherwise the operator is told what went wrong, within about 90 seconds at most.
+Otherwise the operator is told what went wrong, within about 100 seconds at most.
 
 ## Running it
 
@@ -57,7 +57,11 @@ meter has answered, and `reason` if the valve refused. The state goes through `c
 | `refused` | The valve refused. |
 | `valve_not_closed` | The valve didn't read closed within 60 s of the request, or no longer did when the 30 s were up. |
 | `valve_silent` | The valve owed a reply for 10 s. It has to report at least that often until it's closed. |
-| `meter_silent` | The meter owed a reading for 10 s, or had given none in the last 11 s when the 30 s were up. |
+| `meter_silent` | The meter owed a reading for 10 s. |
+
+If the 30 s are up with the valve closed but no reading from the last 11 s, the meter still has the
+rest of its 10 s, and its answer decides. A valve that reopens or reconnects in that time ends the
+shutoff as `valve_not_closed`.
 
 A challenge is a random UUID. The meter gets its own, only once the valve reads closed, and a new
 one a second after each reading that shows flow. A device that connects during a shutoff gets a new
@@ -70,12 +74,14 @@ any events in any order:
 - It's confirmed only by a zero reading, the first to answer its challenge. From the making of that
   challenge until the reading, the valve's newest report for its latest command said closed, and
   neither device reconnected.
-- It ends with just the outcome that the table above gives for what happened, and no outcome can
-  stand for another. That covers the 10, 30 and 60 second limits, and that `still_flowing` rests on a
-  reading from the last 11 of the 30 seconds that wasn't zero. A timely zero does confirm it, and a
+- It ends with just the outcome that's given above for what happened, and no outcome can stand for
+  another. That covers the 10, 30 and 60 second limits, and that `still_flowing` rests on a reading
+  that wasn't zero, from the last 11 of the 30 seconds or later. A timely zero does confirm it, and a
   timely refusal does end it.
+- No device is called silent until a reply has been due from it for 10 seconds. A reading counts as
+  due a second after the last one, even if the timer hasn't yet asked for it.
 - It's over by the first event or timer that comes after a limit has run out, and so by the first
-  that comes 90 seconds after the request. Its outcome never changes.
+  that comes 100 seconds after the request. Its outcome never changes.
 - While a device still has time to answer, a reply with any other challenge changes nothing at all,
   and nor does a position report that's no newer than the last.
 - The rules of a shutoff (src/shutoff.stet) never panic.

@@ -153,8 +153,21 @@ spec fn History.is_meter_late(self, time: MonotonicTime) -> Bool {
   @question() is some(owed) and time >= owed.since + 10s
 }
 
+// The last reading, if it came no more than 11 seconds before the time limit.
+spec fn History.recent_flow(self) -> Flow? {
+  answer = try @last_answer()
+  if @time_limit() <= answer.at + 11s { answer.flow } else { none }
+}
+
+// The time limit waits for a reading that's owed, if there's no recent one.
+spec fn History.awaits_reading(self) -> Bool { @question() is not none and @recent_flow() is none }
+
+spec fn History.is_time_up(self, time: MonotonicTime) -> Bool {
+  time >= @time_limit() and not @awaits_reading()
+}
+
 pub spec fn History.has_timed_out(self, time: MonotonicTime) -> Bool {
-  time >= @time_limit() or @is_valve_late(time) or @is_meter_late(time)
+  @is_time_up(time) or @is_valve_late(time) or @is_meter_late(time)
 }
 
 // At the last step, the valve had owed a reply for 10 seconds.
@@ -175,18 +188,14 @@ pub spec fn History.shows_meter_is_quiet(self) -> Bool {
 // Whether the last step is one that ends a shutoff with this outcome.
 pub spec fn History.ends_as(self, outcome: Outcome) -> Bool {
   :then(before, step) = self else return false
-  limit = before.time_limit()
   is_in_time = not before.has_timed_out(step.now)
 
-  // A device isn't blamed for its silence after the time limit.
-  was_valve_late = before.is_valve_late(min(step.now, limit))
-  was_meter_late = before.is_meter_late(min(step.now, limit))
-  is_time_up = step.now >= limit and not was_valve_late and not was_meter_late
-  recent_flow: Flow? = if before.last_answer() is some(answer) and limit <= answer.at + 11s {
-    answer.flow
-  } else {
-    none
-  }
+  // A device isn't blamed for its silence after the time is up.
+  until = if before.is_time_up(step.now) { before.time_limit() } else { step.now }
+  was_valve_late = before.is_valve_late(until)
+  was_meter_late = before.is_meter_late(until)
+  is_time_up = before.is_time_up(step.now) and not was_valve_late and not was_meter_late
+  recent_flow = before.recent_flow()
 
   match outcome {
     :confirmed => is_in_time
@@ -224,6 +233,7 @@ pub spec fn Shutoff.follows(self, history: History) -> Bool {
       :measuring(asked) => history.question() is some(owed)
         and asked == owed.challenge
         and @stage_deadline == owed.since + 10s
+        and owed.since < @deadline
       :pausing => history.question() is none
         and history.last_answer() is some(answer)
         and @stage_deadline == answer.at + 1s

@@ -752,6 +752,12 @@ test "each client is told just what the model says, and when" (scenes: Scenes) {
 test "the model and the server agree on each way for a shutoff to end" {
   closes = Scene.closes(:ann, :riser)
   reconnects: List<Scene> = [:idles(6), :reconnects_closed(:riser)]
+  closes_late: List<Scene> = [
+    closes,
+    :keeps_reporting(:riser, :open, 5),
+    :reconnects_closed(:riser),
+    :idles(4),
+  ]
   stories: List<(List<Scene>, Text)> = [
     ([closes, :keeps_flowing(:riser, 2), :just(:measure(:riser, :newest, 0))], "confirmed 0!"),
     ([closes, :just(:refuse(:riser, :newest))], "refused!"),
@@ -764,6 +770,9 @@ test "the model and the server agree on each way for a shutoff to end" {
       [closes, :keeps_flowing(:riser, 1)] + reconnects[1..] + reconnects + reconnects,
       "meter_silent 2!",
     ),
+    (closes_late + [Scene.just(:measure(:riser, :newest, 0))], "confirmed 0!"),
+    (closes_late + [Scene.just(:measure(:riser, :newest, 2))], "still_flowing 2!"),
+    (closes_late + reconnects[1..], "valve_not_closed!"),
     ([:closes(:bo, :garden), :just(:watch(:ann, :garden))], "meter_silent!"),
     ([closes, :just(:restart), closes, :just(:measure(:riser, :older, 0))], "meter_silent!"),
   ]

@@ -153,11 +153,10 @@ fn Model.check_limits(edit self, pipe: Pipe) {
     if time >= run.valve_due { return @end(pipe, "valve_silent") }
     if time == run.limit { @end(pipe, "valve_not_closed") }
   } else {
-    if run.probe is not none and time >= run.asked_at + 10_000 { return @end(pipe, "meter_silent") }
-    is_flowing = run.flow is not none and time - run.read_at <= 11_000
-    if time == run.limit {
-      @end(pipe, if is_flowing { "still_flowing" } else { "meter_silent" })
-    }
+    is_flowing = run.flow is not none and run.limit - run.read_at <= 11_000
+    quiet_for = (if is_flowing { time } else { @now }) - run.asked_at
+    if run.probe is not none and quiet_for >= 10_000 { return @end(pipe, "meter_silent") }
+    if time == run.limit and is_flowing { @end(pipe, "still_flowing") }
   }
 }
 

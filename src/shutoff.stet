@@ -58,7 +58,7 @@ pub type Shutoff {
   has_closed: Bool = false,
   measured_at: MonotonicTime = MonotonicTime.distant_past(),  // when last_flow came
   stage_deadline: MonotonicTime,  // when the awaited device is silent, or the pause is over
-  deadline: MonotonicTime,  // when the shutoff fails, however much the devices say
+  deadline: MonotonicTime,  // when the closing or the draining time is up
 }
   // A zero reading ends it, so water is never said to be running at a flow of zero.
   claim if @last_flow == 0 { @stage is :ended(:confirmed) }
@@ -71,13 +71,13 @@ pub fn Shutoff.is_running(self) -> Bool { @stage is not :ended(_) }
 
 // Whether the shutoff has something to do on :time_passed.
 pub fn Shutoff.is_due(self, now: MonotonicTime) -> Bool {
-  @is_running() and now >= min(@stage_deadline, @deadline)
+  @is_running() and now >= min(@stage_deadline, @time_limit())
 }
 
 // Returns false if the event was ignored. `fresh` has to be a challenge that has never been used.
 pub fn Shutoff.apply(edit self, event: Event, now: MonotonicTime, fresh: Challenge) -> Bool {
   spec was = old @stage
-  spec is_in_time = now < old @deadline and now < old @stage_deadline
+  spec is_in_time = now < (old self).time_limit() and now < old @stage_deadline
 
   // **Confirming.** It takes a timely zero that echoes the meter's challenge, and that's enough.
   claim if was is not :ended(_) {
@@ -170,21 +170,28 @@ pub fn Shutoff.apply(edit self, event: Event, now: MonotonicTime, fresh: Challen
 
 fn Shutoff.reads_closed(self) -> Bool { @stage is :measuring(_) | :pausing }
 
-// If both deadlines have passed, the earlier one decides.
+// The last reading, if it still says that water is running at the deadline. A valve that reopens or
+// reconnects restarts the meter's time, so it may be too old.
+fn Shutoff.recent_flow(self) -> Flow? {
+  if @deadline <= @measured_at + reading_lifetime { @last_flow } else { none }
+}
+
+// When the shutoff fails, however much the devices say. With no recent reading to go by, the one
+// that the meter owes will decide, so it has the rest of its time to give it.
+fn Shutoff.time_limit(self) -> MonotonicTime {
+  is_undecided = @stage is :measuring(_) and @recent_flow() is none
+  if is_undecided { max(@deadline, @stage_deadline) } else { @deadline }
+}
+
+// If both limits have passed, the earlier one decides.
 fn Shutoff.timeout(self, now: MonotonicTime) -> Outcome? {
-  if @stage is not :pausing and @stage_deadline <= min(now, @deadline) {
+  if @stage is not :pausing and @stage_deadline <= min(now, @time_limit()) {
     return if @reads_closed() { :meter_silent } else { :valve_silent }
   }
 
-  if now < @deadline { return none }
+  if now < @time_limit() { return none }
   if not @reads_closed() { return :valve_not_closed }
-
-  // A valve that reopens or reconnects restarts the meter's time, so the last reading may be old.
-  if @last_flow is some(flow) and @deadline <= @measured_at + reading_lifetime {
-    :still_flowing(flow)
-  } else {
-    :meter_silent
-  }
+  if @recent_flow() is some(flow) { :still_flowing(flow) } else { :meter_silent }
 }
 
 fn Shutoff.wait_in(edit self, take stage: Stage, now: MonotonicTime) {

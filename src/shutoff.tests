@@ -159,20 +159,38 @@ test "a valve that keeps reconnecting and closing can't put off the outcome" {
   expect bench.outcome() == :still_flowing(70)
 }
 
-test "when the thirty seconds are up, a valve that has reopened is at fault, and else the meter" {
+// 27 of the 30 seconds have passed, with no reading.
+fn with_reopened_valve() -> Bench {
   var bench = with_closed_valve()
-  (last_position, outcome) =
-    each((Position.open, Outcome.valve_not_closed), (Position.closed, Outcome.meter_silent))
   for sequence in 2..5 {
     expect bench.reply(:position(sequence, :open))
     bench.wait(9s)
   }
 
+  bench
+}
+
+test "a valve that has reopened has until the thirty seconds are up, and then the meter has ten" {
+  var bench = with_reopened_valve()
+  (last_position, time, outcome) = each(
+    (Position.open, 3s, Outcome.valve_not_closed),
+    (Position.closed, 10s, Outcome.meter_silent),
+  )
   expect bench.reply(:position(5, last_position))
-  bench.wait(2_999ms)
+  bench.wait(time - 1ms)
   expect bench.outcome() is none
   bench.wait(1ms)
   expect bench.outcome() == outcome
+}
+
+test "after the thirty seconds, a valve that reopens or reconnects gets no other try" {
+  var bench = with_reopened_valve()
+  expect bench.reply(:position(5, :closed))
+  bench.wait(3s)
+  probe = bench.probe()
+  reopens = Event.valve_replied(bench.shutoff.command, :position(6, :open))
+  expect bench.apply(each(reopens, Event.valve_connected))
+  expect not bench.apply(:meter_replied(probe, 0)) and bench.outcome() == :valve_not_closed
 }
 
 test "a meter that has died isn't hidden by a valve that keeps reconnecting" {
@@ -184,12 +202,12 @@ test "a meter that has died isn't hidden by a valve that keeps reconnecting" {
     expect bench.reply(:accept) and bench.reply(:position(1, :closed))
   }
 
-  bench.wait(3s)
+  bench.wait(10s)
   expect bench.outcome() == :meter_silent
 }
 
 test "water is said to be running only on a reading from the last eleven seconds" {
-  (age, outcome) = each((11s, Outcome.still_flowing(70)), (11_001ms, Outcome.meter_silent))
+  age = each(11s, 11_001ms)
   var bench = with_closed_valve()
   for sequence in 2..4 {
     expect bench.reply(:position(sequence, :open))
@@ -204,5 +222,11 @@ test "water is said to be running only on a reading from the last eleven seconds
   bench.wait(6s)
   expect bench.reply(:position(5, :open)) and bench.reply(:position(6, :closed))
   bench.wait(age - 6s)
-  expect bench.outcome() == outcome
+  if age == 11s {
+    expect bench.outcome() == :still_flowing(70)
+  } else {
+    expect bench.outcome() is none
+    bench.wait(16s - age)
+    expect bench.outcome() == :meter_silent
+  }
 }
