@@ -1,7 +1,8 @@
 // These tests run the real main on a simulated network and clock.
 import tasks
 import server/scenarios {
-  checkpoint, close, kill, move_clock, run_command, send_sigterm, start, wait, write_file,
+  checkpoint, close, kill, move_clock, run_command, send_sigterm, start, wait, write_bytes_until,
+  write_file,
 }
 import ./clients {
   accept, challenge_in, field, frame, goodbye, hello, ignored, position, reading, receive, refuse,
@@ -556,6 +557,21 @@ test "an operator who starts to watch as a shutoff ends is told its outcome once
       ),
     )
     expect story(seen + receive("bo")) is "measuring, confirmed 0!" | "confirmed 0!"
+  })
+}
+
+test "a valve that chatters doesn't keep its operator from shutting off another" {
+  with_riser(() => {
+    sign_in(["garden"])
+    command = command_riser()
+    expect send("riser", accept(command)) == []
+    reports =
+      List.filled_by(2_000, i => position(command, i, if i % 2 == 0 { "open" } else { "closing" }))
+    expect send_bytes("riser", reports.flat_map(report => frame(report))) == []
+
+    // Ann is on a slow link, and asks without waiting to catch up.
+    _ = write_bytes_until("ann", frame(shut_off("garden")), 0s, _ => true)
+    _ = challenge_in(receive("garden"), "close")
   })
 }
 
