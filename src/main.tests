@@ -575,6 +575,53 @@ test "a valve that chatters doesn't keep its operator from shutting off another"
   })
 }
 
+type Chatter = flickers(Reads, Reads, Count) | reconnects(Count) | rests
+type Chatters = List<Chatter> where it.size <= 6
+
+test "whatever a valve does, its watchers get few statuses, and the latest within a second" (
+  chatters: Chatters,
+) {
+  with_riser(() => {
+    sign_in(["bo"])
+    began = checkpoint().at
+    var command = command_riser(), sequence = 0
+    var heard = send("riser", accept(command)) + receive("ann")
+    for chatter in chatters {
+      match chatter {
+        :flickers(one, other, count) => {
+          var reports = List<u8>()
+          for i in 0..count * 5 {
+            sequence += 1
+            reports += frame(
+              position(command, sequence, (if i % 2 == 0 { one } else { other }).name)
+            )
+          }
+
+          _ = send_bytes("riser", reports)
+        }
+        :reconnects(count) => for _ in 0..count {
+          close("riser")
+          for message in sign_in_on("riser", "riser") { command = field(message, "challenge") }
+          _ = send("riser", accept(command))
+        }
+        :rests => wait(1s)
+      }
+
+      heard += receive("ann")
+      steps = heard.count(status => not story([status]).ends_with("!"))
+      expect steps <= 20 + (checkpoint().at - began) / 1_000
+    }
+
+    wait(1s)
+    latest = send("bo", watch("riser"))[0]
+    heard += receive("ann")
+    expect heard.last() == latest or story(heard).ends_with("!")
+
+    _ = send("riser", refuse(command, "jammed"))
+    expect story(heard + receive("ann")).ends_with("!")
+  })
+}
+
 // ## Any order of events
 
 type Age = Int where 0 <= it <= 2  // 0 is the newest challenge that the device has had.
