@@ -18,6 +18,7 @@
    device is never called quiet before it has had its time to answer.
 4. Once I've been told how a request ended, that never changes.
 5. Only an operator can shut off my water, and no device can speak for another.
+6. However much one valve says, its news doesn't crowd out my other shutoffs.
 
 ## Other rules
 - Any operator may shut off or watch any valve, and may have several connections at once.

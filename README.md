@@ -48,7 +48,8 @@ names the message. Every field below is required, and no others are allowed.
 
 A `status` has `valve`, `request`, `requested_at`, `state` and `final`. It also has `flow` once the
 meter has answered, and `reason` if the valve refused. The state goes through `commanded`,
-`accepted`, any `open` or `closing`, and `measuring`, and the final one is among these:
+`accepted`, any `open` or `closing`, and `measuring`. If it changes more than 20 times in a burst,
+watchers get only the latest, once a second. The final one is sent at once, and is among these:
 
 | State | Meaning |
 |-|-|
@@ -107,8 +108,8 @@ bits. The server can't tell if a device lies, or answers a new challenge with an
 
 - The frames and their JSON, reading the two files, and which name and role a token has.
 - That the timers run, and that each challenge is sent, and to the right device.
-- Who counts as a watcher, the states before the final one, and that outboxes deliver in order to
-  the right connection.
+- Who counts as a watcher, the states before the final one and their pace, and that outboxes deliver
+  in order to the right connection.
 - Replaced connections, restarts, and 10,000 shutoffs at once.
 - That no token is sent back or logged.
 

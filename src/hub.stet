@@ -230,32 +230,32 @@ fn Hub.advance(edit self, edit tx: Tx, valve: Str, event: Event) -> Bool {
 
   before = copy (@requests.get(valve) else return false)
   var after = copy before
-  has_counted = after.apply(Step { event, now: Clock.monotonic(), fresh: random_id() })
+  now = Clock.monotonic()
+  has_counted = after.apply(Step { event, now, fresh: random_id() })
   if after.shutoff.command != before.shutoff.command { @send_command(edit tx, after) }
   if after.shutoff.stage is :measuring(challenge) and after.shutoff.stage != before.shutoff.stage {
     @sessions.tell_device(edit tx, @meters.at(valve), :measure(Challenged { challenge }))
   }
 
+  // Progress may have to wait its turn, but an outcome never does.
   is_news = after.status() != before.status()
+  is_told = if after.shutoff.is_running() { after.pace.take_turn(is_news, now) } else { is_news }
   @requests.put(valve, after)
-  if is_news { @publish(edit tx, valve) }
+  if is_told { @publish(edit tx, valve) }
   has_counted
 }
 
 // ## Time
 
-// Ends the shutoffs whose time is up, and asks meters again. A panic here is left to end the
-// server, since operators would otherwise wait for answers that never come.
+// Ends the shutoffs whose time is up, asks meters again, and sends news that had to wait. A panic
+// here is left to end the server, since operators would otherwise wait for answers that never come.
 pub fn run_timers() {
   claim before Hub.advance(event: event) { event is :time_passed }
   claim never uses Request.apply except [Hub.advance]
 
   while tasks.sleep(timer_interval) is :woke {
     now = Clock.monotonic()
-    due = shared_state.read(
-      Shared,
-      hub => hub.requests.keys_where((_, it) => it.shutoff.is_due(now)),
-    )
+    due = shared_state.read(Shared, hub => hub.requests.keys_where((_, it) => it.is_due(now)))
     for valve in due {
       _ = shared_state.change(Shared, (hub, tx) => hub.advance(edit tx, valve, :time_passed))
     }

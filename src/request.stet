@@ -1,5 +1,6 @@
 // An operator's request for a shutoff, and what operators are shown of it.
 import uuid
+import ./pace { Pace }
 import ./protocol { State, Status }
 import ./sessions { SessionId }
 import ./shutoff { Challenge, History, Outcome, Shutoff, Step }
@@ -13,6 +14,7 @@ pub type Request {
   pub readonly shutoff: Shutoff,
   pub readonly history: ProofOnly<History>,  // up to the step that ended the shutoff
   pub watchers: List<SessionId>,
+  pub pace: Pace,
 }
   claim if @shutoff.stage is not :ended(_) { @shutoff.follows(@history) }
   claim if @shutoff.stage is :ended(:still_flowing(flow)) { @shutoff.last_flow == flow }
@@ -60,6 +62,7 @@ pub fn Request.new(
     shutoff: Shutoff(command, now),
     history: proof_only(:requested(command, now)),
     watchers: [],
+    pace: Pace(now),
   }
 }
 
@@ -77,6 +80,13 @@ pub fn Request.apply(edit self, step: Step) -> Bool {
   if not @shutoff.is_running() { return false }
   @history = proof_only(:then(@history, step))
   @shutoff.apply(step.event, step.now, step.fresh)
+}
+
+// Whether the timer has something to do for this request.
+pub fn Request.is_due(self, now: MonotonicTime) -> Bool {
+  claim if @shutoff.stage is not :ended(_) and @history.has_timed_out(now) { result }
+
+  @shutoff.is_due(now) or (@shutoff.is_running() and @pace.is_due(now))
 }
 
 // How an operator would take this status to say that its request ended.

@@ -7,7 +7,7 @@ import ./site { Member }
 
 const message_added = tasks.Notify.new()
 
-// This has room for a whole shutoff of every valve at once.
+// That's ten for each valve of the largest site. One request sends no more than about 120.
 const max_outbox_size = 100_000
 
 pub type SessionId = distinct Int
