@@ -42,6 +42,31 @@ def sign_in(name):
     return client
 
 
+def as_valve(message):
+    client = sign_in("riser")
+    client.sendall(message)
+    return client
+
+
+def replaced_valve():
+    client = sign_in("riser")
+    sign_in("riser").close()
+    return client
+
+
+# Each way that a client can get a goodbye at once, with a token and without.
+MISBEHAVIORS = [
+    ("not_signed_in", lambda: connect(frame(type="ping"))),
+    ("bad_token", lambda: connect(hello("eve"))),
+    ("bad_message", lambda: connect(frame())),
+    ("too_long", lambda: connect(b"\0\1\0\0")),
+    ("bad_message", lambda: as_valve(frame())),
+    ("too_long", lambda: as_valve(b"\0\1\0\0")),
+    ("not_allowed", lambda: as_valve(hello("riser"))),
+    ("replaced", replaced_valve),
+]
+
+
 def check_crowd(reason, misbehave):
     crowd = []
     for _ in range(DESCRIPTORS):
@@ -72,7 +97,8 @@ def main():
     )
     try:
         assert server.stdout.readline(), "the server didn't start"
-        check_crowd("bad_token", lambda: connect(hello("eve")))
+        for reason, misbehave in MISBEHAVIORS:
+            check_crowd(reason, misbehave)
     finally:
         server.kill()
         server.wait()
