@@ -37,4 +37,6 @@
 - A device's new connection replaces its old one.
 - A client that's silent for 10 s before signing in, takes 10 s over a frame, or falls 100,000
   messages behind is disconnected. Once signed in, it may stay silent for as long as it likes.
+- A client that's at fault, or replaced, is cut off straight after its goodbye, so one that's still
+  sending may see only a reset.
 - Stopping the server drops the shutoffs that are running, with no final status.

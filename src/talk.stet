@@ -39,6 +39,12 @@ pub fn handle_connection(edit connection: listener.Connection, tokens: config.To
     converse(edit connection, site.member(name))
   } catch GoodbyeReason(reason) {
     connection.send(protocol.goodbye(reason).frame())
+    connection.flush()
+    connection.mark_idle()
+
+    // If this returned, the listener would keep the client's place for as long as 8 s while it went
+    // on sending, and a crowd of such clients would shut the operators out.
+    fail listener.EndReason.closed
   }
 }
 
@@ -111,7 +117,7 @@ fn take_message(edit connection: listener.Connection) -> FromClient? {
   }
 }
 
-// The listener calls this whenever a connection ends, unless handle_connection returned normally.
+// The listener calls this whenever a connection ends.
 pub fn send_goodbye(socket: net.Conn, end: listener.EndReason) {
   reason: GoodbyeReason = match end {
     :full => :try_later
