@@ -113,6 +113,16 @@ test "a client's token decides its name and role" {
   })
 }
 
+test "a token with no role can't borrow one from its owner's other token" {
+  with_server(() => {
+    kill()
+    write_file("tokens", "{tokens_file(members)}ann {each(0, 4)} {token_of("retired")}\n")
+    start([])
+    expect send("retired", hello("retired")) == goodbye("bad_token")
+    sign_in(["ann"])
+  })
+}
+
 test "a client has to sign in first, and only once" {
   with_server(() => {
     expect send("early", ping) == goodbye("not_signed_in")
