@@ -34,6 +34,8 @@
   sequence.
 - A valve may refuse even after it has accepted.
 - Backward flow, which is negative, counts as running water.
+- A name may have several tokens. One whose role isn't 1, 2 or 3 gets `bad_token`, and if a name has
+  no other, the server won't start.
 - A device's new connection replaces its old one.
 - A client that's silent for 10 s before signing in, takes 10 s over a frame, or falls 100,000
   messages behind is disconnected. Once signed in, it may stay silent for as long as it likes.

@@ -88,7 +88,7 @@ any events in any order:
 - The rules of a shutoff (src/shutoff.stet) never panic.
 
 **Of the server around them** (src/hub.stet, src/talk.stet and src/site.stet):
-- A client acts only under the name that the token check gave for it.
+- A client acts only under the name and role that the token check gave for it.
 - A device's replies reach its own valve's shutoff and no other, as does the news that it has
   connected. A replaced connection's replies reach none. Each meter belongs to the one valve that
   the pairs file gives it.
@@ -106,7 +106,7 @@ bits. The server can't tell if a device lies, or answers a new challenge with an
 
 ## What's only tested
 
-- The frames and their JSON, reading the two files, and which name and role a token has.
+- The frames and their JSON, reading the two files, and looking up a client's token in them.
 - That the timers run, and that each challenge is sent, and to the right device.
 - Who counts as a watcher, the states before the final one and their pace, and that outboxes deliver
   in order to the right connection.

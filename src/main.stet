@@ -39,7 +39,7 @@ fn main() {
       options.listen.port,
       talk.options,
       port => Console.line("listening on {options.listen.line_with_port(port)}"),
-      connection => talk.handle_connection(edit connection, tokens, site),
+      connection => talk.handle_connection(edit connection, tokens),
       talk.send_goodbye,
       background: hub.run_timers,
     )

@@ -14,7 +14,7 @@ pub table Role | code: Int {
 pub data Member { name: Text, role: Role }
 pub data Pair { valve: Text, meter: Text }
 
-pub type Site { pub readonly pairs: List<Pair>, roles: Map<Text, Role> }
+pub type Site { pub readonly pairs: List<Pair> }
   // Each valve has one meter of its own, and each meter has one valve.
   claim every j in 0..@pairs.size {
     every i in 0..j {
@@ -64,7 +64,7 @@ pub fn Site.new(tokens: config.Tokens, meters: Map<Text, Text>) -> Site {
     if role is not :operator and not paired.has(name) { fail BadSite { name, problem: :unpaired } }
   }
 
-  Site { pairs, roles }
+  Site { pairs }
 }
 
 fn roles_in(tokens: config.Tokens) -> Map<Text, Role> {
@@ -85,11 +85,4 @@ fn roles_in(tokens: config.Tokens) -> Map<Text, Role> {
   }
 
   roles
-}
-
-// `name` has to be the owner of one of the site's tokens.
-pub fn Site.member(self, name: Str) -> Member {
-  claim result.name == name
-
-  Member { name, role: @roles.get(name) else panic("every token's owner has a role") }
 }

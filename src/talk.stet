@@ -2,14 +2,16 @@
 // owed.
 import net
 import shared_state
+import server/auth
 import server/auth_throttle
 import server/config
+import server/credentials
 import server/listener
 import ./frames
 import ./hub { Hub, Shared }
 import ./protocol { FromClient, FromServer, GoodbyeReason }
 import ./sessions { Session, Sessions }
-import ./site { Member, Site }
+import ./site { Member, Role }
 
 pub const options: listener.Options = listener.Options {
   idle_timeout: 10s,
@@ -18,10 +20,10 @@ pub const options: listener.Options = listener.Options {
   files_per_connection: 0,
 }
 
-pub fn handle_connection(edit connection: listener.Connection, tokens: config.Tokens, site: Site) {
+pub fn handle_connection(edit connection: listener.Connection, tokens: config.Tokens) {
   // A client only ever acts as the owner of the token that it signed in with, and on what it sent.
-  claim before Hub.connect(member: member) { is_signed_in(member, site) }
-  claim before Hub.receive(session: session) { is_signed_in(session.member, site) }
+  claim before Hub.connect(member: member) { is_signed_in(member) }
+  claim before Hub.receive(session: session) { is_signed_in(session.member) }
   claim before Hub.receive(message: message) {
     last take_message returned some(taken) and taken == message
   }
@@ -35,8 +37,8 @@ pub fn handle_connection(edit connection: listener.Connection, tokens: config.To
   }
 
   {
-    name = sign_in(edit connection, tokens)
-    converse(edit connection, site.member(name))
+    member = sign_in(edit connection, tokens)
+    converse(edit connection, member)
   } catch GoodbyeReason(reason) {
     connection.send(protocol.goodbye(reason).frame())
     connection.flush()
@@ -48,19 +50,32 @@ pub fn handle_connection(edit connection: listener.Connection, tokens: config.To
   }
 }
 
-spec fn is_signed_in(member: Member, site: Site) -> Bool {
-  any auth_throttle.verify_token_text returned :valid(name) { member == site.member(name) }
+spec fn is_signed_in(member: Member) -> Bool {
+  any owner_of returned some(owner) { member == owner }
 }
 
-// Returns the client's name.
-fn sign_in(edit connection: listener.Connection, tokens: config.Tokens) -> Text {
+fn sign_in(edit connection: listener.Connection, tokens: config.Tokens) -> Member {
   connection.mark_idle()
   :hello(hello) = read_message(edit connection) else fail GoodbyeReason.not_signed_in
-  match auth_throttle.verify_token_text(connection.socket, hello.token, tokens) {
-    :valid(name) => name
+  source = auth_throttle.from_conn(connection.socket).unless_long_token_text(hello.token)
+  match auth_throttle.attempt(source, () => owner_of(hello.token, tokens)) {
+    :valid(member) => member
     :invalid => fail GoodbyeReason.bad_token
     :try_later => fail GoodbyeReason.try_later
   }
+}
+
+// A token that has no role is no good, whatever other tokens its owner has.
+fn owner_of(token: Str, tokens: config.Tokens) -> Member? {
+  claim if result is some(member) {
+    last auth.by_token returned :known(owner)
+      and member.name == owner.caller_id
+      and member.role.code == owner.role
+  }
+
+  // `any_from_text` leaves it to the caller to throttle guesses, as `sign_in` does.
+  :known(owner) = auth.by_token(credentials.any_from_text(token), tokens) else return none
+  Member { name: owner.caller_id, role: try Role.all.first_where(role => role.code == owner.role) }
 }
 
 // However the connection ends, even in a panic, its SignedIn is dropped and the session is closed.
