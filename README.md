@@ -90,10 +90,11 @@ any events in any order:
 **Of the server around them** (src/hub.stet, src/talk.stet and src/site.stet):
 - A client acts only under the name and role that the token check gave for it.
 - A device's replies reach its own valve's shutoff and no other, as does the news that it has
-  connected. A replaced connection's replies reach none. Each meter belongs to the one valve that
-  the pairs file gives it.
-- Only an operator's `shut_off` starts a request, and it does start one if that valve is known and
-  has none running. The new request remembers nothing of the last.
+  connected. Each meter belongs to the one valve that the pairs file gives it.
+- Nothing that a connection says affects a request once its session is marked as over. Which
+  sessions are so marked, such as one that's been replaced, is only tested.
+- Only an operator's `shut_off` starts a request, and it does start one if its session isn't over,
+  and that valve is known and has none running. The new request remembers nothing of the last.
 - Each status that's queued for a client names a valve's latest request. It's final only once that
   has ended, and then gives its true outcome, so it says `confirmed` only on the evidence above.
 - When a request ends, its status is handed to the outbox of each of its watchers.
