@@ -1,13 +1,26 @@
 # Notes
 
 ## Open questions about the spec
+- **Does a valve still read closed once its connection has gone?** We say yes, until it reconnects,
+  even if we cut it off for a bad message. So a shutoff can be confirmed on a report that's as much
+  as 30 s old. The other way is to have a closed valve keep reporting, and say `valve_silent` if it
+  stops, which would fail some shutoffs that worked.
+- **What failed, if a closed valve reconnects just before the 30 s are up, or after?** We say
+  `valve_not_closed`, with any last flow, though it may have had only a moment to show that it's
+  closed. Giving it 10 s, and then the meter 10 s more, would put some answers off to 110 s.
+- **How much may one signed-in client cost?** There's no quota. An operator may open any number of
+  connections, and a device that stops reading keeps a replaced connection for a minute. Either can
+  fill the server, as can a site that's too big for `ulimit -n`, or a flood of new connections. An
+  operator who isn't yet connected then gets `try_later`. The other way is to keep places for
+  operators, on a port of their own.
 - **Is a zero reading enough if it's taken after the command, but before the valve has closed?** We
   say no, since a pipe can be still for a moment with its valve open. The meter is asked only once
   the valve reads closed.
 - **Should a shutoff outlast a restart of the server?** The spec doesn't ask for a record, so nothing
   is saved. After a restart the operator asks again, and earlier replies count for nothing.
 - **Should a valve that comes back after it was reported silent still be closed?** We say no. The
-  operator has been told that the shutoff failed, and decides whether to ask again.
+  operator has been told that the shutoff failed, and decides whether to ask again. But a
+  command that's already on its way can't be called back, so a `valve_silent` valve may yet close.
 
 ## Rules that must always hold
 1. I'm never told that the water is off unless the valve reads closed, and its own meter shows zero
@@ -29,7 +42,7 @@
   server never opens a valve.
 - A device that isn't connected counts as quiet, and gets its message if it connects in time.
   Connecting gives it no more time, unless it's a valve that had already read closed.
-- A valve that disconnects after it reads closed still counts as closed, unless it reconnects.
+- A device's time runs even while the server is held up, so a long stall can get it called quiet.
 - A position report that comes before `accept` is ignored, but later ones still need a higher
   sequence.
 - A valve may refuse even after it has accepted.

@@ -66,7 +66,9 @@ shutoff as `valve_not_closed`.
 
 A challenge is a random UUID. The meter gets its own, only once the valve reads closed, and a new
 one a second after each reading that shows flow. A device that connects during a shutoff gets a new
-challenge, which voids its old one, and a valve then starts again from `accept`.
+challenge, which voids its old one, and a valve then starts again from `accept`. Only a meter's
+newest challenge counts, and a valve that bounces can bring several at once, so a slow meter should
+skip to the last.
 
 ## What's proved
 
