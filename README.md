@@ -25,6 +25,9 @@ Both are read at startup. Each connection needs a file descriptor, so for a larg
 on a private network or behind a TLS tunnel. Nothing is saved, but each request and its outcome go
 to the log on standard error.
 
+No places are kept for operators, so a flood of connections from the network can still get an
+operator `try_later`.
+
 ## The protocol
 
 A frame is a four-byte big-endian size, and then that many bytes of JSON, 4,096 at most. Its `type`
