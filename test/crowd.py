@@ -1,45 +1,13 @@
 #!/usr/bin/env python3
 """Clients that were told goodbye, and go on sending, mustn't take up the places of other clients.
 
-It runs in an empty folder, with the program's path in PROGRAM and a free port in PORT. The server
-gets so few file descriptors that the crowd would fill it.
+The server gets so few file descriptors that the crowd would fill it.
 """
 import contextlib
-import json
-import os
-import resource
-import socket
-import subprocess
+
+from harness import connect, frame, hello, receive, serving, sign_in
 
 DESCRIPTORS = 128
-PORT = int(os.environ["PORT"])
-
-
-def frame(**message):
-    body = json.dumps(message).encode()
-    return len(body).to_bytes(4, "big") + body
-
-
-def hello(name):
-    return frame(type="hello", token=f"{name}-0123456789abcdef")
-
-
-def receive(client):
-    size = int.from_bytes(client.recv(4, socket.MSG_WAITALL), "big")
-    return json.loads(client.recv(size, socket.MSG_WAITALL))
-
-
-def connect(opening):
-    client = socket.create_connection(("127.0.0.1", PORT), timeout=30)
-    client.sendall(opening)
-    return client
-
-
-def sign_in(name):
-    client = connect(hello(name))
-    reply = receive(client)
-    assert reply["type"] == "welcome", f"{name} was told {reply}"
-    return client
 
 
 def as_valve(message):
@@ -82,26 +50,6 @@ def check_crowd(reason, misbehave):
         client.close()
 
 
-def main():
-    with open("tokens", "w") as tokens:
-        for name, role in [("ann", 1), ("riser", 2), ("riser-meter", 3)]:
-            print(name, role, f"{name}-0123456789abcdef", file=tokens)
-
-    with open("pairs.json", "w") as pairs:
-        json.dump({"riser": "riser-meter"}, pairs)
-
-    server = subprocess.Popen(
-        [os.environ["PROGRAM"], "--listen", f"127.0.0.1:{PORT}", "--tokens", "tokens", "--pairs", "pairs.json"],
-        stdout=subprocess.PIPE,
-        preexec_fn=lambda: resource.setrlimit(resource.RLIMIT_NOFILE, (DESCRIPTORS, DESCRIPTORS)),
-    )
-    try:
-        assert server.stdout.readline(), "the server didn't start"
-        for reason, misbehave in MISBEHAVIORS:
-            check_crowd(reason, misbehave)
-    finally:
-        server.kill()
-        server.wait()
-
-
-main()
+with serving(["riser"], DESCRIPTORS):
+    for reason, misbehave in MISBEHAVIORS:
+        check_crowd(reason, misbehave)

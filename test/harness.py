@@ -1,0 +1,72 @@
+"""Runs the built server under a limit on file descriptors, and plays its clients.
+
+A script runs in an empty folder, with the program's path in PROGRAM and a free port in PORT.
+"""
+import contextlib
+import json
+import os
+import resource
+import socket
+import subprocess
+
+PORT = int(os.environ["PORT"])
+
+
+def token_of(name):
+    return f"{name}-0123456789abcdef"
+
+
+def start(valves, descriptors):
+    """Starts a server for ann, these valves, and a meter for each, such as riser-meter."""
+    pairs = {valve: f"{valve}-meter" for valve in valves}
+    with open("pairs.json", "w") as file:
+        json.dump(pairs, file)
+
+    with open("tokens", "w") as file:
+        for role, names in enumerate([["ann"], pairs.keys(), pairs.values()], start=1):
+            for name in names:
+                print(name, role, token_of(name), file=file)
+
+    return subprocess.Popen(
+        [os.environ["PROGRAM"], "--listen", f"127.0.0.1:{PORT}", "--tokens", "tokens", "--pairs", "pairs.json"],
+        stdout=subprocess.PIPE,
+        preexec_fn=lambda: resource.setrlimit(resource.RLIMIT_NOFILE, (descriptors, descriptors)),
+    )
+
+
+@contextlib.contextmanager
+def serving(valves, descriptors):
+    server = start(valves, descriptors)
+    try:
+        assert server.stdout.readline(), "the server didn't start"
+        yield
+    finally:
+        server.kill()
+        server.wait()
+
+
+def frame(**message):
+    body = json.dumps(message).encode()
+    return len(body).to_bytes(4, "big") + body
+
+
+def hello(name):
+    return frame(type="hello", token=token_of(name))
+
+
+def receive(client):
+    size = int.from_bytes(client.recv(4, socket.MSG_WAITALL), "big")
+    return json.loads(client.recv(size, socket.MSG_WAITALL))
+
+
+def connect(opening):
+    client = socket.create_connection(("127.0.0.1", PORT), timeout=30)
+    client.sendall(opening)
+    return client
+
+
+def sign_in(name):
+    client = connect(hello(name))
+    reply = receive(client)
+    assert reply["type"] == "welcome", f"{name} was told {reply}"
+    return client
