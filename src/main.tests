@@ -1,4 +1,5 @@
 // These tests run the real main on a simulated network and clock.
+import fake_net { Network }
 import tasks
 import server/scenarios {
   checkpoint, close, kill, move_clock, run_command, send_sigterm, start, wait, write_bytes_until,
@@ -158,6 +159,69 @@ test "a device's new connection replaces its old one, but an operator may have s
       expect send(connection, ping) == [pong]
     }
   })
+}
+
+// The simulated network has room for the replies to 897 strays, if the device reads none.
+type StrayCount = Int where 0 <= it <= 2_000
+type LastWords = nothing | ping | half_a_frame | bad_message | too_long | not_allowed
+
+// What a device does on one connection, reading nothing, before it signs in on another.
+data Visit { strays: StrayCount, last_words: LastWords, stays_for: Stay }
+type Visits = List<Visit> where it.size <= 4
+
+table Stay | time: Duration {
+  a_moment | 10ms
+  a_frame  | 10s
+  a_minute | 60s
+}
+
+fn Visit.bytes(self, device: Str) -> List<u8> {
+  stale = "00000000-0000-0000-0000-000000000000"
+  stray = frame(if device == "riser" { accept(stale) } else { reading(stale, "0") })
+  ending: List<u8> = match @last_words {
+    :nothing => []
+    :ping => frame(ping)
+    :half_a_frame => copy stray[..6]
+    :bad_message => frame("")
+    :too_long => [0, 1, 0, 0]
+    :not_allowed => frame(hello(device))
+  }
+
+  List.filled(@strays, stray).join([]) + ending
+}
+
+// How many connections the server has open.
+fn places_taken() -> Int { Network.open(1) }
+
+fn expect_one_place(device: Str, visits: [Visit]) {
+  with_server(() => {
+    expect sign_in_on("0", device) == []
+    for at, visit in visits {
+      _ = write_bytes_until("{at}", visit.bytes(device), 0s, _ => true)
+      wait(visit.stays_for.time)
+      expect sign_in_on("{at + 1}", device) == []
+      expect places_taken() == 1
+    }
+
+    expect send("{visits.size}", ping) == [pong]
+  })
+}
+
+test "whatever a device did on its old connections, it holds just one place" (
+  is_valve: Bool,
+  visits: Visits,
+) {
+  expect_one_place(if is_valve { "riser" } else { "riser-meter" }, visits)
+}
+
+test "a device holds just one place, whether its replies or only its goodbye won't fit" {
+  visit = Visit {
+    strays: each(0, 896, 897, 898, 2_000),
+    last_words: each(LastWords.all),
+    stays_for: :a_moment,
+  }
+
+  expect_one_place("riser", [visit])
 }
 
 test "a shutdown says goodbye to an idle client, and doesn't wait for it" {
