@@ -39,9 +39,10 @@ None.
 - Backward flow, which is negative, counts as running water.
 - A name may have several tokens. One whose role isn't 1, 2 or 3 gets `bad_token`, and if a name has
   no other, the server won't start.
-- A device's new connection replaces its old one.
+- A device's new connection replaces its old one, which gives up its place at once.
 - A client that's silent for 10 s before signing in, takes 10 s over a frame, or falls 100,000
   messages behind is disconnected. Once signed in, it may stay silent for as long as it likes.
 - A client that's at fault, or replaced, is cut off straight after its goodbye, so one that's still
-  sending may see only a reset.
+  sending may see only a reset. The server doesn't wait to say it to a device, so one that has left
+  its buffers full of unread messages misses it.
 - Stopping the server drops the shutoffs that are running, with no final status.

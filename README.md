@@ -117,7 +117,9 @@ bits. The server can't tell if a device lies, or answers a new challenge with an
 - Who counts as a watcher, the states before the final one and their pace, and that outboxes deliver
   in order to the right connection.
 - Replaced connections, restarts, and 10,000 shutoffs at once.
-- That no token is sent back or logged, and that a client that's told goodbye gives up its place.
+- That no token is sent back or logged.
+- That a client that's told goodbye gives up its place, as does a device's replaced connection even
+  if it isn't reading.
 
 Besides examples, two tests play generated events against the whole server. One knows only what
 would be false comfort. The other (src/lockstep.tests) has two operators and two pairs, with

@@ -96,12 +96,13 @@ test "a bad message closes the connection, and what follows it isn't read" {
 
 test "a frame has ten seconds to arrive" {
   with_server(() => {
-    sign_in(["ann"])
-    expect send_bytes("ann", frame(ping)[..6]) == []
+    name = each("ann", "riser")
+    sign_in([name])
+    expect send_bytes(name, frame(ping)[..6]) == []
     wait(9s)
-    expect receive("ann") == []
+    expect receive(name) == []
     wait(1s)
-    expect receive("ann") == goodbye("too_slow")
+    expect receive(name) == goodbye("too_slow")
   })
 }
 
@@ -224,11 +225,40 @@ test "a device holds just one place, whether its replies or only its goodbye won
   expect_one_place("riser", [visit])
 }
 
+test "a replaced device gets its goodbye if there's room for it, even in the middle of a frame" {
+  with_server(() => {
+    sign_in(["riser"])
+    visit = Visit {
+      strays: each(0, 800),
+      last_words: each(LastWords.nothing, LastWords.half_a_frame),
+      stays_for: :a_moment,
+    }
+
+    _ = write_bytes_until("riser", visit.bytes("riser"), 0s, _ => true)
+    wait(visit.stays_for.time)
+    expect sign_in_on("again", "riser") == []
+    expect receive("riser")[visit.strays..] == goodbye("replaced")
+  })
+}
+
+test "a client that falls behind for a while misses nothing, if it isn't replaced" {
+  with_server(() => {
+    sign_in(["riser", "ann"])
+    pings = List.filled(4_000, frame(ping)).join([])
+    _ = write_bytes_until("riser", pings, 0s, _ => true)
+    _ = write_bytes_until("ann", pings + frame(""), 0s, _ => true)
+    wait(20s)
+    expect receive("riser").count(reply => reply == pong) == 4_000
+    expect receive("ann")[4_000..] == goodbye("bad_message")
+  })
+}
+
 test "a shutdown says goodbye to an idle client, and doesn't wait for it" {
   with_server(() => {
-    sign_in(["ann"])
+    name = each("ann", "riser")
+    sign_in([name])
     since = checkpoint()
-    (messages, _) = tasks.all(() => receive("ann"), send_sigterm)
+    (messages, _) = tasks.all(() => receive(name), send_sigterm)
     expect messages == goodbye("shutting_down")
     expect since.exit_codes() == [0]
     expect checkpoint().at - since.at < 1000

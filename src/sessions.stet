@@ -6,6 +6,7 @@ import ./protocol { FromServer, GoodbyeReason }
 import ./site { Member }
 
 const message_added = tasks.Notify.new()
+const session_replaced = tasks.Notify.new()
 
 // That's ten for each valve of the largest site. One request sends no more than about 120.
 const max_outbox_size = 100_000
@@ -34,13 +35,20 @@ fn Outbox.visit_tables(edit self, edit visitor: Visitor) { @messages.visit(edit 
 // What a session's task waits on for `has_news`.
 pub fn news_for(id: SessionId) -> tasks.Notify { message_added.derive(Int(id)) }
 
+// What to wait on for `is_replaced`.
+pub fn replacement_of(id: SessionId) -> tasks.Notify { session_replaced.derive(Int(id)) }
+
 // A device's new session replaces its old one, which may have died without our noticing.
 pub fn Sessions.open(edit self, edit tx: Tx, member: Member) -> Session {
   @opened += 1
   id = SessionId(@opened)
   @outboxes.put(id, Outbox {})
   if member.role is not :operator {
-    if @devices.get(member.name) is some(earlier) { @dismiss(edit tx, earlier, :replaced) }
+    if @devices.get(member.name) is some(earlier) {
+      @dismiss(edit tx, earlier, :replaced)
+      tx.wake_all(replacement_of(earlier))
+    }
+
     @devices.put(member.name, id)
   }
 
@@ -55,6 +63,8 @@ pub fn Sessions.close(edit self, session: Session) {
 pub fn Sessions.is_active(self, id: SessionId) -> Bool {
   @outboxes.get(id) is some(outbox) and outbox.dismissal is none
 }
+
+pub fn Sessions.is_replaced(self, id: SessionId) -> Bool { @outboxes.at(id).dismissal == :replaced }
 
 fn Sessions.dismiss(edit self, edit tx: Tx, id: SessionId, reason: GoodbyeReason) {
   @outboxes.put(id, Outbox { dismissal: reason })

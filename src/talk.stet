@@ -2,6 +2,7 @@
 // owed.
 import net
 import shared_state
+import tasks
 import server/auth
 import server/auth_throttle
 import server/config
@@ -10,7 +11,7 @@ import server/listener
 import ./frames
 import ./hub { Hub, Shared }
 import ./protocol { FromClient, FromServer, GoodbyeReason }
-import ./sessions { Session, Sessions }
+import ./sessions { Session, SessionId, Sessions }
 import ./site { Member, Role }
 
 pub const options: listener.Options = listener.Options {
@@ -90,14 +91,34 @@ fn converse(edit connection: listener.Connection, member: Member) {
     session: shared_state.change(Shared, (hub, tx) => hub.connect(edit tx, member)),
   }
 
-  id = client.session.id
+  session = client.session
+  if member.role is :operator { return exchange_messages(edit connection, session) }
+
+  // A device can sign in as often as it likes, so its old connections mustn't keep their places
+  // while they wait for it to read. Being replaced cuts short any wait, and its goodbye has none.
+  tasks.cancel_when(
+    () => exchange_messages(edit connection, session),
+    () => _ = sessions.replacement_of(session.id).wait_until(() => is_replaced(session.id)),
+  ) catch failure {
+    connection.write_timeout = 0s
+    if is_replaced(session.id) { fail GoodbyeReason.replaced }
+    fail failure
+  }
+}
+
+fn is_replaced(id: SessionId) -> Bool {
+  shared_state.read(Shared, hub => hub.sessions.is_replaced(id))
+}
+
+fn exchange_messages(edit connection: listener.Connection, session: Session) {
+  id = session.id
   loop {
     outgoing = shared_state.change(Shared, (hub, _) => hub.sessions.take_messages(id))
     for message in outgoing { connection.send(message.frame()) }
 
     connection.mark_idle()  // A shutdown doesn't wait for a connection that is between messages.
     if take_message(edit connection) is some(message) {
-      shared_state.change(Shared, (hub, tx) => hub.receive(edit tx, client.session, message))
+      shared_state.change(Shared, (hub, tx) => hub.receive(edit tx, session, message))
       continue
     }
 
