@@ -54,9 +54,19 @@ def hello(name):
     return frame(type="hello", token=token_of(name))
 
 
+def read_exact(client, size):
+    data = b""
+    while len(data) < size:
+        more = client.recv(size - len(data))
+        assert more, "the server closed the connection"
+        data += more
+
+    return data
+
+
 def receive(client):
-    size = int.from_bytes(client.recv(4, socket.MSG_WAITALL), "big")
-    return json.loads(client.recv(size, socket.MSG_WAITALL))
+    size = int.from_bytes(read_exact(client, 4), "big")
+    return json.loads(read_exact(client, size))
 
 
 def connect(opening):
