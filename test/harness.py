@@ -16,7 +16,8 @@ def token_of(name):
     return f"{name}-0123456789abcdef"
 
 
-def start(valves, descriptors):
+@contextlib.contextmanager
+def started(valves, descriptors, soft_limit=None, stderr=None):
     """Starts a server for ann, these valves, and a meter for each, such as riser-meter."""
     pairs = {valve: f"{valve}-meter" for valve in valves}
     with open("pairs.json", "w") as file:
@@ -27,22 +28,25 @@ def start(valves, descriptors):
             for name in names:
                 print(name, role, token_of(name), file=file)
 
-    return subprocess.Popen(
+    server = subprocess.Popen(
         [os.environ["PROGRAM"], "--listen", f"127.0.0.1:{PORT}", "--tokens", "tokens", "--pairs", "pairs.json"],
         stdout=subprocess.PIPE,
-        preexec_fn=lambda: resource.setrlimit(resource.RLIMIT_NOFILE, (descriptors, descriptors)),
+        stderr=stderr,
+        text=True,
+        preexec_fn=lambda: resource.setrlimit(resource.RLIMIT_NOFILE, (soft_limit or descriptors, descriptors)),
     )
+    with server:
+        try:
+            yield server
+        finally:
+            server.kill()
 
 
 @contextlib.contextmanager
-def serving(valves, descriptors):
-    server = start(valves, descriptors)
-    try:
+def serving(valves, descriptors, soft_limit=None):
+    with started(valves, descriptors, soft_limit) as server:
         assert server.stdout.readline(), "the server didn't start"
         yield
-    finally:
-        server.kill()
-        server.wait()
 
 
 def frame(**message):

@@ -1,0 +1,46 @@
+#!/usr/bin/env python3
+"""The server starts only on a site that it can hold: every valve and meter, and 16 more."""
+import contextlib
+import re
+import resource
+import subprocess
+
+from harness import serving, sign_in, started
+
+
+def site(pairs):
+    return [f"v{i}" for i in range(pairs)]
+
+
+@contextlib.contextmanager
+def signed_in(pairs, operators):
+    names = site(pairs) + [f"{valve}-meter" for valve in site(pairs)] + ["ann"] * operators
+    with contextlib.ExitStack() as clients:
+        for name in names:
+            clients.enter_context(sign_in(name))
+
+        yield
+
+
+def numbers_in_refusal(server):
+    """Returns the connections that are needed, the room that there is, and the limit to ask for."""
+    assert server.stdout.readline() == "", "the server started"
+    assert server.wait() == 1
+    complaint = server.stderr.read()
+    found = re.search(r"needs (\d+) connections.* room for only (\d+).*ulimit -Hn\) to (\d+)", complaint)
+    assert found, complaint
+    return [int(number) for number in found.groups()]
+
+
+# This script holds the other end of each connection.
+_, hard_limit = resource.getrlimit(resource.RLIMIT_NOFILE)
+resource.setrlimit(resource.RLIMIT_NOFILE, (4096, hard_limit))
+
+with started(site(400), 1024, stderr=subprocess.PIPE) as server:
+    assert numbers_in_refusal(server)[0] == 816
+
+with serving(site(300), 1024), signed_in(300, operators=16):
+    pass
+
+with serving(site(600), 4096, soft_limit=1024), signed_in(600, operators=1):
+    pass
