@@ -1,11 +1,12 @@
 #!/usr/bin/env python3
 """The server starts only on a site that it can hold: every valve and meter, and 16 more."""
 import contextlib
+import itertools
 import re
 import resource
 import subprocess
 
-from harness import serving, sign_in, started
+from harness import connect, hello, receive, serving, sign_in, started
 
 
 def site(pairs):
@@ -32,9 +33,31 @@ def numbers_in_refusal(server):
     return [int(number) for number in found.groups()]
 
 
+def check_every_size(descriptors):
+    """Each site is held in full until one is refused, and what the refusal says is true."""
+    for pairs in itertools.count(1):
+        with started(site(pairs), descriptors, stderr=subprocess.PIPE) as server:
+            if not server.stdout.readline():
+                needed, room, advice = numbers_in_refusal(server)
+                break
+
+            with signed_in(pairs, operators=16):
+                pass
+
+    assert room < needed == 2 * pairs + 16
+    with serving(site(1), descriptors), signed_in(1, operators=room - 2), connect(hello("ann")) as extra:
+        assert receive(extra) == {"type": "goodbye", "reason": "try_later"}
+
+    with serving(site(pairs), advice), signed_in(pairs, operators=16):
+        pass
+
+
 # This script holds the other end of each connection.
 _, hard_limit = resource.getrlimit(resource.RLIMIT_NOFILE)
 resource.setrlimit(resource.RLIMIT_NOFILE, (4096, hard_limit))
+
+for descriptors in [32, 63, 128, 301]:
+    check_every_size(descriptors)
 
 with started(site(400), 1024, stderr=subprocess.PIPE) as server:
     assert numbers_in_refusal(server)[0] == 816
