@@ -1,7 +1,11 @@
 # Notes
 
 ## Open questions about the spec
-None.
+- Should the check at startup allow for a whole site behind one public address? Once the server is
+  three quarters full, a public address that holds half of its places gets `try_later`. So such a
+  site can pass the check, and its devices can still shut out an operator at the same address. For
+  now the check counts every place, as private addresses may use them all, and README.md gives a
+  limit that's enough either way.
 
 ## Rules that must always hold
 1. I'm never told that the water is off unless the valve reads closed, and its own meter shows zero

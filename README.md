@@ -20,10 +20,14 @@ place of `works`, try `refuses`, `leaks`, `valve-quiet` or `meter-quiet`.
 - **The pairs file** is a JSON object that gives each valve's meter, for up to 10,000 valves. Every
   valve and meter has to be in exactly one pair, or the server won't start.
 
-Both are read at startup. Each connection needs a file descriptor, so for a large site raise
-`ulimit -n` to half as much again as the number of clients. Nothing is encrypted, so keep the server
-on a private network or behind a TLS tunnel. Nothing is saved, but each request and its outcome go
-to the log on standard error.
+Both are read at startup. Nothing is encrypted, so keep the server on a private network or behind a
+TLS tunnel. Nothing is saved, but each request and its outcome go to the log on standard error.
+
+The server needs room for a connection from every valve and meter, and 16 more. Otherwise it exits
+with 1 before it listens, and says how to get more. Connections can have about three quarters of the
+hard limit on file descriptors (`ulimit -Hn`), whatever the soft limit is. Set it to twice the
+connections that you need. That's enough even if they all come from one public address, which is
+never allowed to fill the server.
 
 No places are kept for operators, so a flood of connections from the network can still get an
 operator `try_later`.
@@ -117,6 +121,7 @@ bits. The server can't tell if a device lies, or answers a new challenge with an
 - Who counts as a watcher, the states before the final one and their pace, and that outboxes deliver
   in order to the right connection.
 - Replaced connections, restarts, and 10,000 shutoffs at once.
+- That the server starts only on a site that it has room for.
 - That no token is sent back or logged.
 - That a client that's told goodbye gives up its place, as does a device's replaced connection even
   if it isn't reading.

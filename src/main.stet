@@ -33,6 +33,7 @@ fn main() {
   tokens = config.tokens_from_file(options.tokens.path())
   meters = settings.json_file<Map<Text, Text>>(options.pairs.path())
   site = Site(tokens, meters) catch e { fail settings.invalid("--tokens and --pairs", e.text()) }
+  site.check_fits(talk.options.effective_max_connections())
   with Shared = hub.new(site) {
     has_listened = listener.serve(
       options.listen.host,

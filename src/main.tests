@@ -1,5 +1,6 @@
 // These tests run the real main on a simulated network and clock.
 import fake_net { Network }
+import json
 import tasks
 import server/scenarios {
   checkpoint, close, kill, move_clock, run_command, send_sigterm, start, wait, write_bytes_until,
@@ -399,6 +400,29 @@ test "no token is sent back or logged, and a refusal doesn't say how near a gues
     expect since.was_logged("ann asks to shut off riser")
     expect since.was_logged("riser ended as confirmed")
     expect not since.was_logged(token[4..token.size - 1])
+  })
+}
+
+// test/run.stet does this on real sockets, but only with as many valves as its machine can hold.
+test "an operator can shut off all 10,000 valves of the largest site at once" {
+  set_time_limit(480s)
+  valves = List.filled_by(10_000, i => "v{i}")
+  with_server(() => {
+    kill()
+    devices = valves.map(valve => "{valve} 2, {valve}-meter 3")
+    write_file("tokens", tokens_file("ann 1, {devices.join(", ")}"))
+    write_file("pairs.json", json.encode(Map.of(valves, valve => (valve, "{valve}-meter"))))
+    start([])
+    sign_in(["ann"])
+    for batch in valves.chunks(500) {
+      replies = send_bytes("ann", batch.flat_map(valve => frame(shut_off(valve))))
+      expect story(replies) == List.filled(500, "started, commanded").join(", ")
+    }
+
+    wait(10s)
+    endings = receive("ann")
+    expect endings.all(ending => story([ending]) == "valve_silent!")
+    expect endings.map(ending => field(ending, "valve")).sorted() == valves.sorted()
   })
 }
 

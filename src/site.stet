@@ -2,6 +2,7 @@
 import server/config
 
 const max_valves = 10_000
+const spare_connections = 16  // for operators, and for devices as they reconnect
 pub const max_name_size = 64
 
 // A role's code is how the tokens file gives it.
@@ -65,6 +66,21 @@ pub fn Site.new(tokens: config.Tokens, meters: Map<Text, Text>) -> Site {
   }
 
   Site { pairs }
+}
+
+pub data NoRoom { needed: Int, room: Int }
+
+// The listener keeps some file descriptors back, but never as many as half.
+NoRoom is Shown {
+  fn text(self) -> LogLine {
+    "this site needs {@needed} connections, but there's room for only {@room}. Raise the hard limit on file descriptors (ulimit -Hn) to {@needed * 2}, or if it's that high already, give the server more memory"
+  }
+}
+
+// Fails if the site's own devices could fill a server that holds this many connections.
+pub fn Site.check_fits(self, room: Int) {
+  needed = @pairs.size * 2 + spare_connections
+  if room < needed { fail NoRoom { needed, room } }
 }
 
 fn roles_in(tokens: config.Tokens) -> Map<Text, Role> {

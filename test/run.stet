@@ -1,5 +1,6 @@
-// Tries the built server on real sockets, at its largest site: one operator shuts off 10,000 valves
-// at once. 200 of them answer, half with a meter that shows zero, and the rest aren't connected.
+// Tries the built server on real sockets, at the largest site that this machine can hold, up to
+// 10,000 valves. One operator shuts them all off at once. 200 of them answer, half with a meter
+// that shows zero, and the rest aren't connected.
 //
 // It runs in an empty folder, with the program's path in PROGRAM and a free port in PORT.
 import exec
@@ -10,7 +11,7 @@ import settings
 import tasks
 import server/listener
 
-const valve_count = 10_000
+const max_valves = 10_000
 const connected_count = 200
 
 fn token_of(name: Str) -> Text { "{name}-0123456789abcdef" }
@@ -55,7 +56,7 @@ fn play_meter(edit connection: listener.Connection, flow: Int) {
   connection.send(frame("reading", "{echo},\"flow\":{flow}"))
 }
 
-fn play_operator(edit connection: listener.Connection) {
+fn play_operator(edit connection: listener.Connection, valve_count: Int) {
   requests = List.filled_by(valve_count, i => frame("shut_off", "\"valve\":\"v{i}\""))
   connection.send_while_reading(requests.flat_map(request => request), 16 << 20)
 
@@ -111,18 +112,21 @@ fn start_server(port: net.Port) -> exec.Child {
 fn main() {
   port = settings.port("PORT") else panic("PORT isn't set")
 
-  save_site(valve_count + 1)
+  save_site(max_valves + 1)
   oversized = start_server(port)
   if tasks.limit_waits(30s, () => Exec.wait(oversized)) is not :exited(2) {
     panic("one valve too many wasn't refused")
   }
 
+  // The server inherits this script's limits.
+  room = listener.Options { files_per_connection: 0 }.effective_max_connections()
+  valve_count = min(max_valves, (room - 16) / 2)
   save_site(valve_count)
   server = start_server(port)
   if Exec.stream(server, :output)?.next() is none { panic("the server didn't start") }
 
   _ = tasks.all(
-    () => play(port, "ann", operator => play_operator(edit operator)),
+    () => play(port, "ann", operator => play_operator(edit operator, valve_count)),
     () => tasks.map_index(
       connected_count,
       i => play(port, "v{i}", valve => play_valve(edit valve)),
