@@ -43,6 +43,8 @@
 - Backward flow, which is negative, counts as running water.
 - A name may have several tokens. One whose role isn't 1, 2 or 3 gets `bad_token`, and if a name has
   no other, the server won't start.
+- A public address may try 30 wrong tokens, and then one every 2 s. Beyond that it gets `try_later`.
+  A token of 16 bytes or more is always checked, and private addresses aren't limited.
 - A device's new connection replaces its old one, which gives up its place at once.
 - A client that's silent for 10 s before signing in, takes 10 s over a frame, or falls 100,000
   messages behind is disconnected. Once signed in, it may stay silent for as long as it likes.

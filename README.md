@@ -97,7 +97,8 @@ any events in any order:
 - The rules of a shutoff (src/shutoff.stet) never panic.
 
 **Of the server around them** (src/hub.stet, src/talk.stet and src/site.stet):
-- A client acts only under the name and role that the token check gave for it.
+- A client acts only under the name and role that the token check gave for it, and only once the
+  throttle on guesses has let it in.
 - A device's replies reach its own valve's shutoff and no other, as does the news that it has
   connected. Each meter belongs to the one valve that the pairs file gives it.
 - Nothing that a connection says affects a request once its session is marked as over. Which
@@ -122,7 +123,7 @@ bits. The server can't tell if a device lies, or answers a new challenge with an
   in order to the right connection.
 - Replaced connections, restarts, and 10,000 shutoffs at once.
 - That the server starts only on a site that it has room for.
-- That no token is sent back or logged.
+- That no token is sent back or logged, and that the throttle slows an address's guesses.
 - That a client that's told goodbye gives up its place, as does a device's replaced connection even
   if it isn't reading.
 

@@ -1,6 +1,9 @@
 // Plays the server's clients in a scene. It makes and reads frames by itself, so that the tests
 // check what's on the wire.
+import fake_net
 import json
+import net
+import server/listener
 import server/scenarios { write_bytes }
 
 pub fn frame(body: Str) -> List<u8> { concat([u32(body.size).be_bytes(), body]) }
@@ -25,13 +28,25 @@ pub fn send(connection: Str, message: Str) -> List<Text> { send_bytes(connection
 
 pub fn receive(connection: Str) -> List<Text> { send_bytes(connection, []) }
 
+// Sends a message on a new connection from this address. Named connections are always local.
+pub fn first_reply_at(address: Str, message: Str) -> Text {
+  fake_net.at(address)
+  socket = net.connect("127.0.0.1", 8090)
+  var connection = listener.wrap_outgoing(socket.id(), 1s)
+  connection.send(frame(message))
+  size = connection.read_exact(4).be32(0) else panic("four bytes were read")
+  connection.read_exact(size).utf8_lossy()
+}
+
 pub fn goodbye(reason: Str) -> List<Text> {
   ["\{\"type\":\"goodbye\",\"reason\":\"{reason}\"}", "closed"]
 }
 
 pub fn token_of(name: Str) -> Text { "{name}-0123456789abcdef" }
 
-pub fn hello(name: Str) -> Text { "\{\"type\":\"hello\",\"token\":\"{token_of(name)}\"}" }
+pub fn hello_with(token: Str) -> Text { "\{\"type\":\"hello\",\"token\":\"{token}\"}" }
+
+pub fn hello(name: Str) -> Text { hello_with(token_of(name)) }
 
 // Signs in on the named connection, and returns the messages that follow the welcome.
 pub fn sign_in_on(connection: Str, name: Str) -> List<Text> {

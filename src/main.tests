@@ -7,8 +7,8 @@ import server/scenarios {
   write_file,
 }
 import ./clients {
-  accept, challenge_in, field, frame, goodbye, hello, ignored, position, reading, receive, refuse,
-  send, send_bytes, shut_off, sign_in, sign_in_on, story, token_of, watch,
+  accept, challenge_in, field, first_reply_at, frame, goodbye, hello, hello_with, ignored, position,
+  reading, receive, refuse, send, send_bytes, shut_off, sign_in, sign_in_on, story, token_of, watch,
 }
 import ./lockstep { Action, Lockstep, Reads }
 import ./model { Operator, Pipe }
@@ -123,6 +123,25 @@ test "a token with no role can't borrow one from its owner's other token" {
     start([])
     expect send("retired", hello("retired")) == goodbye("bad_token")
     sign_in(["ann"])
+  })
+}
+
+test "guesses at tokens are slowed down, but an operator at the same address gets in" {
+  with_server(() => {
+    token = "0123456789abcdef".repeat(2)
+    kill()
+    write_file("tokens", "{tokens_file(members)}cy 1 {token}\n")
+    start([])
+
+    address = fake_net.nth_address(1)  // The odd ones are public.
+    began = checkpoint().at
+    for i in 0..40 {
+      reply = first_reply_at(address, hello_with("guess-{i.zero_pad(2)}"))
+      expect field(reply, "reason") == if i < 30 { "bad_token" } else { "try_later" }
+    }
+
+    expect field(first_reply_at(address, hello_with(token)), "type") == "welcome"
+    expect checkpoint().at - began < 1_000
   })
 }
 
@@ -390,8 +409,7 @@ test "no token is sent back or logged, and a refusal doesn't say how near a gues
     since = checkpoint()
     token = token_of("ann")
     for at, guess in ["ann", token[..token.size - 1], "{token}0", token.upper_ascii()] {
-      expect send("guess {at}", "\{\"type\":\"hello\",\"token\":\"{guess}\"}")
-        == goodbye("bad_token")
+      expect send("guess {at}", hello_with(guess)) == goodbye("bad_token")
     }
 
     sign_in(["ann", "riser", "riser-meter"])

@@ -51,8 +51,10 @@ pub fn handle_connection(edit connection: listener.Connection, tokens: config.To
   }
 }
 
+// The token check named this member, and so did the throttle on guesses.
 spec fn is_signed_in(member: Member) -> Bool {
   any owner_of returned some(owner) { member == owner }
+    and any auth_throttle.attempt<Member> returned :valid(admitted) { member == admitted }
 }
 
 fn sign_in(edit connection: listener.Connection, tokens: config.Tokens) -> Member {
