@@ -2,7 +2,7 @@
 
 A TCP server for shutting off water from afar. An operator asks, the server commands the valve, and
 the shutoff is confirmed only once the valve reads closed and a separate meter then shows zero flow.
-Otherwise the operator is told what went wrong, within about 100 seconds at most.
+Otherwise the operator is told what went wrong, within 90 seconds.
 
 ## Running it
 
@@ -63,13 +63,15 @@ watchers get only the latest, once a second. The final one is sent at once, and 
 | `confirmed` | The valve read closed, and then its meter showed zero flow. |
 | `still_flowing` | Water was still running 30 s after the valve first read closed, by a reading from the last 11 s. |
 | `refused` | The valve refused. |
-| `valve_not_closed` | The valve didn't read closed within 60 s of the request, or no longer did when the 30 s were up. |
+| `valve_not_closed` | The valve didn't read closed within 60 s of the request, no longer did when the 30 s were up, or closed again too late to be measured. |
 | `valve_silent` | The valve owed a reply for 10 s. It has to report at least that often until it's closed. |
 | `meter_silent` | The meter owed a reading for 10 s. |
 
 If the 30 s are up with the valve closed but no reading from the last 11 s, the meter still has the
 rest of its 10 s, and its answer decides. A valve that reopens or reconnects in that time ends the
-shutoff as `valve_not_closed`.
+shutoff as `valve_not_closed`. It also ends that way if the meter still has time left 90 s after the
+request, since the valve didn't stay closed long enough to be measured. The timer looks at these
+limits every 100 ms, so the news may follow one by that much.
 
 A challenge is a random UUID. The meter gets its own, only once the valve reads closed, and a new
 one a second after each reading that shows flow. A device that connects during a shutoff gets a new
@@ -85,13 +87,13 @@ any events in any order:
   challenge until the reading, the valve's newest report for its latest command said closed, and
   neither device reconnected.
 - It ends with just the outcome that's given above for what happened, and no outcome can stand for
-  another. That covers the 10, 30 and 60 second limits, and that `still_flowing` rests on a reading
-  that wasn't zero, from the last 11 of the 30 seconds or later. A timely zero does confirm it, and a
-  timely refusal does end it.
+  another. That covers the 10, 30, 60 and 90 second limits, and that `still_flowing` rests on a
+  reading that wasn't zero, from the last 11 of the 30 seconds or later. A timely zero does confirm
+  it, and a timely refusal does end it.
 - No device is called silent until a reply has been due from it for 10 seconds. A reading counts as
   due a second after the last one, even if the timer hasn't yet asked for it.
 - It's over by the first event or timer that comes after a limit has run out, and so by the first
-  that comes 100 seconds after the request. Its outcome never changes.
+  that comes 90 seconds after the request. Its outcome never changes.
 - While a device still has time to answer, a reply with any other challenge changes nothing at all,
   and nor does a position report that's no newer than the last.
 - The rules of a shutoff (src/shutoff.stet) never panic.

@@ -162,9 +162,12 @@ spec fn History.recent_flow(self) -> Flow? {
 // The time limit waits for a reading that's owed, if there's no recent one.
 spec fn History.awaits_reading(self) -> Bool { @question() is not none and @recent_flow() is none }
 
-spec fn History.is_time_up(self, time: MonotonicTime) -> Bool {
-  time >= @time_limit() and not @awaits_reading()
+// But it doesn't wait past 90 seconds from the request.
+spec fn History.time_up_at(self) -> MonotonicTime {
+  if @awaits_reading() { @start() + 90s } else { @time_limit() }
 }
+
+spec fn History.is_time_up(self, time: MonotonicTime) -> Bool { time >= @time_up_at() }
 
 pub spec fn History.has_timed_out(self, time: MonotonicTime) -> Bool {
   @is_time_up(time) or @is_valve_late(time) or @is_meter_late(time)
@@ -191,7 +194,7 @@ pub spec fn History.ends_as(self, outcome: Outcome) -> Bool {
   is_in_time = not before.has_timed_out(step.now)
 
   // A device isn't blamed for its silence after the time is up.
-  until = if before.is_time_up(step.now) { before.time_limit() } else { step.now }
+  until = min(step.now, before.time_up_at())
   was_valve_late = before.is_valve_late(until)
   was_meter_late = before.is_meter_late(until)
   is_time_up = before.is_time_up(step.now) and not was_valve_late and not was_meter_late
@@ -203,9 +206,12 @@ pub spec fn History.ends_as(self, outcome: Outcome) -> Bool {
       and step.event == :meter_replied(owed.challenge, 0)
     :refused(reason) => is_in_time and before.reply_in(step.event) == :refuse(reason)
     :valve_silent => was_valve_late
-    :valve_not_closed => is_time_up and not before.reads_closed()
-    :meter_silent =>
-      was_meter_late or (is_time_up and before.reads_closed() and recent_flow is none)
+    :valve_not_closed => is_time_up and (not before.reads_closed() or before.awaits_reading())
+    :meter_silent => was_meter_late
+      or (is_time_up
+        and before.reads_closed()
+        and before.question() is none
+        and recent_flow is none)
     :still_flowing(flow) =>
       is_time_up and before.reads_closed() and recent_flow == flow and flow != 0
   }
@@ -233,12 +239,12 @@ pub spec fn Shutoff.follows(self, history: History) -> Bool {
       :measuring(asked) => history.question() is some(owed)
         and asked == owed.challenge
         and @stage_deadline == owed.since + 10s
-        and owed.since < @deadline
       :pausing => history.question() is none
         and history.last_answer() is some(answer)
         and @stage_deadline == answer.at + 1s
       else => @stage_deadline == history.valve_quiet_since() + 10s
     }
     and @deadline == history.time_limit()
+    and @answer_deadline == history.start() + 90s
     and @deadline <= history.start() + if @has_closed { 90s } else { 60s }
 }

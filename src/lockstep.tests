@@ -8,8 +8,9 @@ import ./clients {
 }
 import ./model { Id, Message, Model, Operator, Party, Pipe, Said }
 
-// No limit is a whole number of turns, so an action never ties with one. Each runs out within the
-// first 700 ms of a turn, and the clients listen after that.
+// An action mustn't tie with a limit, or the network's delay would pick the winner. Only the 90 s
+// are a whole number of turns, so nobody acts as they run out. Each limit runs out within the first
+// 700 ms of a turn, and the clients listen after that.
 const turn_ms = 900
 const listen_ms = 700
 
@@ -76,6 +77,8 @@ pub fn Lockstep.play(edit self, action: Action) {
     @model.restart()
     return @begin()
   }
+
+  if action is not :nothing and @model.is_answer_due() { @play(:nothing) }
 
   began = @model.now
   wait(Duration.from_ms(began - checkpoint().at))

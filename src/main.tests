@@ -531,6 +531,51 @@ test "a meter has its ten seconds, even if the valve closes again at the last mo
   })
 }
 
+fn wait_until(time: MonotonicTime) { wait(time - Clock.monotonic()) }
+
+// Has ann shut off a riser that reports every second, and reads closed only at these two. Returns
+// the meter's newest challenge.
+fn close_riser_twice(first: Int, again: Int) -> Text {
+  began = Clock.monotonic()
+  command = command_riser()
+  expect send("riser", accept(command)) == []
+  for second in 1..=again {
+    wait_until(began + 1s * second)
+    reads = if second == first or second == again { "closed" } else { "open" }
+    expect send("riser", position(command, second, reads)) == []
+  }
+
+  expect story(receive("ann")) == "accepted, open, measuring, open, measuring"
+  challenge_in(receive("riser-meter")[1..], "measure")
+}
+
+test "a zero confirms after the thirty seconds, within the meter's ten and the request's ninety" {
+  with_riser(() => {
+    (first, again, zero_at) = each((55, 84, 88s), (5, 34, 43s))
+    began = Clock.monotonic()
+    probe = close_riser_twice(first, again)
+    wait_until(began + zero_at)
+    expect send("riser-meter", reading(probe, "0")) == []
+    expect story(receive("ann")) == "confirmed 0!"
+  })
+}
+
+test "with no reading, a shutoff ends with the meter's ten seconds or the request's ninety" {
+  with_riser(() => {
+    (first, again, end, ending) =
+      each((55, 84, 90s, "valve_not_closed!"), (5, 34, 44s, "meter_silent!"))
+    began = Clock.monotonic()
+    probe = close_riser_twice(first, again)
+    wait_until(began + end - 150ms)
+    expect receive("ann") == []
+    wait_until(began + end + 50ms)
+    expect story(receive("ann")) == ending
+    wait_until(began + end + 2s)
+    expect send("riser-meter", reading(probe, "0")) == ignored(probe)
+    expect receive("ann") == []
+  })
+}
+
 test "changing the date neither ends a shutoff nor extends it" {
   with_riser(() => {
     _ = command_riser()
@@ -967,6 +1012,13 @@ test "the model and the server agree on each way for a shutoff to end" {
     :reconnects_closed(:riser),
     :idles(4),
   ]
+  closes_very_late: List<Scene> = [
+    :accepts(:ann, :riser),
+    :keeps_reporting(:riser, :closing, 10),
+    :just(:report(:riser, :newest, 1, :closed)),
+    :keeps_reporting(:riser, :open, 5),
+    :keeps_reporting(:riser, :closed, 1),
+  ]
   stories: List<(List<Scene>, Text)> = [
     ([closes, :keeps_flowing(:riser, 2), :just(:measure(:riser, :newest, 0))], "confirmed 0!"),
     ([closes, :just(:refuse(:riser, :newest))], "refused!"),
@@ -982,6 +1034,9 @@ test "the model and the server agree on each way for a shutoff to end" {
     (closes_late + [Scene.just(:measure(:riser, :newest, 0))], "confirmed 0!"),
     (closes_late + [Scene.just(:measure(:riser, :newest, 2))], "still_flowing 2!"),
     (closes_late + reconnects[1..], "valve_not_closed!"),
+    (closes_very_late + [Scene.just(:measure(:riser, :newest, 0))], "confirmed 0!"),
+    (closes_very_late + [Scene.idles(1), :just(:measure(:riser, :newest, 0))], "valve_not_closed!"),
+    (closes_very_late, "valve_not_closed!"),
     ([:closes(:bo, :garden), :just(:watch(:ann, :garden))], "meter_silent!"),
     ([closes, :just(:restart), closes, :just(:measure(:riser, :older, 0))], "meter_silent!"),
   ]

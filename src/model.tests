@@ -28,6 +28,7 @@ type Run {
   command: Id,
   valve_due: Int,
   limit: Int,
+  answer_due: Int,
   state: Text = "commanded",
   is_final: Bool = false,
   sequence: Int? = none,
@@ -59,6 +60,7 @@ pub fn Model.shut_off(edit self, operator: Operator, pipe: Pipe) {
     command: 0,
     valve_due: @now + 10_000,
     limit: @now + 60_000,
+    answer_due: @now + 90_000,
   }
 
   @tell(:operator(operator), "started", "\"valve\":\"{pipe.name}\",\"request\":\"ID\"", id)
@@ -154,15 +156,20 @@ fn Model.check_limits(edit self, pipe: Pipe) {
     if time == run.limit { @end(pipe, "valve_not_closed") }
   } else {
     is_flowing = run.flow is not none and run.limit - run.read_at <= 11_000
-    quiet_for = (if is_flowing { time } else { @now }) - run.asked_at
+    quiet_for = (if is_flowing { time } else { min(@now, run.answer_due) }) - run.asked_at
     if run.probe is not none and quiet_for >= 10_000 { return @end(pipe, "meter_silent") }
-    if time == run.limit and is_flowing { @end(pipe, "still_flowing") }
+    if time == run.limit and is_flowing { return @end(pipe, "still_flowing") }
+    if @now >= run.answer_due { @end(pipe, "valve_not_closed") }
   }
 }
 
 // ## What the server does
 
 pub fn Model.is_running(self, pipe: Pipe) -> Bool { @runs.get(pipe)?.is_final == false }
+
+pub fn Model.is_answer_due(self) -> Bool {
+  @runs.any((_, run) => not run.is_final and @now >= run.answer_due)
+}
 
 fn Model.new_id(edit self) -> Id {
   @ids += 1

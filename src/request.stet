@@ -39,11 +39,11 @@ pub type Request {
     }
   }
 
-  // **No endless wait.** Nothing that the devices do keeps a shutoff running past 100 seconds, and
+  // **No endless wait.** Nothing that the devices do keeps a shutoff running past 90 seconds, and
   // by then the timer finds it due.
-  claim if @shutoff.stage is not :ended(_) { @history.is_before(@history.start() + 100s) }
+  claim if @shutoff.stage is not :ended(_) { @history.is_before(@history.start() + 90s) }
   claim if @shutoff.stage is not :ended(_) {
-    every now: MonotonicTime { now < @history.start() + 100s or @shutoff.is_due(now) }
+    every now: MonotonicTime { now < @history.start() + 90s or @shutoff.is_due(now) }
   }
 
 pub fn Request.new(

@@ -13,6 +13,7 @@ import uuid
 const reply_time = 10s  // How long a device may be quiet while we wait for it.
 const closing_time = 60s  // From the request until the valve has to read closed.
 const draining_time = 30s  // From when the valve first reads closed until the flow has to be zero.
+const answer_time = 90s  // From the request until its outcome, whatever the devices do.
 const reading_interval = 1s  // The pause after a reading that shows flow.
 
 // How long a reading says that water is still running: until the next one is due.
@@ -59,12 +60,18 @@ pub type Shutoff {
   measured_at: MonotonicTime = MonotonicTime.distant_past(),  // when last_flow came
   stage_deadline: MonotonicTime,  // when the awaited device is silent, or the pause is over
   deadline: MonotonicTime,  // when the closing or the draining time is up
+  answer_deadline: MonotonicTime,
 }
   // A zero reading ends it, so water is never said to be running at a flow of zero.
   claim if @last_flow == 0 { @stage is :ended(:confirmed) }
 
 pub fn Shutoff.new(command: Challenge, now: MonotonicTime) -> Shutoff {
-  Shutoff { command, stage_deadline: now + reply_time, deadline: now + closing_time }
+  Shutoff {
+    command,
+    stage_deadline: now + reply_time,
+    deadline: now + closing_time,
+    answer_deadline: now + answer_time,
+  }
 }
 
 pub fn Shutoff.is_running(self) -> Bool { @stage is not :ended(_) }
@@ -125,6 +132,8 @@ pub fn Shutoff.apply(edit self, event: Event, now: MonotonicTime, fresh: Challen
       :refused(reason) => event == :valve_replied(old @command, :refuse(reason))
       :valve_silent => old @stage_deadline <= min(now, old @deadline)
         and was is :commanded | :accepted | :open | :closing
+      :valve_not_closed if was is :measuring(_) =>
+        @answer_deadline <= now and @answer_deadline < old @stage_deadline
       :valve_not_closed => old @deadline <= now
         and old @deadline < old @stage_deadline
         and was is :commanded | :accepted | :open | :closing
@@ -177,10 +186,11 @@ fn Shutoff.recent_flow(self) -> Flow? {
 }
 
 // When the shutoff fails, however much the devices say. With no recent reading to go by, the one
-// that the meter owes will decide, so it has the rest of its time to give it.
+// that the meter owes will decide, so it has the rest of its time to give it, unless the
+// operator's answer is due sooner.
 fn Shutoff.time_limit(self) -> MonotonicTime {
   is_undecided = @stage is :measuring(_) and @recent_flow() is none
-  if is_undecided { max(@deadline, @stage_deadline) } else { @deadline }
+  if is_undecided { min(max(@deadline, @stage_deadline), @answer_deadline) } else { @deadline }
 }
 
 // If both limits have passed, the earlier one decides.
@@ -191,7 +201,10 @@ fn Shutoff.timeout(self, now: MonotonicTime) -> Outcome? {
 
   if now < @time_limit() { return none }
   if not @reads_closed() { return :valve_not_closed }
-  if @recent_flow() is some(flow) { :still_flowing(flow) } else { :meter_silent }
+  if @recent_flow() is some(flow) { return :still_flowing(flow) }
+
+  // If the meter still has time to answer, the valve wasn't closed for long enough to be measured.
+  if @stage is :measuring(_) { :valve_not_closed } else { :meter_silent }
 }
 
 fn Shutoff.wait_in(edit self, take stage: Stage, now: MonotonicTime) {

@@ -193,6 +193,49 @@ test "after the thirty seconds, a valve that reopens or reconnects gets no other
   expect not bench.apply(:meter_replied(probe, 0)) and bench.outcome() == :valve_not_closed
 }
 
+// The valve first reads closed at 55 s, reopens at once, and has just read closed again.
+fn with_valve_closed_again_at(time: Duration) -> Bench {
+  var bench = Bench()
+  expect bench.reply(:accept)
+  for second in 0..75 by 5 {
+    if second == 55 { expect bench.reply(:position(second, :closed)) }
+    expect bench.reply(:position(second + 1, :open))
+    bench.wait(5s)
+  }
+
+  expect bench.reply(:position(75, :open))
+  bench.wait(time - 75s)
+  expect bench.reply(:position(76, :closed))
+  bench
+}
+
+test "at ninety seconds the meter is blamed only if it has had its ten, however late the timer" {
+  (closed_at, outcome) = each(
+    (80s, Outcome.meter_silent),
+    (80_001ms, Outcome.valve_not_closed),
+    (84_999ms, Outcome.valve_not_closed),
+  )
+  var bench = with_valve_closed_again_at(closed_at)
+  bench.wait(90s - closed_at - 1ms)
+  expect bench.outcome() is none
+  bench.wait(each(1ms, 1h))
+  expect bench.outcome() == outcome
+}
+
+test "a reading decides until ninety seconds, and not then, even if it comes before the timer" {
+  (time, flow, outcome) = each(
+    (89_999ms, 0, Outcome.confirmed),
+    (89_999ms, 70, Outcome.still_flowing(70)),
+    (90s, 0, Outcome.valve_not_closed),
+    (90s, 70, Outcome.valve_not_closed),
+  )
+  var bench = with_valve_closed_again_at(84s)
+  bench.now += time - 84s
+  expect bench.measure(flow) == (time < 90s)
+  bench.wait(0s)
+  expect bench.outcome() == outcome
+}
+
 test "a meter that has died isn't hidden by a valve that keeps reconnecting" {
   var bench = with_closed_valve()
   expect bench.measure(70)
