@@ -1,11 +1,9 @@
 # Notes
 
 ## Open questions about the spec
-- Should the check at startup allow for a whole site behind one public address? Once the server is
-  three quarters full, a public address that holds half of its places gets `try_later`. So such a
-  site can pass the check, and its devices can still shut out an operator at the same address. For
-  now the check counts every place, as private addresses may use them all, and README.md gives a
-  limit that's enough either way.
+- Is a valve held while its `keep_off` waits for the disk? For now it is, since a slow disk mustn't
+  delay a shutoff. So the server may start requests for a hold that then gets `not_saved`, and ends
+  there. `holds` lists it only once it's saved.
 
 ## Rules that must always hold
 1. I'm never told that the water is off unless the valve reads closed, and its own meter shows zero
@@ -18,6 +16,12 @@
 5. Only an operator can shut off my water, and no device can speak for another.
 6. However much one valve says, its news doesn't crowd out my other shutoffs.
 7. However one valve or meter behaves, I can still sign in and shut off another pipe.
+8. Once I'm told `held`, only an operator's `release` ends the hold, even across a crash. While the
+   server runs, that valve, if it's in the pairs file, never goes more than 60 s (and the timer's
+   100 ms) without a request running.
+9. The server never starts a request by itself for a valve that isn't held.
+10. Each `confirmed` rests on its own request's evidence alone.
+11. A slow or failing disk never delays or prevents a shutoff.
 
 ## Other rules
 - Any operator may shut off or watch any valve, and may have any number of connections at once.
@@ -25,11 +29,11 @@
 - A valve has one request running at a time. A second is rejected, and its operator can watch the
   first.
 - A shutoff goes on if its operator disconnects. Only a valve's latest request is remembered.
-- A final status says how that request ended. The valve and meter aren't watched afterward, and the
-  server never opens a valve.
-- Nothing outlasts a restart. The operator asks again, and earlier replies count for nothing.
-- A valve that comes back after `valve_silent` isn't sent the command. But one that's already on its
-  way can't be called back, so that valve may yet close.
+- A final status says how that request ended. The valve and meter aren't watched afterward unless
+  the valve is held, and the server never opens a valve.
+- Only holds outlast a restart. Requests don't, and earlier replies count for nothing.
+- A valve with no hold that comes back after `valve_silent` isn't sent the command. But one that's
+  already on its way can't be called back, so that valve may yet close.
 - A valve that read closed still counts as closed once its connection has gone, until it reconnects.
   That holds even if we cut it off for a bad message.
 - A closed valve that reconnects too late to show that it's closed gives `valve_not_closed`.
@@ -51,4 +55,15 @@
 - A client that's at fault, or replaced, is cut off straight after its goodbye, so one that's still
   sending may see only a reset. The server doesn't wait to say it to a device, so one that has left
   its buffers full of unread messages misses it.
-- Stopping the server drops the shutoffs that are running, with no final status.
+- Stopping the server drops the shutoffs that are running, with no final status. A `keep_off` or
+  `release` that has had no reply by then may or may not have been saved.
+- The check at startup counts every place, though one public address can't have them all.
+- A device that connects while a request is running belongs to that request, and doesn't bring a
+  hold's next one forward.
+- After `confirmed`, a held valve's `closed` is `ignored`, but later reports still need a higher
+  sequence.
+- `watch` and `shut_off` get `unknown_valve` for a held valve that has left the pairs file.
+- `keep_off` and `release` are saved and answered in the order they came. Other messages, including
+  `holds`, don't wait for them. A hold goes on starting requests until its release is saved.
+- Listing the holds doesn't follow them, and nor does `shut_off`.
+- Only one server may use a data folder. A second waits 5 s for it, and then doesn't start.
