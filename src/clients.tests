@@ -68,6 +68,8 @@ pub fn shut_off(valve: Str) -> Text { "\{\"type\":\"shut_off\",\"valve\":{json.q
 
 pub fn watch(valve: Str) -> Text { "\{\"type\":\"watch\",\"valve\":{json.quote(valve)}}" }
 
+pub const list_holds = `{"type":"holds"}`
+
 // Sums up an operator's messages, as in "started, commanded, measuring 40, confirmed 0!". A status
 // is its state, any flow, and a ! if it's final.
 pub fn story(messages: [Text]) -> Text { messages.map(message => summary(message)).join(", ") }
@@ -80,6 +82,8 @@ fn summary(message: Str) -> Text {
       "{doc.at("state").text()}{flow}{if doc.at("final").bool() { "!" } else { "" }}"
     }
     "rejected" => doc.at("reason").text()
+    "held" => "held {doc.at("valve").text()} by {doc.at("by").text()}"
+    "end_of_holds" => "end_of_holds {doc.at("count").int()}"
     other => other
   }
 }

@@ -5,7 +5,10 @@ part routing
 import shared_state { SharedState, Table, Tx, Visitor }
 import tasks
 import uuid
-import ./protocol { Challenged, FromClient, GoodbyeReason, Rejected, RejectionReason, Started }
+import ./holds { Holds }
+import ./protocol {
+  Challenged, EndOfHolds, FromClient, GoodbyeReason, Hold, Rejected, RejectionReason, Started,
+}
 import ./request { Request }
 import ./sessions { Session, Sessions }
 import ./shutoff { Challenge, Event, Step, ValveReply }
@@ -20,6 +23,7 @@ pub type Hub {
   meters: Table<Text, Text>,                 // by valve
   valves: Table<Text, Text>,                 // by meter
   requests: Table<Text, Request> = Table(),  // each valve's latest
+  holds: Holds,
 }
   claim every valve: Text {
     if @requests.get(valve) is some(latest) { latest.valve == valve }
@@ -50,11 +54,14 @@ fn Hub.visit_tables(edit self, edit visitor: Visitor) {
   @meters.visit(edit visitor)
   @valves.visit(edit visitor)
   @requests.visit(edit visitor)
+  @holds.visit_tables(edit visitor)
 }
 
-pub fn new(site: Site) -> SharedState<Hub> { shared_state.new(Hub(site), Hub.visit_tables) }
+pub fn new(site: Site, saved: [Hold]) -> SharedState<Hub> {
+  shared_state.new(Hub(site, saved), Hub.visit_tables)
+}
 
-fn Hub.new(site: Site) -> Hub {
+fn Hub.new(site: Site, saved: [Hold]) -> Hub {
   claim every pair in site.pairs { result.meters.get(pair.valve) == pair.meter }
 
   var meters = Table<Text, Text>(), valves = Table<Text, Text>()
@@ -68,7 +75,7 @@ fn Hub.new(site: Site) -> Hub {
     valves.put(pair.meter, pair.valve)
   }
 
-  Hub { meters, valves }
+  Hub { meters, valves, holds: Holds(saved) }
 }
 
 // A counter would repeat itself after a restart, and a device could answer ahead of time.
@@ -136,6 +143,7 @@ pub fn Hub.receive(edit self, edit tx: Tx, session: Session, message: FromClient
     :watch(target) => @watch(edit tx, session, target.valve) catch reason {
       @reject(edit tx, session, target.valve, reason)
     }
+    :holds => @list_holds(edit tx, session)
     :accept(it) => @hear_valve(edit tx, session, it.challenge, :accept)
     :refuse(it) => @hear_valve(edit tx, session, it.challenge, :refuse(it.reason))
     :position(it) =>
@@ -190,6 +198,20 @@ fn Hub.publish(edit self, edit tx: Tx, valve: Str) {
   if status.final {
     tx.log_after_commit("request {changed.id}: {changed.valve} ended as {status.state.name}")
   }
+}
+
+// ## Holds
+
+fn Hub.list_holds(edit self, edit tx: Tx, operator: Session) {
+  valves = @holds.saved.keys().sorted()
+  for valve in valves {
+    @sessions.tell(edit tx, operator.id, :held(@holds.saved.at(valve)))
+    if @requests.get(valve) is some(latest) {
+      @sessions.tell(edit tx, operator.id, :status(latest.status()))
+    }
+  }
+
+  @sessions.tell(edit tx, operator.id, :end_of_holds(EndOfHolds { count: valves.size }))
 }
 
 // ## Devices

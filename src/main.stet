@@ -1,4 +1,4 @@
-// leak-valve --listen HOST:PORT --tokens FILE --pairs FILE
+// leak-valve --listen HOST:PORT --tokens FILE --pairs FILE --data FOLDER
 //
 // Negotiates remote water shutoffs among operators, valves and flow meters.
 
@@ -8,6 +8,7 @@ import settings
 import tasks
 import server/config
 import server/listener
+import ./hold_file
 import ./hub { Hub, Shared }
 import ./request { Request }
 import ./sessions { Sessions }
@@ -25,6 +26,7 @@ data Options is cli.Cli {
   listen: net.Address,  // where operators and devices connect
   tokens: cli.File,     // each client's name, role and token
   pairs: cli.File,      // the meter for each valve
+  data: cli.File,       // the folder for the holds
 }
 
 // The exit code is 2 for a bad option or file, and 1 for any other failure.
@@ -34,7 +36,20 @@ fn main() {
   meters = settings.json_file<Map<Text, Text>>(options.pairs.path())
   site = Site(tokens, meters) catch e { fail settings.invalid("--tokens and --pairs", e.text()) }
   site.check_fits(talk.options.effective_max_connections())
-  with Shared = hub.new(site) {
+
+  folder = options.data.path()
+  _lock = hold_file.lock(folder) catch e { fail settings.invalid("--data", "can't be used: {e}") }
+  holds = hold_file.recover(folder) catch e {
+    fail settings.invalid("--data", "has holds that can't be read or saved: {e}")
+  }
+
+  for hold in holds {
+    if not meters.has(hold.valve) {
+      Log.line("{hold.valve} is held, but can't be shut off, since it isn't in the pairs file")
+    }
+  }
+
+  with Shared = hub.new(site, holds) {
     has_listened = listener.serve(
       options.listen.host,
       options.listen.port,

@@ -3,12 +3,13 @@ import fake_net { Network }
 import json
 import tasks
 import server/scenarios {
-  checkpoint, close, kill, move_clock, run_command, send_sigterm, start, wait, write_bytes_until,
-  write_file,
+  checkpoint, close, kill, move_clock, read_file, run_command, send_sigterm, set_disk_fault, start,
+  wait, write_bytes_until, write_file,
 }
 import ./clients {
-  accept, challenge_in, field, first_reply_at, frame, goodbye, hello, hello_with, ignored, position,
-  reading, receive, refuse, send, send_bytes, shut_off, sign_in, sign_in_on, story, token_of, watch,
+  accept, challenge_in, field, first_reply_at, frame, goodbye, hello, hello_with, ignored,
+  list_holds, position, reading, receive, refuse, send, send_bytes, shut_off, sign_in, sign_in_on,
+  story, token_of, watch,
 }
 import ./lockstep { Action, Lockstep, Reads }
 import ./model { Operator, Pipe }
@@ -18,7 +19,7 @@ with scenarios
 const ping = `{"type":"ping"}`
 const pong = `{"type":"pong"}`
 
-const arguments = "--listen 127.0.0.1:8090 --tokens tokens --pairs pairs.json"
+const arguments = "--listen 127.0.0.1:8090 --tokens tokens --pairs pairs.json --data data"
 const members = "ann 1, bo 1, riser 2, riser-meter 3, garden 2, garden-meter 3"
 const pairs = `{"riser": "riser-meter", "garden": "garden-meter"}`
 
@@ -810,6 +811,53 @@ test "whatever a valve does, its watchers get few statuses, and the latest withi
 
     _ = send("riser", refuse(command, "jammed"))
     expect story(heard + receive("ann")).ends_with("!")
+  })
+}
+
+// ## The data folder
+
+// Returns what the server says as it refuses to start with these arguments.
+fn refusal(words: Str) -> Text {
+  run = run_command(words)
+  expect run.exit_code == 2 and run.stdout == ""
+  run.stderr
+}
+
+test "the server won't start without a data folder that it can use, and has to itself" {
+  with_server(() => {
+    expect refusal(arguments.replace("8090", "8091")).contains("--data")
+    kill()
+    expect refusal(arguments.replace(" --data data", "")).contains("--data")
+    expect refusal(arguments.replace("--data data", "--data tokens")).contains("--data")
+    set_disk_fault(each(:full, :error))
+    expect refusal(arguments).contains("--data")
+  })
+}
+
+const cellar_file = `{"holds":[{"valve":"cellar","by":"cy","since":"2020-01-02T03:04:05.678Z"}]}`
+
+test "the server won't start on holds that it can't read, and leaves them as they are" {
+  with_server(() => {
+    kill()
+    damaged = each<Text>("", "\{}", cellar_file[..40], cellar_file.replace("cy", "y".repeat(65)))
+    write_file("data/holds.json", damaged)
+    expect refusal(arguments).contains("can't be read")
+    expect read_file("data/holds.json") == damaged
+  })
+}
+
+test "the holds in the data folder are listed, and a new folder has none" {
+  with_server(() => {
+    sign_in(["ann"])
+    expect send("ann", list_holds) == [`{"type":"end_of_holds","count":0}`]
+    kill()
+    write_file("data/holds.json", cellar_file)
+    start([])
+    sign_in(["bo"])
+    expect send("bo", list_holds) == [
+      `{"type":"held","valve":"cellar","by":"cy","since":"2020-01-02T03:04:05.678Z"}`,
+      `{"type":"end_of_holds","count":1}`,
+    ]
   })
 }
 

@@ -10,6 +10,7 @@ pub type FromClient =
   | ping
   | shut_off(Target)
   | watch(Target)
+  | holds
   | accept(Challenged)
   | refuse(Refusal)
   | position(PositionReport)
@@ -22,6 +23,8 @@ pub type FromServer =
   | started(Started)
   | rejected(Rejected)
   | status(Status)
+  | held(Hold)
+  | end_of_holds(EndOfHolds)
   | close(Challenged)
   | measure(Challenged)
   | ignored(Challenged)
@@ -34,7 +37,7 @@ pub fn FromClient.may_come_from(self, role: Role) -> Bool {
   match self {
     :hello(_) => false
     :ping => true
-    :shut_off(_) | :watch(_) => role is :operator
+    :shut_off(_) | :watch(_) | :holds => role is :operator
     :accept(_) | :refuse(_) | :position(_) => role is :valve
     :reading(_) => role is :meter
   }
@@ -55,6 +58,9 @@ pub data Reading { challenge: Challenge, flow: Flow }
 pub data Started { valve: Text, request: uuid.Uuid }
 pub data Rejected { valve: Text, reason: RejectionReason }
 pub type RejectionReason = unknown_valve | already_running | no_request
+
+pub data Hold { valve: Name, by: Name, since: Moment }
+pub data EndOfHolds { count: Int }
 
 pub data Status {
   valve: Text,

@@ -29,7 +29,7 @@ def started(valves, descriptors, soft_limit=None, stderr=None):
                 print(name, role, token_of(name), file=file)
 
     server = subprocess.Popen(
-        [os.environ["PROGRAM"], "--listen", f"127.0.0.1:{PORT}", "--tokens", "tokens", "--pairs", "pairs.json"],
+        [os.environ["PROGRAM"], "--listen", f"127.0.0.1:{PORT}", "--tokens", "tokens", "--pairs", "pairs.json", "--data", "data"],
         stdout=subprocess.PIPE,
         stderr=stderr,
         text=True,

@@ -103,6 +103,8 @@ fn start_server(port: net.Port) -> exec.Child {
     "tokens",
     "--pairs",
     "pairs.json",
+    "--data",
+    "data",
   ])
   :started(server) =
     exec.start(command, exec.Start { output: :pipe }) else panic("the server didn't start")
