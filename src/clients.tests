@@ -68,6 +68,10 @@ pub fn shut_off(valve: Str) -> Text { "\{\"type\":\"shut_off\",\"valve\":{json.q
 
 pub fn watch(valve: Str) -> Text { "\{\"type\":\"watch\",\"valve\":{json.quote(valve)}}" }
 
+pub fn keep_off(valve: Str) -> Text { "\{\"type\":\"keep_off\",\"valve\":{json.quote(valve)}}" }
+
+pub fn release(valve: Str) -> Text { "\{\"type\":\"release\",\"valve\":{json.quote(valve)}}" }
+
 pub const list_holds = `{"type":"holds"}`
 
 // Sums up an operator's messages, as in "started, commanded, measuring 40, confirmed 0!". A status
@@ -83,6 +87,7 @@ fn summary(message: Str) -> Text {
     }
     "rejected" => doc.at("reason").text()
     "held" => "held {doc.at("valve").text()} by {doc.at("by").text()}"
+    "released" => "released {doc.at("valve").text()} by {doc.at("by").text()}"
     "end_of_holds" => "end_of_holds {doc.at("count").int()}"
     other => other
   }

@@ -5,9 +5,10 @@ part routing
 import shared_state { SharedState, Table, Tx, Visitor }
 import tasks
 import uuid
-import ./holds { Holds }
+import ./holds { Change, Holds }
 import ./protocol {
-  Challenged, EndOfHolds, FromClient, GoodbyeReason, Hold, Rejected, RejectionReason, Started,
+  Challenged, EndOfHolds, FromClient, GoodbyeReason, Hold, Rejected, RejectionReason, Released,
+  Started,
 }
 import ./request { Request }
 import ./sessions { Session, Sessions }
@@ -23,7 +24,7 @@ pub type Hub {
   meters: Table<Text, Text>,                 // by valve
   valves: Table<Text, Text>,                 // by meter
   requests: Table<Text, Request> = Table(),  // each valve's latest
-  holds: Holds,
+  pub readonly holds: Holds,
 }
   claim every valve: Text {
     if @requests.get(valve) is some(latest) { latest.valve == valve }
@@ -119,10 +120,13 @@ pub fn Hub.receive(edit self, edit tx: Tx, session: Session, message: FromClient
   spec is_active = (old @sessions).is_active(session.id)
 
   // **Who may do what.** A device's reply reaches its own valve's shutoff. An operator's `shut_off`
-  // starts one, unless one is running. Nothing else that a client says affects any request.
+  // or `keep_off` starts one, unless one is running. Nothing else that a client says affects any
+  // request.
   claim every valve: Text {
     (before, after) = ((old @requests).get(valve), @requests.get(valve))
-    asks = role is :operator and message is :shut_off(target) and target.valve == valve
+    asks = role is :operator
+      and message is :shut_off(target) | :keep_off(target)
+      and target.valve == valve
     if is_active and @speaks_for(session.member, valve) and event_in(message, role) is some(event) {
       succeeds and has_heard(before, after, event)
     } else if is_active and asks and @meters.has(valve) and not is_running(before) {
@@ -141,6 +145,12 @@ pub fn Hub.receive(edit self, edit tx: Tx, session: Session, message: FromClient
       @reject(edit tx, session, target.valve, reason)
     }
     :watch(target) => @watch(edit tx, session, target.valve) catch reason {
+      @reject(edit tx, session, target.valve, reason)
+    }
+    :keep_off(target) => @keep_off(edit tx, session, target.valve) catch reason {
+      @reject(edit tx, session, target.valve, reason)
+    }
+    :release(target) => @release(edit tx, session, target.valve) catch reason {
       @reject(edit tx, session, target.valve, reason)
     }
     :holds => @list_holds(edit tx, session)
@@ -201,6 +211,40 @@ fn Hub.publish(edit self, edit tx: Tx, valve: Str) {
 }
 
 // ## Holds
+
+fn Hub.keep_off(edit self, edit tx: Tx, operator: Session, valve: Str) fails RejectionReason {
+  @shut_off(edit tx, operator, valve) catch :already_running { @watch(edit tx, operator, valve) }
+  @holds.ask(edit tx, Change { valve, operator, intent: :keep_off(Clock.now()) })
+}
+
+fn Hub.release(edit self, edit tx: Tx, operator: Session, valve: Str) fails RejectionReason {
+  if not @meters.has(valve) and not @holds.saved.has(valve) { fail RejectionReason.unknown_valve }
+  @holds.ask(edit tx, Change { valve, operator, intent: :release })
+}
+
+pub fn Hub.take_changes(edit self) -> List<Change> { @holds.take_changes() }
+
+// Answers a `keep_off` or a `release`, once it's known whether it would survive a crash.
+pub fn Hub.settle(edit self, edit tx: Tx, change: Change, is_saved: Bool) {
+  Change { valve, operator, intent } = change
+  had_hold = @holds.saved.has(valve)
+  @holds.settle(change, is_saved)
+  if not is_saved { return @reject(edit tx, operator, valve, :not_saved) }
+  match intent {
+    :keep_off(_) => {
+      if not had_hold {
+        tx.log_after_commit("hold on {valve}: placed by {operator.member.name}")
+      }
+
+      @sessions.tell(edit tx, operator.id, :held(@holds.saved.at(valve)))
+    }
+    :release => {
+      if not had_hold { return @reject(edit tx, operator, valve, :not_held) }
+      tx.log_after_commit("hold on {valve}: released by {operator.member.name}")
+      @sessions.tell(edit tx, operator.id, :released(Released { valve, by: operator.member.name }))
+    }
+  }
+}
 
 fn Hub.list_holds(edit self, edit tx: Tx, operator: Session) {
   valves = @holds.saved.keys().sorted()

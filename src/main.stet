@@ -11,6 +11,7 @@ import server/listener
 import ./hold_file
 import ./hub { Hub, Shared }
 import ./request { Request }
+import ./saver
 import ./sessions { Sessions }
 import ./site { Site }
 import ./talk
@@ -18,9 +19,10 @@ import ./talk
 // Nothing goes around the claims on these functions, to start a request, change one or send news.
 claim never uses Request.new except [Hub.receive]
 claim never uses Request.apply except [Hub.connect, Hub.receive, hub.run_timers]
-claim never uses Sessions.tell except [Hub.connect, Hub.receive, Hub.advance]
+claim never uses Sessions.tell except [Hub.connect, Hub.receive, Hub.advance, Hub.settle]
 claim never uses Hub.connect except [talk.handle_connection]
 claim never uses Hub.receive except [talk.handle_connection]
+claim never uses Hub.settle except [saver.run]
 
 data Options is cli.Cli {
   listen: net.Address,  // where operators and devices connect
@@ -45,7 +47,7 @@ fn main() {
 
   for hold in holds {
     if not meters.has(hold.valve) {
-      Log.line("{hold.valve} is held, but can't be shut off, since it isn't in the pairs file")
+      Log.line("hold on {hold.valve}: it starts nothing, since the valve isn't in the pairs file")
     }
   }
 
@@ -57,7 +59,7 @@ fn main() {
       port => Console.line("listening on {options.listen.line_with_port(port)}"),
       connection => talk.handle_connection(edit connection, tokens),
       talk.send_goodbye,
-      background: hub.run_timers,
+      background: () => _ = tasks.all(hub.run_timers, () => saver.run(folder)),
     )
     if not has_listened { tasks.quit(1) }
   }

@@ -3,13 +3,13 @@ import fake_net { Network }
 import json
 import tasks
 import server/scenarios {
-  checkpoint, close, kill, move_clock, read_file, run_command, send_sigterm, set_disk_fault, start,
-  wait, write_bytes_until, write_file,
+  checkpoint, close, kill, move_clock, power_loss, read_file, run_command, send_sigterm,
+  set_disk_fault, start, wait, write_bytes_until, write_file,
 }
 import ./clients {
-  accept, challenge_in, field, first_reply_at, frame, goodbye, hello, hello_with, ignored,
-  list_holds, position, reading, receive, refuse, send, send_bytes, shut_off, sign_in, sign_in_on,
-  story, token_of, watch,
+  accept, challenge_in, field, first_reply_at, frame, goodbye, hello, hello_with, ignored, keep_off,
+  list_holds, position, reading, receive, refuse, release, send, send_bytes, shut_off, sign_in,
+  sign_in_on, story, token_of, watch,
 }
 import ./lockstep { Action, Lockstep, Reads }
 import ./model { Operator, Pipe }
@@ -858,6 +858,147 @@ test "the holds in the data folder are listed, and a new folder has none" {
       `{"type":"held","valve":"cellar","by":"cy","since":"2020-01-02T03:04:05.678Z"}`,
       `{"type":"end_of_holds","count":1}`,
     ]
+  })
+}
+
+// ## Placing and releasing holds
+
+// Starts the server again once it has ended, and signs ann back in.
+fn start_again() {
+  start([])
+  close("ann")
+  sign_in(["ann"])
+}
+
+fn of_type(messages: [Text], kind: Str) -> List<Text> {
+  messages.filter(message => message != "closed" and field(message, "type") == kind)
+}
+
+fn held_valves() -> List<Text> {
+  of_type(send("ann", list_holds), "held").map(held => field(held, "valve"))
+}
+
+test "only an operator may place, release or list holds, and only for a valve" {
+  with_riser(() => {
+    for name in ["cellar", "riser-meter"] {
+      expect story(send("ann", keep_off(name))) == "unknown_valve"
+      expect story(send("ann", release(name))) == "unknown_valve"
+    }
+
+    message = each(keep_off("riser"), release("riser"), list_holds)
+    expect send(each("riser", "riser-meter"), message) == goodbye("not_allowed")
+    expect held_valves() == []
+  })
+}
+
+test "changes that are sent together are saved and answered in order" {
+  with_riser(() => {
+    since = checkpoint()
+    changes = [release("riser"), keep_off("riser"), release("riser"), keep_off("garden")]
+    replies = send_bytes("ann", changes.flat_map(change => frame(change)))
+    answers = replies.filter(reply => field(reply, "type") is not "started" | "status")
+    expect story(answers)
+      == "not_held, held riser by ann, released riser by ann, held garden by ann"
+    expect since.was_logged("hold on riser: placed by ann")
+    expect since.was_logged("hold on riser: released by ann")
+    power_loss()
+    start_again()
+    expect held_valves() == ["garden"]
+  })
+}
+
+test "when operators place a hold at once, there's one hold and one command" {
+  with_riser(() => {
+    sign_in(["bo"])
+    replies = simulate(only: [], () => {
+      tasks.map(["ann", "bo"], operator => send(operator, keep_off("riser")) + receive(operator))
+    })
+
+    held = of_type(send("ann", list_holds), "held")
+    expect held.size == 1 and replies.all(it => of_type(it, "held") == held)
+    expect replies.sum(it => of_type(it, "started").size) == 1
+    _ = challenge_in(receive("riser"), "close")
+  })
+}
+
+test "a hold that can't be saved is rejected, and its shutoff goes ahead" {
+  with_riser(() => {
+    set_disk_fault(each(:full, :error))
+    expect story(send("ann", keep_off("riser"))) == "started, commanded, not_saved"
+    probe = close_riser(challenge_in(receive("riser"), "close"))
+    expect send("riser-meter", reading(probe, "0")) == []
+    expect story(receive("ann")) == "confirmed 0!"
+    wait(2m)
+    expect receive("riser") == [] and held_valves() == []
+  })
+}
+
+test "a hold stays if its release can't be saved" {
+  with_riser(() => {
+    _ = send("ann", keep_off("riser"))
+    set_disk_fault(each(:full, :error, :error_after(1)))
+    expect story(send("ann", keep_off("riser"))) == "commanded, held riser by ann"
+    expect story(send("ann", release("riser"))) == "not_saved"
+    expect held_valves() == ["riser"]
+
+    // The file may have lost the hold, so it can't be promised again until there's a good save.
+    expect story(send("ann", keep_off("riser"))) == "commanded, not_saved"
+    expect story(send("ann", release("garden"))) == "not_held"
+    set_disk_fault(:ok)
+    wait(1100ms)
+    kill()
+    start_again()
+    expect held_valves() == ["riser"]
+  })
+}
+
+test "a rejected hold that reached the file is taken out once the disk works" {
+  with_riser(() => {
+    set_disk_fault(:error_after(1))
+    expect story(send("ann", keep_off("riser"))) == "started, commanded, not_saved"
+    expect read_file("data/holds.json") is some(file) and file.contains("riser")
+    expect story(send("ann", release("riser"))) == "not_saved"
+    set_disk_fault(:ok)
+    wait(1100ms)
+    kill()
+    start_again()
+    expect held_valves() == []
+  })
+}
+
+test "a disk that hangs holds up no shutoff, even on the connection that's waiting for it" {
+  with_riser(() => {
+    set_disk_fault(:stalled("data"))
+    expect story(send("ann", keep_off("riser"))) == "started, commanded"
+    probe = close_riser(challenge_in(receive("riser"), "close"))
+    expect send("riser-meter", reading(probe, "0")) == []
+    expect story(receive("ann")) == "confirmed 0!"
+    expect story(send("ann", shut_off("garden"))) == "started, commanded"
+    expect held_valves() == []
+    set_disk_fault(:ok)
+    wait(1s)
+    expect story(receive("ann")) == "held riser by ann"
+  })
+}
+
+test "whatever fails, a hold or a release that was acknowledged survives a power cut" {
+  with_server(() => {
+    sign_in(["ann", "bo"])
+    _ = send("ann", keep_off("riser"))
+    releases = each(true, false)
+    (to_ann, to_bo) = simulate(
+      () => tasks.all(
+        () => send("ann", if releases { release("riser") } else { keep_off("riser") }),
+        () => send("bo", keep_off("garden")),
+      )
+    )
+
+    power_loss()
+    start_again()
+    held = held_valves()
+    if of_type(to_bo, "held") != [] { expect held.has("garden") }
+    if of_type(to_ann, "released") != [] { expect not held.has("riser") }
+    if not releases { expect held.has("riser") }
   })
 }
 

@@ -10,6 +10,8 @@ pub type FromClient =
   | ping
   | shut_off(Target)
   | watch(Target)
+  | keep_off(Target)
+  | release(Target)
   | holds
   | accept(Challenged)
   | refuse(Refusal)
@@ -24,6 +26,7 @@ pub type FromServer =
   | rejected(Rejected)
   | status(Status)
   | held(Hold)
+  | released(Released)
   | end_of_holds(EndOfHolds)
   | close(Challenged)
   | measure(Challenged)
@@ -37,7 +40,7 @@ pub fn FromClient.may_come_from(self, role: Role) -> Bool {
   match self {
     :hello(_) => false
     :ping => true
-    :shut_off(_) | :watch(_) | :holds => role is :operator
+    :shut_off(_) | :watch(_) | :keep_off(_) | :release(_) | :holds => role is :operator
     :accept(_) | :refuse(_) | :position(_) => role is :valve
     :reading(_) => role is :meter
   }
@@ -57,9 +60,10 @@ pub data Reading { challenge: Challenge, flow: Flow }
 
 pub data Started { valve: Text, request: uuid.Uuid }
 pub data Rejected { valve: Text, reason: RejectionReason }
-pub type RejectionReason = unknown_valve | already_running | no_request
+pub type RejectionReason = unknown_valve | already_running | no_request | not_held | not_saved
 
 pub data Hold { valve: Name, by: Name, since: Moment }
+pub data Released { valve: Text, by: Text }
 pub data EndOfHolds { count: Int }
 
 pub data Status {

@@ -1,0 +1,43 @@
+// The one task that uses the disk while the server runs, so that no shutoff waits for it.
+import cores
+import shared_state
+import tasks
+import ./hold_file
+import ./holds { Change }
+import ./hub { Shared }
+
+const retry_interval = 1s
+
+// Saves all of the changes that are waiting at once, and then has each of them answered. A panic
+// here is left to end the server, like one in the timer.
+pub fn run(folder: Path) {
+  // The valves that the file may be wrong about. A save that fails may still have replaced it, so
+  // they stay here, and it's saved again, until one succeeds.
+  var in_doubt = Set<Text>()
+  loop {
+    _ = holds.change_added.wait_until(
+      if in_doubt.is_empty() { forever } else { retry_interval },
+      () => shared_state.read(Shared, hub => hub.holds.has_changes()),
+    )
+    if tasks.is_canceled() { return }
+
+    changes = shared_state.change(Shared, (hub, _) => hub.take_changes())
+    altering = shared_state.read(Shared, hub => changes.filter(it => hub.holds.is_altered_by(it)))
+    for change in altering { in_doubt.add(change.valve) }
+    if not in_doubt.is_empty() and try_save(folder, changes) { in_doubt.clear() }
+    for change in changes {
+      is_saved = not in_doubt.has(change.valve)
+      shared_state.change(Shared, (hub, tx) => hub.settle(edit tx, change, is_saved))
+    }
+  }
+}
+
+fn try_save(folder: Path, changes: [Change]) -> Bool {
+  next = shared_state.read(Shared, hub => hub.holds.after(changes))
+  cores.without_blocking(() => hold_file.save(folder, next)) catch e {
+    if not changes.is_empty() { Log.line("the holds couldn't be saved: {e}") }
+    return false
+  }
+
+  true
+}
