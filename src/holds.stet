@@ -1,8 +1,8 @@
-// The valves that are to be kept off, and the changes to that which are waiting for the disk.
+// The valves that are to be kept off, who follows them, and the changes that wait for the disk.
 import shared_state { Queue, Table, Tx, Visitor }
 import tasks
 import ./protocol { Hold }
-import ./sessions { Session }
+import ./sessions { Session, SessionId, Sessions }
 
 // What to wait on for `has_changes`.
 pub const change_added: tasks.Notify = tasks.Notify.new()
@@ -13,6 +13,8 @@ pub data Change { valve: Text, operator: Session, intent: Intent }
 pub type Holds {
   pub readonly saved: Table<Text, Hold>,  // by valve
   waiting: Queue<Change> = Queue(),
+  placing: Table<Text, Map<SessionId, Int>> = Table(),  // each session's unanswered `keep_off`s
+  followers: Table<Text, List<SessionId>> = Table(),
 }
 
 pub fn Holds.new(holds: [Hold]) -> Holds {
@@ -24,11 +26,50 @@ pub fn Holds.new(holds: [Hold]) -> Holds {
 pub fn Holds.visit_tables(edit self, edit visitor: Visitor) {
   @saved.visit(edit visitor)
   @waiting.visit(edit visitor)
+  @placing.visit(edit visitor)
+  @followers.visit(edit visitor)
+}
+
+// A hold is in force while it's being saved, so that a slow disk doesn't leave the water on.
+pub fn Holds.is_held(self, valve: Str) -> Bool { @saved.has(valve) or @placing.has(valve) }
+
+// ## Followers
+
+pub spec fn Holds.is_followed_by(self, valve: Str, id: SessionId) -> Bool {
+  (@followers.get(valve) is some(followers) and followers.has(id))
+    or (@placing.get(valve) is some(askers) and askers.has(id))
+}
+
+// Does nothing if the valve isn't held.
+pub fn Holds.follow(edit self, valve: Str, id: SessionId, sessions: Sessions) {
+  if not @is_held(valve) { return }
+  edit followers = @followers.get_or_insert(valve, [])
+  followers.retain(follower => sessions.is_active(follower))
+  followers.push_unique(id)
+}
+
+// Those who are to be told of the hold's release.
+pub fn Holds.followers_of(self, valve: Str) -> List<SessionId> { @followers.get(valve) else [] }
+
+// Those who watch each of the valve's requests from its start.
+pub fn Holds.watchers_of(self, valve: Str) -> List<SessionId> {
+  claim every id: SessionId { result.has(id) == @is_followed_by(valve, id) }
+
+  var watchers = @followers_of(valve)
+  if @placing.get(valve) is some(askers) {
+    for id, _ in askers { watchers.push_unique(id) }
+  }
+
+  watchers
 }
 
 // ## Changes
 
 pub fn Holds.ask(edit self, edit tx: Tx, take change: Change) {
+  if change.intent is :keep_off(_) {
+    @placing.get_or_insert(change.valve, Map()).increment(change.operator.id)
+  }
+
   @waiting.push_back(change)
   tx.wake_all(change_added)
 }
@@ -54,7 +95,19 @@ pub fn Holds.after(self, changes: [Change]) -> List<Hold> {
 }
 
 pub fn Holds.settle(edit self, change: Change, is_saved: Bool) {
+  valve = change.valve
+  had_hold = @saved.has(valve)
   if is_saved { change.apply_to(edit @saved) }
+  if change.intent is :keep_off(_) { @stop_placing(valve, change.operator.id) }
+  is_released = had_hold and not @saved.has(valve)
+  if is_released or not @is_held(valve) { @followers.remove(valve) }
+}
+
+fn Holds.stop_placing(edit self, valve: Str, id: SessionId) {
+  edit askers = @placing.at_to_edit(valve)
+  askers[id] -= 1
+  if askers[id] == 0 { _ = askers.swap_remove(id) }
+  if askers.is_empty() { @placing.remove(valve) }
 }
 
 fn Change.apply_to(self, edit holds: Table<Text, Hold>) {

@@ -130,7 +130,7 @@ pub fn Hub.receive(edit self, edit tx: Tx, session: Session, message: FromClient
     if is_active and @speaks_for(session.member, valve) and event_in(message, role) is some(event) {
       succeeds and has_heard(before, after, event)
     } else if is_active and asks and @meters.has(valve) and not is_running(before) {
-      succeeds and is_new(after, session)
+      succeeds and is_new(after, old @holds, asker: session.id)
     } else {
       is_unchanged(before, after)
     }
@@ -174,7 +174,8 @@ fn Hub.shut_off(edit self, edit tx: Tx, operator: Session, valve: Str) fails Rej
   }
 
   var started = Request(random_id(), valve, Clock.now(), random_id(), Clock.monotonic())
-  started.watchers.push(operator.id)
+  started.watchers = @holds.watchers_of(valve)
+  started.watchers.push_unique(operator.id)
   tx.log_after_commit("request {started.id}: {operator.member.name} asks to shut off {valve}")
   @sessions.tell(edit tx, operator.id, :started(Started { valve, request: started.id }))
   @send_command(edit tx, started)
@@ -182,9 +183,11 @@ fn Hub.shut_off(edit self, edit tx: Tx, operator: Session, valve: Str) fails Rej
   @publish(edit tx, valve)
 }
 
-// Shows the valve's latest request, and follows it to its end if it's still running.
+// Shows the valve's latest request, and follows it to its end if it's still running. If the valve
+// is held, it follows the later ones too.
 fn Hub.watch(edit self, edit tx: Tx, operator: Session, valve: Str) fails RejectionReason {
   if not @meters.has(valve) { fail RejectionReason.unknown_valve }
+  @holds.follow(valve, operator.id, @sessions)
   edit latest = @requests.get_to_edit(valve) else fail RejectionReason.no_request
   latest.watchers.retain(watcher => @sessions.is_active(watcher))
   if latest.shutoff.is_running() { latest.watchers.push_unique(operator.id) }
@@ -228,7 +231,9 @@ pub fn Hub.take_changes(edit self) -> List<Change> { @holds.take_changes() }
 pub fn Hub.settle(edit self, edit tx: Tx, change: Change, is_saved: Bool) {
   Change { valve, operator, intent } = change
   had_hold = @holds.saved.has(valve)
+  var followers = @holds.followers_of(valve)
   @holds.settle(change, is_saved)
+  if intent is :keep_off(_) { @holds.follow(valve, operator.id, @sessions) }
   if not is_saved { return @reject(edit tx, operator, valve, :not_saved) }
   match intent {
     :keep_off(_) => {
@@ -241,7 +246,9 @@ pub fn Hub.settle(edit self, edit tx: Tx, change: Change, is_saved: Bool) {
     :release => {
       if not had_hold { return @reject(edit tx, operator, valve, :not_held) }
       tx.log_after_commit("hold on {valve}: released by {operator.member.name}")
-      @sessions.tell(edit tx, operator.id, :released(Released { valve, by: operator.member.name }))
+      released = Released { valve, by: operator.member.name }
+      followers.push_unique(operator.id)
+      for follower in followers { @sessions.tell(edit tx, follower, :released(released)) }
     }
   }
 }

@@ -1002,6 +1002,96 @@ test "whatever fails, a hold or a release that was acknowledged survives a power
   })
 }
 
+// ## Following holds
+
+// Has bo shut off the riser, which refuses.
+fn refuse_bo() {
+  expect story(send("bo", shut_off("riser"))) == "started, commanded"
+  expect send("riser", refuse(challenge_in(receive("riser"), "close"), "jammed")) == []
+  expect story(receive("bo")) == "refused!"
+}
+
+// Has ann hold the riser, and returns the valve's challenge.
+fn hold_riser() -> Text {
+  expect story(send("ann", keep_off("riser"))) == "started, commanded, held riser by ann"
+  challenge_in(receive("riser"), "close")
+}
+
+test "a follower hears each request once, however often it asked, until the hold is released" {
+  with_riser(() => {
+    sign_in(["bo"])
+    expect sign_in_on("phone", "ann") + sign_in_on("lister", "ann") == []
+    command = hold_riser()
+    expect story(send("ann", keep_off("riser"))) == "commanded, held riser by ann"
+    expect send("riser", refuse(command, "jammed")) == []
+    expect story(receive("ann")) == "refused!"
+    for name in ["ann", "phone", "phone", "bo"] {
+      expect story(send(name, watch("riser"))) == "refused!"
+    }
+
+    expect story(send("lister", list_holds)) == "held riser by ann, refused!, end_of_holds 1"
+    refuse_bo()
+    expect story(send("bo", release("riser"))) == "released riser by bo"
+    refuse_bo()
+    _ = send("bo", keep_off("riser"))
+    for name in ["ann", "phone"] {
+      expect story(receive(name)) == "commanded, refused!, released riser by bo"
+    }
+
+    expect receive("lister") == []
+  })
+}
+
+test "an operator follows a hold while it's being saved, and not once it's rejected" {
+  with_riser(() => {
+    sign_in(["bo"])
+    set_disk_fault(:stalled("data"))
+    _ = send("ann", keep_off("riser")) + send("ann", keep_off("riser"))
+    expect send("riser", refuse(challenge_in(receive("riser"), "close"), "jammed")) == []
+    refuse_bo()
+    expect story(send("ann", watch("riser"))) == "refused!, commanded, refused!, refused!"
+    set_disk_fault(:error)
+    wait(1s)
+    refuse_bo()
+    expect story(receive("ann")) == "not_saved, not_saved"
+  })
+}
+
+// Starts the server again once it has ended, with these valves and a meter for each.
+fn start_with_valves(valves: [Text]) {
+  devices = valves.map(valve => "{valve} 2, {valve}-meter 3")
+  write_file("tokens", tokens_file("ann 1, bo 1, {devices.join(", ")}"))
+  write_file("pairs.json", json.encode(Map.of(valves, valve => (valve, "{valve}-meter"))))
+  start([])
+}
+
+test "a hold keeps its first operator and time, is listed by name, and anyone may release it" {
+  with_server(() => {
+    kill()
+    start_with_valves(["v2", "v10"])
+    sign_in(["ann", "bo"])
+    began = Clock.monotonic()
+    opening = send("ann", keep_off("v2"))
+    _ = send("ann", keep_off("v10"))
+    wait_until(began + 1s)
+    expect send("bo", keep_off("v2")) == opening[1..]
+    listing = send("bo", list_holds)
+    expect story(listing) == "held v10 by ann, commanded, held v2 by ann, commanded, end_of_holds 2"
+    expect listing[..4].map(it => field(it, "valve")) == ["v10", "v10", "v2", "v2"]
+
+    wait_until(began + 2s)
+    released = `{"type":"released","valve":"v2","by":"bo"}`
+    expect send("bo", release("v2")) == [released] and receive("ann") == [released]
+    wait_until(began + 12s)
+    expect story(receive("bo")) == "valve_silent!"
+    expect receive("ann").map(it => field(it, "valve")) == ["v2", "v10"]
+    sign_in(["v2"])
+    wait(2m)
+    expect receive("v2") == []
+    expect story(send("bo", release("v2"))) == "not_held"
+  })
+}
+
 // ## Any order of events
 
 type Age = Int where 0 <= it <= 2  // 0 is the newest challenge that the device has had.
