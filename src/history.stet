@@ -115,6 +115,11 @@ pub spec fn History.start(self) -> MonotonicTime {
   }
 }
 
+// When the last thing happened.
+pub spec fn History.end(self) -> MonotonicTime {
+  if self is :then(_, step) { step.now } else { @start() }
+}
+
 // Everything so far happened before this time.
 pub spec fn History.is_before(self, time: MonotonicTime) -> Bool {
   :then(earlier, step) = self else return true

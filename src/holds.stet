@@ -33,6 +33,12 @@ pub fn Holds.visit_tables(edit self, edit visitor: Visitor) {
 // A hold is in force while it's being saved, so that a slow disk doesn't leave the water on.
 pub fn Holds.is_held(self, valve: Str) -> Bool { @saved.has(valve) or @placing.has(valve) }
 
+// The held valves that pass a test.
+pub fn Holds.valves_where(self, passes: fn(Text) -> Bool) -> List<Text> {
+  @saved.keys_where((valve, _) => passes(valve))
+    + @placing.keys_where((valve, _) => not @saved.has(valve) and passes(valve))
+}
+
 // ## Followers
 
 pub spec fn Holds.is_followed_by(self, valve: Str, id: SessionId) -> Bool {

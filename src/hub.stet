@@ -166,18 +166,28 @@ pub fn Hub.receive(edit self, edit tx: Tx, session: Session, message: FromClient
 
 // A second request can't share one that's running, whose replies are older than it is.
 fn Hub.shut_off(edit self, edit tx: Tx, operator: Session, valve: Str) fails RejectionReason {
-  claim before Request.new(command: command, now: now) { is_drawn_now(command, now) }
-
   if not @meters.has(valve) { fail RejectionReason.unknown_valve }
   if @requests.get(valve) is some(latest) and latest.shutoff.is_running() {
     fail RejectionReason.already_running
   }
 
+  @start_request(edit tx, valve, operator)
+}
+
+// With no operator, it's the valve's hold that asks.
+fn Hub.start_request(edit self, edit tx: Tx, valve: Str, asker: Session?) {
+  claim before Request.new(command: command, now: now) { is_drawn_now(command, now) }
+
   var started = Request(random_id(), valve, Clock.now(), random_id(), Clock.monotonic())
   started.watchers = @holds.watchers_of(valve)
-  started.watchers.push_unique(operator.id)
-  tx.log_after_commit("request {started.id}: {operator.member.name} asks to shut off {valve}")
-  @sessions.tell(edit tx, operator.id, :started(Started { valve, request: started.id }))
+  if asker is some(operator) {
+    started.watchers.push_unique(operator.id)
+    tx.log_after_commit("request {started.id}: {operator.member.name} asks to shut off {valve}")
+    @sessions.tell(edit tx, operator.id, :started(Started { valve, request: started.id }))
+  } else {
+    tx.log_after_commit("request {started.id}: started by the hold on {valve}")
+  }
+
   @send_command(edit tx, started)
   @requests.put(valve, started)
   @publish(edit tx, valve)
@@ -265,6 +275,20 @@ fn Hub.list_holds(edit self, edit tx: Tx, operator: Session) {
   @sessions.tell(edit tx, operator.id, :end_of_holds(EndOfHolds { count: valves.size }))
 }
 
+fn Hub.needs_renewal(self, valve: Str, now: MonotonicTime) -> Bool {
+  if @requests.get(valve) is some(latest) and not latest.needs_renewal(now) { return false }
+  @holds.is_held(valve) and @meters.has(valve)
+}
+
+fn Hub.due_renewals(self, now: MonotonicTime) -> List<Text> {
+  @holds.valves_where(valve => @needs_renewal(valve, now))
+}
+
+// Starts a held valve's next request, if it's due.
+pub fn Hub.renew(edit self, edit tx: Tx, valve: Str, now: MonotonicTime) {
+  if @needs_renewal(valve, now) { @start_request(edit tx, valve, none) }
+}
+
 // ## Devices
 
 fn Hub.send_command(edit self, edit tx: Tx, running: Request) {
@@ -320,8 +344,9 @@ fn Hub.advance(edit self, edit tx: Tx, valve: Str, event: Event) -> Bool {
 
 // ## Time
 
-// Ends the shutoffs whose time is up, asks meters again, and sends news that had to wait. A panic
-// here is left to end the server, since operators would otherwise wait for answers that never come.
+// Ends the shutoffs whose time is up, asks meters again, sends news that had to wait, and starts
+// the holds' requests. A panic here is left to end the server, since operators would otherwise wait
+// for answers that never come.
 pub fn run_timers() {
   claim before Hub.advance(event: event) { event is :time_passed }
   claim never uses Request.apply except [Hub.advance]
@@ -332,5 +357,13 @@ pub fn run_timers() {
     for valve in due {
       _ = shared_state.change(Shared, (hub, tx) => hub.advance(edit tx, valve, :time_passed))
     }
+
+    renew_holds(now)
+  }
+}
+
+pub fn renew_holds(now: MonotonicTime) {
+  for valve in shared_state.read(Shared, hub => hub.due_renewals(now)) {
+    shared_state.change(Shared, (hub, tx) => hub.renew(edit tx, valve, now))
   }
 }

@@ -17,9 +17,9 @@ import ./site { Site }
 import ./talk
 
 // Nothing goes around the claims on these functions, to start a request, change one or send news.
-claim never uses Request.new except [Hub.receive]
+claim never uses Request.new except [Hub.receive, Hub.renew]
 claim never uses Request.apply except [Hub.connect, Hub.receive, hub.run_timers]
-claim never uses Sessions.tell except [Hub.connect, Hub.receive, Hub.advance, Hub.settle]
+claim never uses Sessions.tell except [Hub.connect, Hub.receive, Hub.advance, Hub.settle, Hub.renew]
 claim never uses Hub.connect except [talk.handle_connection]
 claim never uses Hub.receive except [talk.handle_connection]
 claim never uses Hub.settle except [saver.run]
@@ -52,6 +52,7 @@ fn main() {
   }
 
   with Shared = hub.new(site, holds) {
+    hub.renew_holds(Clock.monotonic())
     has_listened = listener.serve(
       options.listen.host,
       options.listen.port,

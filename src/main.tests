@@ -1092,6 +1092,130 @@ test "a hold keeps its first operator and time, is listed by name, and anyone ma
   })
 }
 
+// ## While a valve is held
+
+// Returns the challenge of the riser's next command, which has to come at this time, give or take
+// the timer's delay.
+fn command_at(time: MonotonicTime) -> Text {
+  wait_until(time - 110ms)
+  expect receive("riser") == []
+  wait_until(time + 10ms)
+  challenge_in(receive("riser"), "close")
+}
+
+test "a held valve is asked again 30 s after a failure, and 60 s after it's confirmed" {
+  with_riser(() => {
+    began = Clock.monotonic()
+    since = checkpoint()
+    first = hold_riser()
+    wait_until(began + 1s)
+    expect send("riser", refuse(first, "jammed")) == []
+
+    second = command_at(began + 31s)
+    heard = receive("ann")
+    expect story(heard) == "refused!, commanded"
+    expect since.was_logged("{field(heard[1], "request")}: started by the hold on riser")
+    old_probe = close_riser(second)
+    wait_until(began + 33s)
+    expect send("riser-meter", reading(old_probe, "0")) == []
+
+    third = command_at(began + 93s)
+    expect send("riser", accept(third)) == []
+    wait_until(began + 94s)
+    expect send("riser", position(third, 1, "closed")) == []
+    var asked = receive("riser-meter")
+    expect send("riser-meter", reading(old_probe, "0")) == ignored(old_probe)
+    while Clock.monotonic() < began + 123500ms {
+      for it in asked {
+        expect send("riser-meter", reading(field(it, "challenge"), "400")) == []
+      }
+
+      asked = receive("riser-meter")
+    }
+
+    expect story(receive("ann")) == "confirmed 0!, commanded, accepted, measuring, measuring 400"
+    wait_until(began + 124010ms)
+    expect story(receive("ann")) == "still_flowing 400!"
+    expect Set.of([first, second, third, command_at(began + 154s)]).size == 4
+  })
+}
+
+test "an operator's request takes the place of the one that was due, whatever the date does" {
+  with_riser(() => {
+    sign_in(["bo"])
+    expect send("riser", refuse(hold_riser(), "jammed")) == []
+    wait(20s)
+    expect story(send("bo", shut_off("riser"))) == "started, commanded"
+    command = challenge_in(receive("riser"), "close")
+    refused_at = Clock.monotonic()
+    expect send("riser", refuse(command, "jammed")) == []
+    move_clock(each(-1h, 1h))
+    _ = command_at(refused_at + 30s)
+  })
+}
+
+test "a hold goes on asking while the disk hangs, whether on the hold or on its release" {
+  with_riser(() => {
+    is_saved = each(true, false)
+    if not is_saved { set_disk_fault(:stalled("data")) }
+    _ = send("ann", keep_off("riser"))
+    command = challenge_in(receive("riser"), "close")
+    if is_saved { set_disk_fault(:stalled("data")) }
+    expect send("ann", release("riser")) == []
+    refused_at = Clock.monotonic()
+    expect send("riser", refuse(command, "jammed")) == []
+    _ = command_at(refused_at + 30s)
+  })
+}
+
+test "a hold outlasts a crash and gets a new request, and a released one doesn't" {
+  with_riser(() => {
+    opening = send("ann", keep_off("riser"))
+    old_command = challenge_in(receive("riser"), "close")
+    old_probe = close_riser(old_command)
+    _ = send("ann", keep_off("garden"))
+    expect story(send("ann", release("garden"))) == "released garden by ann"
+    if each(true, false) { kill() } else { power_loss() }
+    start_again()
+
+    listing = send("ann", list_holds)
+    expect story(listing) == "held riser by ann, commanded, end_of_holds 1"
+    expect listing[0] == opening[2] and field(listing[1], "request") != field(opening[0], "request")
+    sign_in(["garden"])
+    command = challenge_in(sign_in_on("valve", "riser"), "close")
+    expect send("valve", accept(old_command)) == ignored(old_command)
+    expect send("valve", accept(command)) + send("valve", position(command, 1, "closed")) == []
+    _ = challenge_in(sign_in_on("meter", "riser-meter"), "measure")
+    expect send("meter", reading(old_probe, "0")) == ignored(old_probe)
+  })
+}
+
+test "a hold whose valve has left the site is kept, and starts nothing until the valve is back" {
+  with_riser(() => {
+    _ = hold_riser()
+    kill()
+    since = checkpoint()
+    start_with_valves(["garden"])
+    expect since.was_logged("hold on riser: it starts nothing")
+    sign_in(["bo"])
+    wait(2m)
+    expect story(send("bo", list_holds)) == "held riser by ann, end_of_holds 1"
+    for message in [keep_off("riser"), watch("riser"), shut_off("riser")] {
+      expect story(send("bo", message)) == "unknown_valve"
+    }
+
+    is_released = each(true, false)
+    if is_released {
+      expect story(send("bo", release("riser"))) == "released riser by bo"
+    }
+
+    _ = send("bo", keep_off("garden"))
+    kill()
+    start_with_valves(["riser", "garden"])
+    expect story(sign_in_on("again", "riser")) == if is_released { "" } else { "close" }
+  })
+}
+
 // ## Any order of events
 
 type Age = Int where 0 <= it <= 2  // 0 is the newest challenge that the device has had.

@@ -1,9 +1,13 @@
-// An operator's request for a shutoff, and what operators are shown of it.
+// A request for a shutoff, what operators are shown of it, and when a hold follows it with another.
 import uuid
 import ./pace { Pace }
 import ./protocol { State, Status }
 import ./sessions { SessionId }
 import ./shutoff { Challenge, History, Outcome, Shutoff, Step }
+
+const retry_time = 30s    // From a failure until a hold's next request.
+const recheck_time = 60s  // The same, from a confirmation.
+const renewal_gap = 5s    // The least time from a request's start until a hold's next.
 
 // The claims hold for every request that the server has, whatever the devices send and in whatever
 // order.
@@ -15,7 +19,10 @@ pub type Request {
   pub readonly history: ProofOnly<History>,  // up to the step that ended the shutoff
   pub watchers: List<SessionId>,
   pub pace: Pace,
+  began_at: MonotonicTime,
+  last_step_at: MonotonicTime,  // If the shutoff has ended, this is when.
 }
+  claim @began_at == @history.start() and @last_step_at == @history.end()
   claim if @shutoff.stage is not :ended(_) { @shutoff.follows(@history) }
   claim if @shutoff.stage is :ended(:still_flowing(flow)) { @shutoff.last_flow == flow }
 
@@ -63,6 +70,8 @@ pub fn Request.new(
     history: proof_only(:requested(command, now)),
     watchers: [],
     pace: Pace(now),
+    began_at: now,
+    last_step_at: now,
   }
 }
 
@@ -79,6 +88,7 @@ pub fn Request.apply(edit self, step: Step) -> Bool {
 
   if not @shutoff.is_running() { return false }
   @history = proof_only(:then(@history, step))
+  @last_step_at = step.now
   @shutoff.apply(step.event, step.now, step.fresh)
 }
 
@@ -87,6 +97,18 @@ pub fn Request.is_due(self, now: MonotonicTime) -> Bool {
   claim if @shutoff.stage is not :ended(_) and @history.has_timed_out(now) { result }
 
   @shutoff.is_due(now) or (@shutoff.is_running() and @pace.is_due(now))
+}
+
+// Whether it's time for the next request, if the valve is held.
+pub fn Request.needs_renewal(self, now: MonotonicTime) -> Bool {
+  claim result
+    == (@shutoff.stage is :ended(_)
+      and now >= @history.start() + 5s
+      and now >= @history.end() + if @history.ends_as(:confirmed) { 60s } else { 30s })
+
+  :ended(outcome) = @shutoff.stage else return false
+  rest = if outcome is :confirmed { recheck_time } else { retry_time }
+  now >= @began_at + renewal_gap and now >= @last_step_at + rest
 }
 
 // How an operator would take this status to say that its request ended.
