@@ -329,6 +329,7 @@ fn Hub.advance(edit self, edit tx: Tx, valve: Str, event: Event) -> Bool {
   var after = copy before
   now = Clock.monotonic()
   has_counted = after.apply(Step { event, now, fresh: random_id() })
+    or (@holds.is_held(valve) and after.hear_afterward(event))
   if after.shutoff.command != before.shutoff.command { @send_command(edit tx, after) }
   if after.shutoff.stage is :measuring(challenge) and after.shutoff.stage != before.shutoff.stage {
     @sessions.tell_device(edit tx, @meters.at(valve), :measure(Challenged { challenge }))

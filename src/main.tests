@@ -2,6 +2,7 @@
 import fake_net { Network }
 import json
 import tasks
+import time
 import server/scenarios {
   checkpoint, close, kill, move_clock, power_loss, read_file, run_command, send_sigterm,
   set_disk_fault, start, wait, write_bytes_until, write_file,
@@ -1137,6 +1138,130 @@ test "a held valve is asked again 30 s after a failure, and 60 s after it's conf
     wait_until(began + 124010ms)
     expect story(receive("ann")) == "still_flowing 400!"
     expect Set.of([first, second, third, command_at(began + 154s)]).size == 4
+  })
+}
+
+test "a valve that comes back late is told to close if it's held, and not otherwise" {
+  with_server(() => {
+    sign_in(["ann", "bo", "riser-meter"])
+    began = Clock.monotonic()
+    opening = send("ann", keep_off("riser"))
+    expect story(opening) == "started, commanded, held riser by ann"
+    _ = send("bo", shut_off("garden"))
+    wait_until(began + 10010ms)
+    expect story(receive("ann")) == "valve_silent!"
+
+    wait_until(began + 12s)
+    command = challenge_in(sign_in_on("riser", "riser"), "close")
+    expect sign_in_on("garden", "garden") == []
+    renewal = receive("ann")
+    expect story(renewal) == "commanded"
+    expect field(renewal[0], "request") != field(opening[0], "request")
+    expect send("riser-meter", reading(close_riser(command), "0")) == []
+    expect story(receive("ann")) == "confirmed 0!" and receive("riser") == []
+  })
+}
+
+test "a held valve is told to close, however near the end of its ten seconds it connects" {
+  with_server(() => {
+    sign_in(["ann"])
+    wait(20ms)
+    began = Clock.monotonic()
+    _ = send("ann", keep_off("riser"))
+    wait_until(began + 9980ms + 20ms * each(0..8))
+    _ = challenge_in(sign_in_on("riser", "riser") + receive("riser"), "close")
+  })
+}
+
+test "a held valve is asked again when its meter connects, unless a request was running then" {
+  with_riser(() => {
+    began = Clock.monotonic()
+    command = hold_riser()
+    expect sign_in_on("early", "riser-meter") == []
+    expect send("riser", refuse(command, "jammed")) == []
+    expect send("riser", position(command, 1, "open")) == ignored(command)
+    sign_in(["garden", "garden-meter"])
+    wait_until(began + 8s)
+    expect receive("riser") == []
+    expect sign_in_on("late", "riser-meter") == []
+    _ = challenge_in(receive("riser"), "close")
+  })
+}
+
+// Holds a riser that reads closed with sequence 5 and is confirmed at 1 s, and has it send two old
+// reports at 2 s. The scenario gets the time that this began, and the valve's challenge.
+fn with_confirmed_hold(scenario: fn(MonotonicTime, Str)) {
+  with_riser(() => {
+    began = Clock.monotonic()
+    command = hold_riser()
+    expect send("riser", accept(command)) + send("riser", position(command, 5, "closed")) == []
+    probe = challenge_in(receive("riser-meter"), "measure")
+    wait_until(began + 1s)
+    expect send("riser-meter", reading(probe, "0")) == []
+    expect story(receive("ann")) == "accepted, measuring, confirmed 0!"
+    wait_until(began + 2s)
+    expect send("riser", position(command, 5, "open")) == ignored(command)
+    expect send("riser", position(probe, 6, "open")) == ignored(probe)
+    scenario(began, command)
+  })
+}
+
+test "a held valve that reopens is asked again, no sooner than 5 s after its last request began" {
+  with_confirmed_hold((began, command) => {
+    report = position(command, 6, each("open", "closing"))
+    if each(true, false) {
+      wait_until(began + 3s)
+      expect send("riser", report) == []
+      expect send("riser", report) == ignored(command)
+      expect story(send("ann", watch("riser"))) == "confirmed 0!"
+      _ = command_at(began + 5s)
+    } else {
+      wait_until(began + 20s)
+      _ = challenge_in(send("riser", report), "close")
+    }
+
+    expect story(receive("ann")) == "commanded"
+  })
+}
+
+test "a report that's old, or says closed, doesn't bring a hold's next request forward" {
+  with_confirmed_hold((began, command) => {
+    expect send("riser", position(command, 7, "closed")) == ignored(command)
+    expect send("riser", position(command, 6, "open")) == ignored(command)
+    _ = command_at(began + 61s)
+  })
+}
+
+test "a release calls off the request that was due, and the valve may then reopen" {
+  with_confirmed_hold((_, command) => {
+    expect send("riser", position(command, 6, "open")) == []
+    expect story(send("ann", release("riser"))) == "released riser by ann"
+    expect send("riser", position(command, 7, "open")) == ignored(command)
+    wait(2m)
+    expect receive("riser") == []
+  })
+}
+
+test "a held valve that keeps reconnecting is asked every 5 s, but an operator never waits" {
+  with_riser(() => {
+    sign_in(["bo"])
+    began = Clock.monotonic()
+    expect send("riser", refuse(hold_riser(), "jammed")) == []
+    for turn in 1..36 {
+      wait_until(began + 500ms * turn)
+      close("riser")
+      for it in sign_in_on("riser", "riser") + receive("riser") {
+        expect send("riser", refuse(field(it, "challenge"), "jammed")) == []
+      }
+    }
+
+    endings = receive("ann").filter(status => story([status]).ends_with("!"))
+    expect story(endings) == "refused!, refused!, refused!, refused!"
+    times = endings.filter_map(ending => time.parse(field(ending, "requested_at")))
+    for i in 1..4 { expect 5s <= times[i] - times[i - 1] <= 5100ms }
+    wait_until(began + 18s)
+    refuse_bo()
+    expect story(receive("ann")) == "commanded, refused!"
   })
 }
 

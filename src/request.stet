@@ -3,7 +3,7 @@ import uuid
 import ./pace { Pace }
 import ./protocol { State, Status }
 import ./sessions { SessionId }
-import ./shutoff { Challenge, History, Outcome, Shutoff, Step }
+import ./shutoff { Challenge, Event, History, Outcome, Shutoff, Step }
 
 const retry_time = 30s    // From a failure until a hold's next request.
 const recheck_time = 60s  // The same, from a confirmation.
@@ -20,7 +20,9 @@ pub type Request {
   pub watchers: List<SessionId>,
   pub pace: Pace,
   began_at: MonotonicTime,
-  last_step_at: MonotonicTime,  // If the shutoff has ended, this is when.
+  last_step_at: MonotonicTime,             // If the shutoff has ended, this is when.
+  pub readonly is_outdated: Bool = false,  // by what its devices have done since it ended
+  later_sequence: Int? = none,             // of the valve's newest report since it was confirmed
 }
   claim @began_at == @history.start() and @last_step_at == @history.end()
   claim if @shutoff.stage is not :ended(_) { @shutoff.follows(@history) }
@@ -99,16 +101,56 @@ pub fn Request.is_due(self, now: MonotonicTime) -> Bool {
   @shutoff.is_due(now) or (@shutoff.is_running() and @pace.is_due(now))
 }
 
+// The event is a report on a confirmed shutoff's last command, newer than any before it, that says
+// the valve isn't closed.
+spec fn Request.is_reopened_by(self, event: Event) -> Bool {
+  :valve_replied(echo, :position(sequence, :open | :closing)) = event else return false
+  if (@later_sequence else @shutoff.last_sequence) is some(last) and sequence <= last {
+    return false
+  }
+
+  @shutoff.stage is :ended(:confirmed) and echo == @shutoff.command
+}
+
+// Hears what a held valve's devices do once its request has ended. Returns true if that calls for
+// another.
+pub fn Request.hear_afterward(edit self, event: Event) -> Bool {
+  claim @status() == (old self).status()
+  claim @is_outdated == (result or old @is_outdated)
+  claim result
+    == (@shutoff.stage is :ended(_)
+      and (event is :valve_connected | :meter_connected or (old self).is_reopened_by(event)))
+
+  :ended(outcome) = @shutoff.stage else return false
+  match event {
+    :valve_connected | :meter_connected => {}
+    :valve_replied(echo, :position(sequence, position)) => {
+      if outcome is not :confirmed or echo != @shutoff.command { return false }
+      if (@later_sequence else @shutoff.last_sequence) is some(last) and sequence <= last {
+        return false
+      }
+
+      @later_sequence = sequence
+      if position is :closed { return false }
+    }
+    else => return false
+  }
+
+  @is_outdated = true
+  true
+}
+
 // Whether it's time for the next request, if the valve is held.
 pub fn Request.needs_renewal(self, now: MonotonicTime) -> Bool {
+  spec has_rested = now >= @history.end() + if @history.ends_as(:confirmed) { 60s } else { 30s }
   claim result
     == (@shutoff.stage is :ended(_)
       and now >= @history.start() + 5s
-      and now >= @history.end() + if @history.ends_as(:confirmed) { 60s } else { 30s })
+      and (has_rested or @is_outdated))
 
   :ended(outcome) = @shutoff.stage else return false
   rest = if outcome is :confirmed { recheck_time } else { retry_time }
-  now >= @began_at + renewal_gap and now >= @last_step_at + rest
+  now >= @began_at + renewal_gap and (@is_outdated or now >= @last_step_at + rest)
 }
 
 // How an operator would take this status to say that its request ended.
