@@ -4,13 +4,15 @@ import tasks
 import time
 import server/scenarios { checkpoint, close, kill, start, wait }
 import ./clients {
-  accept, field, position, reading, receive, refuse, send, shut_off, sign_in_on, story, watch,
+  accept, field, keep_off, list_holds, position, reading, receive, refuse, release, send, shut_off,
+  sign_in_on, story, watch,
 }
 import ./model { Id, Message, Model, Operator, Party, Pipe, Said }
 
 // An action mustn't tie with a limit, or the network's delay would pick the winner. Only the 90 s
-// are a whole number of turns, so nobody acts as they run out. Each limit runs out within the first
-// 700 ms of a turn, and the clients listen after that.
+// are a whole number of turns, so nobody acts as they run out. The clients listen after the first
+// 700 ms of a turn. Only a hold's requests can have news later than that, which they may hear in
+// the next turn.
 const turn_ms = 900
 const listen_ms = 700
 
@@ -26,6 +28,9 @@ pub type Echo = newest | older | neighbors
 pub type Action =
   | shut_off(Operator, Pipe)
   | watch(Operator, Pipe)
+  | keep_off(Operator, Pipe)
+  | release(Operator, Pipe)
+  | holds(Operator)
   | accept(Pipe, Echo)
   | refuse(Pipe, Echo)
   | report(Pipe, Echo, Stride, Reads)
@@ -53,57 +58,82 @@ pub type Lockstep {
   pub readonly endings: List<Text> = [],  // the final statuses that ann was sent
 }
 
-// The server has to have just started.
 pub fn Lockstep.new() -> Lockstep {
   var lockstep = Lockstep {}
-  lockstep.begin()
+  lockstep.restart()
   lockstep
 }
 
-// The server's timers run every 100 ms from its start. Clients act midway between two of them, so
-// that the model knows which comes first.
-fn Lockstep.begin(edit self) {
-  @model.now = checkpoint().at + 50
+// The server's timers run every 100 ms from when it begins to listen. Clients act midway between
+// two of them, so that the model knows which comes first.
+fn Lockstep.restart(edit self) {
+  kill()
+  @model.now = start_and_time()
+  for party in parties { @disconnect(party) }
+  @model.restart()
+  @model.now += (checkpoint().at - @model.now).round_up(100) + 50
   for party in parties { @play(:connect(party)) }
 }
 
-pub fn Lockstep.is_running(self) -> Bool { Pipe.all.any(pipe => @model.is_running(pipe)) }
+// Returns the millisecond in which the server began to listen, which depends on its disk.
+fn start_and_time() -> Int {
+  since = checkpoint()
+  var at = since.at
+  _ = tasks.all(
+    () => {
+      while not since.output().contains("listening") {
+        at = checkpoint().at
+        _ = tasks.sleep(1ms)
+      }
+    },
+    () => start([]),
+  )
+  at
+}
+
+pub fn Lockstep.is_running(self) -> Bool {
+  Pipe.all.any(pipe => @model.is_running(pipe)) or not @model.sent.is_empty()
+}
 
 pub fn Lockstep.play(edit self, action: Action) {
-  if action is :restart {
-    kill()
-    start([])
-    for party in parties { @disconnect(party) }
-    @model.restart()
-    return @begin()
-  }
-
+  if action is :restart { return @restart() }
   if action is not :nothing and @model.is_answer_due() { @play(:nothing) }
 
   began = @model.now
   wait(Duration.from_ms(began - checkpoint().at))
   (actor, reply) = @act(action)
-  for offset in 50..listen_ms by 100 {
+  wait(Duration.from_ms(began + listen_ms - checkpoint().at))
+  listeners = parties.filter(party => @connected.has(party))
+  received = tasks.map(listeners, party => receive(party.name()))
+
+  // If late news kept a client listening past the end of the turn, nobody acts in the next.
+  heard_until = checkpoint().at
+  length = (heard_until - began).round_up(turn_ms)
+  for offset in 50..length by 100 {
     @model.now = began + offset
     @model.run_timers()
   }
 
-  wait(Duration.from_ms(began + listen_ms - checkpoint().at))
-  listeners = parties.filter(party => @connected.has(party))
-  received = tasks.map(listeners, party => receive(party.name()))
   sent = replace(edit @model.sent, [])
   for at, party in listeners {
     messages = if party == actor { reply + received[at] } else { received[at] }
-    @compare(messages, sent.filter(message => message.to == party))
+    owed = sent.filter(message => message.to == party)
+    count = messages.size.clamp(
+      owed.count(message => message.at < began + listen_ms),
+      owed.count(message => message.at <= heard_until),
+    )
+    @compare(messages, owed[..count])
+    @model.sent.extend(owed[count..])
   }
 
-  @model.now = began + turn_ms
+  @model.now = began + length
 }
 
 // Returns who acted, and what came back at once. A client that isn't connected can only connect.
 fn Lockstep.act(edit self, action: Action) -> (Party?, List<Text>) {
   actor: Party = match action {
     :shut_off(operator, _) | :watch(operator, _) => :operator(operator)
+    :keep_off(operator, _) | :release(operator, _) | :holds(operator) => :operator(operator)
     :accept(pipe, _) | :refuse(pipe, _) | :report(pipe, _, _, _) => :valve(pipe)
     :measure(pipe, _, _) => :meter(pipe)
     :connect(party) | :disconnect(party) => party
@@ -126,6 +156,18 @@ fn Lockstep.act(edit self, action: Action) -> (Party?, List<Text>) {
     :watch(operator, pipe) => {
       @model.watch(operator, pipe)
       watch(pipe.name)
+    }
+    :keep_off(operator, pipe) => {
+      @model.keep_off(operator, pipe)
+      keep_off(pipe.name)
+    }
+    :release(operator, pipe) => {
+      @model.release(operator, pipe)
+      release(pipe.name)
+    }
+    :holds(operator) => {
+      @model.list_holds(operator)
+      list_holds
     }
     :accept(pipe, echo) => accept(@valve_says(pipe, echo, :accept))
     :refuse(pipe, echo) => refuse(@valve_says(pipe, echo, :refuse), "{pipe.name} is jammed")
@@ -169,7 +211,7 @@ fn Lockstep.pick(self, device: Party, neighbor: Party, echo: Echo) -> Id {
 fn Lockstep.compare(edit self, messages: [Text], expected: [Message]) {
   expect messages.map(it => field(it, "type")) == expected.map(it => field(it.json, "type"))
   for at, message in messages {
-    Message { to, json, id } = expected[at]
+    Message { to, json, id, .. } = expected[at]
     if id is some(number) and not @uuids.has(number) {
       uuid = field(message, if to is :operator(_) { "request" } else { "challenge" })
       expect not @uuids.values().has(uuid)
@@ -181,9 +223,10 @@ fn Lockstep.compare(edit self, messages: [Text], expected: [Message]) {
     }
 
     var exact = json.replace("ID", @uuids[id else 0])
-    if field(message, "type") == "status" {
+    if field(message, "type") is "status" | "held" {
       // The simulated network takes a millisecond or two to deliver a request.
-      (sent, arrived) = (field(json, "requested_at"), field(message, "requested_at"))
+      name = if field(message, "type") == "held" { "since" } else { "requested_at" }
+      (sent, arrived) = (field(json, name), field(message, name))
       expect time.parse(arrived) is some(a) and time.parse(sent) is some(s) and s <= a < s + 5ms
       exact = exact.replace(sent, arrived)
     }

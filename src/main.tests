@@ -1492,6 +1492,8 @@ type Scene =
   | keeps_flowing(Pipe, Count)
   | reconnects_closed(Pipe)
   | idles(Count)
+  | confirms(Pipe)
+  | rests(Count)
 
 type Scenes = List<Scene> where it.size <= 12
 
@@ -1509,6 +1511,12 @@ fn actions_in(scene: Scene) -> List<Action> {
       :report(pipe, :newest, 1, :closed),
     ]
     :idles(count) => List.filled(count, Action.nothing)
+    :confirms(pipe) => [
+      :accept(pipe, :newest),
+      :report(pipe, :newest, 1, :closed),
+      :measure(pipe, :newest, 0),
+    ]
+    :rests(count) => repeated(:nothing, count)
   }
 }
 
@@ -1529,6 +1537,31 @@ fn play_in_lockstep(scenes: [Scene], endings: Str? = none) {
 
 test "each client is told just what the model says, and when" (scenes: Scenes) {
   play_in_lockstep([Scene.closes(:ann, :riser), :accepts(:bo, :garden)] + scenes)
+}
+
+test "with holds too, each client is told just what the model says" (scenes: Scenes) {
+  opening: List<Scene> = [
+    :just(:keep_off(:ann, :riser)),
+    :confirms(:riser),
+    :just(:keep_off(:bo, :garden)),
+  ]
+  play_in_lockstep(opening + scenes + [Scene.rests(12)])
+}
+
+test "the model and the server agree on each way for a hold to ask again" {
+  stories: List<(List<Scene>, Text)> = [
+    ([:rests(12)], ", valve_silent!"),
+    ([:rests(12), :rests(7), :confirms(:riser)], ", valve_silent!, confirmed 0!"),
+    ([:just(:connect(:valve(:riser))), :idles(1)], ", valve_silent!"),
+    ([:just(:connect(:meter(:riser))), :idles(1), :confirms(:riser)], ", confirmed 0!"),
+    ([:keeps_reporting(:riser, :open, 1)], ", valve_silent!"),
+    ([:keeps_reporting(:riser, :closed, 2)], ""),
+    ([:just(:restart), :just(:holds(:bo)), :just(:watch(:ann, :riser))], ", valve_silent!"),
+    ([:just(:release(:bo, :riser)), :just(:connect(:valve(:riser))), :rests(12)], ""),
+  ]
+  (scenes, endings) = each(stories)
+  opening: List<Scene> = [:just(:keep_off(:ann, :riser)), :confirms(:riser)]
+  play_in_lockstep(opening + scenes, "confirmed 0!{endings}")
 }
 
 test "the model and the server agree on each way for a shutoff to end" {

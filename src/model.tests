@@ -17,7 +17,7 @@ pub fn Party.name(self) -> Text {
 pub type Id = Int
 
 // `json` has ID in the place of `id`.
-pub data Message { to: Party, json: Text, id: Id? = none }
+pub data Message { to: Party, json: Text, id: Id?, at: Int }
 
 pub type Said = accept | refuse | position(sequence: Int, reads: Text)
 
@@ -37,12 +37,16 @@ type Run {
   asked_at: Int = 0,
   flow: Int? = none,
   read_at: Int = 0,
+  next_at: Int = 0,  // once it's final, when a hold has reason to ask again
 }
+
+type Hold { by: Operator, since: Int, followers: List<Operator> = [] }
 
 pub type Model {
   pub now: Int = 0,
   pub sent: List<Message> = [],
   runs: Map<Pipe, Run> = Map(),
+  holds: Map<Pipe, Hold> = Map(),
   ids: Id = 0,
 }
 
@@ -52,30 +56,49 @@ pub fn Model.new() -> Model { Model {} }
 
 pub fn Model.shut_off(edit self, operator: Operator, pipe: Pipe) {
   if @is_running(pipe) { return @reject(operator, pipe, "already_running") }
-  id = @new_id()
-  @runs[pipe] = Run {
-    id,
-    requested_at: @now,
-    watchers: [operator],
-    command: 0,
-    valve_due: @now + 10_000,
-    limit: @now + 60_000,
-    answer_due: @now + 90_000,
-  }
-
-  @tell(:operator(operator), "started", "\"valve\":\"{pipe.name}\",\"request\":\"ID\"", id)
-  @command(pipe)
-  @show(operator, pipe)
+  @start(pipe, operator)
 }
 
 pub fn Model.watch(edit self, operator: Operator, pipe: Pipe) {
   if not @runs.has(pipe) { return @reject(operator, pipe, "no_request") }
+  if @holds.has(pipe) { @holds[pipe].followers.push_unique(operator) }
   @runs[pipe].watchers.push_unique(operator)
   @show(operator, pipe)
 }
 
+pub fn Model.keep_off(edit self, operator: Operator, pipe: Pipe) {
+  if @is_running(pipe) { @watch(operator, pipe) } else { @shut_off(operator, pipe) }
+  @holds.get_or_insert(pipe, Hold { by: operator, since: @now }).followers.push_unique(operator)
+  @show_hold(operator, pipe)
+}
+
+pub fn Model.release(edit self, operator: Operator, pipe: Pipe) {
+  hold = @holds.swap_remove(pipe) else return @reject(operator, pipe, "not_held")
+  members = "\"valve\":\"{pipe.name}\",\"by\":\"{operator.name}\""
+  for it in Operator.all {
+    if it == operator or hold.followers.has(it) { @tell(:operator(it), "released", members, none) }
+  }
+}
+
+pub fn Model.list_holds(edit self, operator: Operator) {
+  for pipe in @holds.keys().sorted_by(it => it.name) {
+    @show_hold(operator, pipe)
+    @show(operator, pipe)
+  }
+
+  @tell(:operator(operator), "end_of_holds", "\"count\":{@holds.size}", none)
+}
+
 pub fn Model.valve_says(edit self, pipe: Pipe, echo: Id, said: Said) {
   @check_limits(pipe)
+  is_rechecked = @holds.has(pipe) and @runs[pipe].state == "confirmed"
+  if is_rechecked and echo == @runs[pipe].command and said is :position(sequence, reads) {
+    if @runs[pipe].sequence is some(highest) and sequence > highest {
+      @runs[pipe].sequence = sequence
+      if reads != "closed" { return @hurry(pipe) }
+    }
+  }
+
   if not @is_running(pipe) or echo != @runs[pipe].command { return @ignore(:valve(pipe), echo) }
   run = copy @runs[pipe]
   match said {
@@ -115,23 +138,31 @@ pub fn Model.connect(edit self, party: Party) {
     :operator(_) => {}
     :valve(pipe) => {
       @check_limits(pipe)
-      if not @is_running(pipe) { return }
+      if not @is_running(pipe) { return @hurry(pipe) }
       if @runs[pipe].state == "measuring" { @runs[pipe].valve_due = @now + 10_000 }
       @command(pipe)
       @enter(pipe, "commanded")
     }
     :meter(pipe) => {
       @check_limits(pipe)
-      if @is_running(pipe) and @runs[pipe].probe is not none { @ask(pipe) }
+      if not @is_running(pipe) { return @hurry(pipe) }
+      if @runs[pipe].probe is not none { @ask(pipe) }
     }
   }
 }
 
 pub fn Model.disconnect(edit self, party: Party) {
+  @sent.retain(message => message.to != party)
   for _, edit run in @runs { run.watchers.retain(watcher => party != :operator(watcher)) }
+  for _, edit hold in @holds {
+    hold.followers.retain(follower => party != :operator(follower))
+  }
 }
 
-pub fn Model.restart(edit self) { @runs.clear() }
+pub fn Model.restart(edit self) {
+  @runs.clear()
+  for pipe in @holds.keys() { @start(pipe, none) }
+}
 
 // ## Time
 
@@ -145,6 +176,15 @@ pub fn Model.run_timers(edit self) {
       @ask(pipe)
     }
   }
+
+  for pipe in @holds.keys() {
+    due = max(@runs[pipe].next_at, @runs[pipe].requested_at + 5_000)
+    if not @is_running(pipe) and @now >= due { @start(pipe, none) }
+  }
+}
+
+fn Model.hurry(edit self, pipe: Pipe) {
+  if @holds.has(pipe) { @runs[pipe].next_at = @now }
 }
 
 fn Model.check_limits(edit self, pipe: Pipe) {
@@ -176,6 +216,27 @@ fn Model.new_id(edit self) -> Id {
   @ids
 }
 
+fn Model.start(edit self, pipe: Pipe, asker: Operator?) {
+  id = @new_id()
+  @runs[pipe] = Run {
+    id,
+    requested_at: @now,
+    watchers: @holds.get(pipe)?.followers else [],
+    command: 0,
+    valve_due: @now + 10_000,
+    limit: @now + 60_000,
+    answer_due: @now + 90_000,
+  }
+
+  if asker is some(operator) {
+    @runs[pipe].watchers.push_unique(operator)
+    @tell(:operator(operator), "started", "\"valve\":\"{pipe.name}\",\"request\":\"ID\"", id)
+  }
+
+  @command(pipe)
+  @publish(pipe)
+}
+
 fn Model.command(edit self, pipe: Pipe) {
   id = @new_id()
   edit run = @runs[pipe]
@@ -198,6 +259,7 @@ fn Model.enter(edit self, pipe: Pipe, state: Str) {
 
 fn Model.end(edit self, pipe: Pipe, state: Str) {
   @runs[pipe].is_final = true
+  @runs[pipe].next_at = @now + if state == "confirmed" { 60_000 } else { 30_000 }
   @enter(pipe, state)
 }
 
@@ -215,6 +277,12 @@ fn Model.show(edit self, operator: Operator, pipe: Pipe) {
   @tell(:operator(operator), "status", members, run.id)
 }
 
+fn Model.show_hold(edit self, operator: Operator, pipe: Pipe) {
+  var members = "\"valve\":\"{pipe.name}\",\"by\":\"{@holds[pipe].by.name}\""
+  members.add(",\"since\":\"{Moment.from_ms(@holds[pipe].since)}\"")
+  @tell(:operator(operator), "held", members, none)
+}
+
 fn Model.reject(edit self, operator: Operator, pipe: Pipe, reason: Str) {
   @tell(:operator(operator), "rejected", "\"valve\":\"{pipe.name}\",\"reason\":\"{reason}\"", none)
 }
@@ -224,5 +292,5 @@ fn Model.ignore(edit self, device: Party, echo: Id) {
 }
 
 fn Model.tell(edit self, to: Party, kind: Str, members: Str, id: Id?) {
-  @sent.push(Message { to, json: "\{\"type\":\"{kind}\",{members}}", id })
+  @sent.push(Message { to, json: "\{\"type\":\"{kind}\",{members}}", id, at: @now })
 }
