@@ -1,0 +1,93 @@
+#!/usr/bin/env python3
+"""Holds every valve of the largest site that this machine has room for, on a real disk, and kills
+the server. The holds of two such sites then share the folder.
+"""
+import contextlib
+import os
+import resource
+import shutil
+import threading
+
+from harness import connect, frame, hello, receive, serving, sign_in, started
+
+_, DESCRIPTORS = resource.getrlimit(resource.RLIMIT_NOFILE)
+VALVES = min(10_000, DESCRIPTORS // 3)
+
+
+def answer(client):
+    while (reply := receive(client))["type"] in ["started", "status"]:
+        pass
+
+    return reply
+
+
+def ask_all(kind, valves):
+    """Sends a message for each valve without waiting, and returns the answers."""
+    with sign_in("ann") as ann:
+        frames = b"".join(frame(type=kind, valve=valve) for valve in valves)
+        sender = threading.Thread(target=ann.sendall, args=[frames])
+        sender.start()
+        answers = [answer(ann) for _ in valves]
+        sender.join()
+        return answers
+
+
+def listing():
+    """Returns the holds, and the valves that have a request."""
+    with sign_in("ann") as ann:
+        ann.sendall(frame(type="holds"))
+        replies = {"held": [], "status": []}
+        while (reply := receive(ann))["type"] != "end_of_holds":
+            replies[reply["type"]].append(reply)
+
+        assert reply["count"] == len(replies["held"])
+        return replies["held"], [status["valve"] for status in replies["status"]]
+
+
+def check_largest_sites():
+    east, west = ([f"{side}{i}".ljust(58, "x") for i in range(VALVES)] for side in ["east", "west"])
+    held = []
+    for site in [east, west]:
+        with serving(site, DESCRIPTORS):
+            held += ask_all("keep_off", site)
+
+    with open("log", "w") as log, started(east, DESCRIPTORS, stderr=log) as server:
+        assert server.stdout.readline(), "the server didn't start"
+        assert listing() == (sorted(held, key=lambda hold: hold["valve"]), sorted(east))
+        released = [{"type": "released", "valve": valve, "by": "ann"} for valve in east + west]
+        assert ask_all("release", east + west) == released
+
+    with open("log") as log:
+        logged = log.read()
+        assert logged.count("started by the hold on east") == logged.count("it starts nothing") == VALVES
+
+    with serving(east, DESCRIPTORS):
+        assert listing() == ([], [])
+
+
+def check_full_server():
+    """A save needs file descriptors, and with the least limit that README.md gives, it has them."""
+    with serving(["riser"], 40), contextlib.ExitStack() as clients:
+        ann = clients.enter_context(sign_in("ann"))
+        while receive(clients.enter_context(connect(hello("ann"))))["type"] == "welcome":
+            pass
+
+        ann.sendall(frame(type="keep_off", valve="riser"))
+        assert answer(ann)["type"] == "held"
+
+
+def check_lost_folder():
+    with serving(["riser", "garden"], 128):
+        assert ask_all("keep_off", ["riser"])[0]["type"] == "held"
+        shutil.rmtree("data")
+        assert ask_all("keep_off", ["garden"]) == [{"type": "rejected", "valve": "garden", "reason": "not_saved"}]
+        os.mkdir("data")
+        assert ask_all("keep_off", ["garden"])[0]["type"] == "held"
+
+    with serving(["riser", "garden"], 128):
+        assert listing()[1] == ["garden", "riser"]
+
+
+check_largest_sites()
+check_full_server()
+check_lost_folder()
