@@ -982,6 +982,16 @@ test "a disk that hangs holds up no shutoff, even on the connection that's waiti
   })
 }
 
+test "a shutdown doesn't wait for a disk that hangs" {
+  with_riser(() => {
+    set_disk_fault(:stalled("data"))
+    _ = send("ann", keep_off("riser"))
+    since = checkpoint()
+    _ = tasks.all(() => tasks.map(["ann", "riser", "riser-meter"], it => receive(it)), send_sigterm)
+    expect since.exit_codes() == [0] and checkpoint().at - since.at < 1000
+  })
+}
+
 test "whatever fails, a hold or a release that was acknowledged survives a power cut" {
   with_server(() => {
     sign_in(["ann", "bo"])
