@@ -50,6 +50,17 @@ pub type Hub {
     }
   }
 
+  // **A hold lasts.** Once it's saved, it stays as it is until a release of its valve is saved.
+  claim every method {
+    every valve: Text {
+      if (old @holds).saved.get(valve) is some(hold) and @holds.saved.get(valve) != hold {
+        any Holds.settle(change: change, is_saved: is_saved) returned _ {
+          is_saved and change.valve == valve and change.intent is :release
+        }
+      }
+    }
+  }
+
 fn Hub.visit_tables(edit self, edit visitor: Visitor) {
   @sessions.visit_tables(edit visitor)
   @meters.visit(edit visitor)
@@ -134,6 +145,11 @@ pub fn Hub.receive(edit self, edit tx: Tx, session: Session, message: FromClient
     } else {
       is_unchanged(before, after)
     }
+  }
+
+  // Only an operator's own message asks for a hold, or for its release.
+  claim before Holds.ask(change: change) {
+    role is :operator and change.operator == session and asks_for(message, change)
   }
 
   if not @sessions.is_active(session.id) { return }
@@ -239,6 +255,11 @@ pub fn Hub.take_changes(edit self) -> List<Change> { @holds.take_changes() }
 
 // Answers a `keep_off` or a `release`, once it's known whether it would survive a crash.
 pub fn Hub.settle(edit self, edit tx: Tx, change: Change, is_saved: Bool) {
+  claim before Sessions.tell(message: message) { is_saved or message is :rejected(_) }
+  claim if is_saved {
+    @holds.saved.has(change.valve) == (change.intent is :keep_off(_))
+  }
+
   Change { valve, operator, intent } = change
   had_hold = @holds.saved.has(valve)
   var followers = @holds.followers_of(valve)
@@ -286,6 +307,24 @@ fn Hub.due_renewals(self, now: MonotonicTime) -> List<Text> {
 
 // Starts a held valve's next request, if it's due.
 pub fn Hub.renew(edit self, edit tx: Tx, valve: Str, now: MonotonicTime) {
+  spec before = (old @requests).get(valve)
+
+  // **No uninvited shutoff.** Only a held valve gets a request, and never in place of a running
+  // one.
+  claim every other: Text {
+    identical(@requests.get(other), (old @requests).get(other))
+      or (other == valve
+        and @holds.is_held(valve)
+        and @meters.has(valve)
+        and not is_running(before)
+        and is_new(@requests.get(valve), @holds, asker: none))
+  }
+
+  // **No forgotten hold.** A minute after its last request, a held valve has another running.
+  claim if @holds.saved.has(valve) and @meters.has(valve) and is_neglected(before, now) {
+    is_running(@requests.get(valve))
+  }
+
   if @needs_renewal(valve, now) { @start_request(edit tx, valve, none) }
 }
 

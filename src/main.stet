@@ -9,6 +9,7 @@ import tasks
 import server/config
 import server/listener
 import ./hold_file
+import ./holds { Holds }
 import ./hub { Hub, Shared }
 import ./request { Request }
 import ./saver
@@ -16,12 +17,15 @@ import ./sessions { Sessions }
 import ./site { Site }
 import ./talk
 
-// Nothing goes around the claims on these functions, to start a request, change one or send news.
+// Nothing goes around the claims on these functions, to start a request, change a request or a
+// hold, or send news.
 claim never uses Request.new except [Hub.receive, Hub.renew]
 claim never uses Request.apply except [Hub.connect, Hub.receive, hub.run_timers]
 claim never uses Sessions.tell except [Hub.connect, Hub.receive, Hub.advance, Hub.settle, Hub.renew]
 claim never uses Hub.connect except [talk.handle_connection]
 claim never uses Hub.receive except [talk.handle_connection]
+claim never uses Holds.ask except [Hub.receive]
+claim never uses Holds.settle except [Hub.settle]
 claim never uses Hub.settle except [saver.run]
 
 data Options is cli.Cli {

@@ -22,11 +22,24 @@ spec fn event_in(message: FromClient, role: Role) -> Event? {
   }
 }
 
+spec fn asks_for(message: FromClient, change: Change) -> Bool {
+  match change.intent {
+    :keep_off(_) => message is :keep_off(target) and target.valve == change.valve
+    :release => message is :release(target) and target.valve == change.valve
+  }
+}
+
 spec fn is_running(request: Request?) -> Bool {
   request is some(it) and it.shutoff.stage is not :ended(_)
 }
 
-// Only its watchers may differ.
+// There has been no request since the server started, or the last was over a minute ago.
+spec fn is_neglected(request: Request?, now: MonotonicTime) -> Bool {
+  last = request else return true
+  not is_running(request) and now >= max(last.history.start(), last.history.end()) + 60s
+}
+
+// Only its watchers may differ, and what a hold has heard since it ended.
 spec fn is_unchanged(before: Request?, after: Request?) -> Bool {
   was = before else return after is none
   after is some(now)

@@ -1,5 +1,6 @@
 // The one task that uses the disk while the server runs, so that no shutoff waits for it.
 import cores
+import io
 import shared_state
 import tasks
 import ./hold_file
@@ -33,6 +34,8 @@ pub fn run(folder: Path) {
 }
 
 fn try_save(folder: Path, changes: [Change]) -> Bool {
+  claim if result { io.save returned _ }
+
   next = shared_state.read(Shared, hub => hub.holds.after(changes))
   cores.without_blocking(() => hold_file.save(folder, next)) catch e {
     if not changes.is_empty() { Log.line("the holds couldn't be saved: {e}") }
