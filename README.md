@@ -2,12 +2,13 @@
 
 A TCP server for shutting off water from afar. An operator asks, the server commands the valve, and
 the shutoff is confirmed only once the valve reads closed and a separate meter then shows zero flow.
-Otherwise the operator is told what went wrong, within 90 seconds.
+Otherwise the operator is told what went wrong, within 90 seconds. An operator can also place a
+hold, and the server then keeps asking until it's released.
 
 ## Running it
 
     stet build
-    tmp/main --listen 127.0.0.1:7400 --tokens demo/tokens --pairs demo/pairs.json
+    tmp/main --listen 127.0.0.1:7400 --tokens demo/tokens --pairs demo/pairs.json --data data
 
 In another terminal, this plays an operator, a valve and a meter, and prints their messages. In
 place of `works`, try `refuses`, `leaks`, `valve-quiet` or `meter-quiet`.
@@ -19,15 +20,18 @@ place of `works`, try `refuses`, `leaks`, `valve-quiet` or `meter-quiet`.
   line may have `sha256:` and the token's hash in hex.
 - **The pairs file** is a JSON object that gives each valve's meter, for up to 10,000 valves. Every
   valve and meter has to be in exactly one pair, or the server won't start.
+- **The data folder** has the holds, in `holds.json`, and is made if it's missing. The server exits
+  with 2 if it can't read that file or save it, or if another server is using the folder.
 
-Both are read at startup. Nothing is encrypted, so keep the server on a private network or behind a
-TLS tunnel. Nothing is saved, but each request and its outcome go to the log on standard error.
+All three are read at startup. Nothing is encrypted, so keep the server on a private network or
+behind a TLS tunnel. Only holds are saved. The log, on standard error, has each request, who or
+which hold started it and its outcome, and who placed and released each hold.
 
 The server needs room for a connection from every valve and meter, and 16 more. Otherwise it exits
 with 1 before it listens, and says how to get more. Connections can have about three quarters of the
 hard limit on file descriptors (`ulimit -Hn`), whatever the soft limit is. Set it to twice the
 connections that you need. That's enough even if they all come from one public address, which is
-never allowed to fill the server.
+never allowed to fill the server. Make it at least 40, or a full server has none left to save with.
 
 No places are kept for operators, so a flood of connections from the network can still get an
 operator `try_later`.
@@ -43,6 +47,9 @@ names the message. Every field below is required, and no others are allowed.
 | anyone | `ping` | The reply is `pong`. Use it to notice a dead connection. |
 | operator | `shut_off` valve | The reply is `started` with the valve and a request id. A `status` follows for each step. |
 | operator | `watch` valve | The reply is the `status` of the valve's latest request, and more follow until it ends. |
+| operator | `keep_off` valve | Places a hold. The reply is `held` with `valve`, `by` and `since`, and a repeat keeps the first of those. It also acts as `shut_off`, or as `watch` if a request is running, and those replies come first. |
+| operator | `release` valve | Ends a hold, whoever placed it. The reply is `released` with `valve` and `by`. A running request goes on, and the valve isn't opened. |
+| operator | `holds` | The reply is a `held` for each, in byte order of valve, followed by the `status` of that valve's latest request if it has one. Last comes `end_of_holds` with `count`. |
 | server | `close` challenge | Tells a valve to close, or to report that it already has. |
 | valve | `accept` challenge | The valve will close. |
 | valve | `refuse` challenge, reason | It won't. The reason is text of up to 500 bytes. |
@@ -50,7 +57,7 @@ names the message. Every field below is required, and no others are allowed.
 | server | `measure` challenge | Asks a meter for one reading, which it has to take after this arrives. |
 | meter | `reading` challenge, flow | The flow is in whole milliliters a minute. Round away from zero, since only 0 confirms. |
 | server | `ignored` challenge | A device's reply was old, repeated, late or out of turn. |
-| server | `rejected` valve, reason | The reason is `unknown_valve`, `already_running` or `no_request`. |
+| server | `rejected` valve, reason | The reason is `unknown_valve`, `already_running`, `no_request`, `not_held` or `not_saved`. |
 | server | `goodbye` reason | The connection is closing: `bad_message`, `too_long`, `too_slow`, `not_signed_in`, `bad_token`, `not_allowed`, `replaced`, `try_later` or `shutting_down`. |
 
 A `status` has `valve`, `request`, `requested_at`, `state` and `final`. It also has `flow` once the
@@ -79,6 +86,31 @@ challenge, which voids its old one, and a valve then starts again from `accept`.
 newest challenge counts, and a valve that bounces can bring several at once, so a slow meter should
 skip to the last.
 
+## Holds
+
+When a held valve has no request running, the server starts an ordinary one at the first of these:
+- 30 s after the last one failed, or 60 s after it was confirmed.
+- The valve or its meter connects.
+- After `confirmed`, the valve reports `open` or `closing`, with its newest challenge and a higher
+  sequence.
+
+But it waits until 5 s after the last one began. The timer starts these, so they may be 100 ms late.
+An operator's request never waits, and takes the place of the one that was due. At startup, each
+held valve gets a request at once. A hold whose valve has left the pairs file is logged, listed and
+can be released, but starts nothing.
+
+A connection that sends `keep_off`, or `watch` for a held valve, gets the statuses of all of that
+valve's requests until it's sent `released`. Only an operator who asked for a request gets `started`.
+
+`held` and `released` are sent once the change would survive a crash. No shutoff waits for that, and
+a hold is already in force while it's being saved. **After `not_saved`:**
+- The running server is as it was before the change. A rejected `keep_off` has its shutoff, but
+  leaves no new hold, so nobody will ask again. After a rejected `release`, a hold goes on.
+- The disk may have the change or not, so a restart could bring it into effect. The server tries
+  every second to put the disk right, and the doubt ends with its first good save.
+- To be sure, send the message again until the reply is something else, and check `holds` after a
+  restart.
+
 ## What's proved
 
 **Of every request that the server holds** (src/request.stet, in the words of src/history.stet), for
@@ -96,6 +128,8 @@ any events in any order:
   that comes 90 seconds after the request. Its outcome never changes.
 - While a device still has time to answer, a reply with any other challenge changes nothing at all,
   and nor does a position report that's no newer than the last.
+- It calls for a hold's next request at just the times that are given above, counting the
+  connections and reports that it's told of once it has ended. Those never change its status.
 - The rules of a shutoff (src/shutoff.stet) never panic.
 
 **Of the server around them** (src/hub.stet, src/talk.stet and src/site.stet):
@@ -105,8 +139,15 @@ any events in any order:
   connected. Each meter belongs to the one valve that the pairs file gives it.
 - Nothing that a connection says affects a request once its session is marked as over. Which
   sessions are so marked, such as one that's been replaced, is only tested.
-- Only an operator's `shut_off` starts a request, and it does start one if its session isn't over,
-  and that valve is known and has none running. The new request remembers nothing of the last.
+- The only messages that start a request are an operator's `shut_off` and `keep_off`, and they do
+  start one if the session isn't over, and that valve is known and has none running.
+- The server starts a request by itself only for a valve that's in the pairs file, has none running,
+  and has a hold that's saved or marked as being saved. When the timer gets to a valve with a saved
+  hold 60 seconds after its last request ended, it does start one.
+- A new request remembers nothing of the last, whoever started it.
+- Only an operator's own `keep_off` or `release` is queued to be saved. While the server runs, a
+  saved hold stays as it is until a release of its valve is reported as saved. A change that's
+  reported as not saved is only ever rejected.
 - Each status that's queued for a client names a valve's latest request. It's final only once that
   has ended, and then gives its true outcome, so it says `confirmed` only on the evidence above.
 - When a request ends, its status is handed to the outbox of each of its watchers.
@@ -124,6 +165,12 @@ bits. The server can't tell if a device lies, or answers a new challenge with an
 - Who counts as a watcher, the states before the final one and their pace, and that outboxes deliver
   in order to the right connection.
 - Replaced connections, restarts, and 10,000 shutoffs at once.
+- That the timer finds each hold that's due, that a held valve's ended request is told what its
+  devices do, that a rejected hold stops, and who follows a hold.
+- That each change is saved and truly reported, so that holds outlast crashes, power cuts and a bad
+  disk, and that no shutoff waits for the disk.
+- Holding every valve of a large site at once: a third as many as the machine has file descriptors,
+  up to 10,000.
 - That the server starts only on a site that it has room for.
 - That no token is sent back or logged, and that the throttle slows an address's guesses.
 - That a client that's told goodbye gives up its place, as does a device's replaced connection even
@@ -131,7 +178,7 @@ bits. The server can't tell if a device lies, or answers a new challenge with an
 
 Besides examples, two tests play generated events against the whole server. One knows only what
 would be false comfort. The other (src/lockstep.tests) has two operators and two pairs, with
-refusals, watchers, disconnections and restarts. In each turn of 0.9 s, it compares every message
-with what a plain model says (src/model.tests).
+refusals, watchers, holds, disconnections and restarts. In each turn of 0.9 s, it compares every
+message with what a plain model says (src/model.tests).
 
 The size of a frame that the server sends is checked at run time.
