@@ -967,9 +967,9 @@ test "a rejected hold that reached the file is taken out once the disk works" {
   })
 }
 
-test "a disk that hangs holds up no shutoff, even on the connection that's waiting for it" {
+test "a slow or hung disk holds up no shutoff, even on the connection that's waiting for it" {
   with_riser(() => {
-    set_disk_fault(:stalled("data"))
+    set_disk_fault(each(:stalled("data"), :slow(1500ms)))
     expect story(send("ann", keep_off("riser"))) == "started, commanded"
     probe = close_riser(challenge_in(receive("riser"), "close"))
     expect send("riser-meter", reading(probe, "0")) == []
