@@ -1,9 +1,10 @@
 # Notes
 
 ## Open questions about the spec
-- Is a valve held while its `keep_off` waits for the disk? For now it is, since a slow disk mustn't
-  delay a shutoff. So the server may start requests for a hold that then gets `not_saved`, and ends
-  there. `holds` lists it only once it's saved.
+- What if a valve's draining time would run past the 90 s of rule 3, as when one with 80 s reads
+  closed at 20 s? For now rule 3 wins: the draining time ends 90 s after the request, so that pipe
+  gets 70 s, and may be called `still_flowing` though it would have drained. This can't happen with
+  30 s or less.
 
 ## Rules that must always hold
 1. I'm never told that the water is off unless the valve reads closed, and its own meter shows zero
@@ -22,6 +23,9 @@
 9. The server never starts a request by itself for a valve that isn't held.
 10. Each `confirmed` rests on its own request's evidence alone.
 11. A slow or failing disk never delays or prevents a shutoff.
+12. A valve's draining time affects that valve alone. A plain meter name means 30 s.
+13. A server that starts has room for every device and 16 more connections, and can save a hold
+    while it's full.
 
 ## Other rules
 - Any operator may shut off or watch any valve, and may have any number of connections at once.
@@ -44,6 +48,8 @@
 - A position report that comes before `accept` is ignored, but later ones still need a higher
   sequence.
 - A valve may refuse even after it has accepted.
+- A draining time that's shorter than the meter's 10 s doesn't shorten those. If there's no reading
+  yet when it's up, the first one decides.
 - Backward flow, which is negative, counts as running water.
 - A name may have several tokens. One whose role isn't 1, 2 or 3 gets `bad_token`, and if a name has
   no other, the server won't start.
@@ -63,6 +69,9 @@
 - After `confirmed`, a held valve's `closed` is `ignored`, but later reports still need a higher
   sequence.
 - `watch` and `shut_off` get `unknown_valve` for a held valve that has left the pairs file.
+- A valve is held while its `keep_off` waits for the disk. So the server may start requests for a
+  hold that then gets `not_saved`, and ends there. `holds` lists it only once it's saved.
+- A hold doesn't keep a draining time. Its requests use the one in the pairs file at startup.
 - `keep_off` and `release` are saved and answered in the order they came. Other messages, including
   `holds`, don't wait for them. A hold goes on starting requests until its release is saved.
 - Listing the holds doesn't follow them, and nor does `shut_off`.
