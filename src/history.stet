@@ -5,14 +5,16 @@ part of shutoff
 // `fresh` is the challenge that was made at this step, which nobody could have known any sooner.
 pub data Step { event: Event, now: MonotonicTime, fresh: Challenge }
 
-pub spec type History = requested(command: Challenge, now: MonotonicTime) | then(History, Step)
+pub spec type History =
+  | requested(command: Challenge, draining_time: Duration, now: MonotonicTime)
+  | then(History, Step)
 
 // ## What the valve has said
 
 // The challenge that the valve was sent last: each connection gets a new one.
 spec fn History.command(self) -> Challenge {
   match self {
-    :requested(command, _) => command
+    :requested(command, _, _) => command
     :then(earlier, step) => if step.event is :valve_connected {
       step.fresh
     } else {
@@ -110,7 +112,7 @@ pub spec fn History.shows_water_is_off(self) -> Bool {
 
 pub spec fn History.start(self) -> MonotonicTime {
   match self {
-    :requested(_, now) => now
+    :requested(_, _, now) => now
     :then(earlier, _) => earlier.start()
   }
 }
@@ -131,9 +133,18 @@ spec fn History.first_closed_at(self) -> MonotonicTime? {
   earlier.first_closed_at() else if @reads_closed() { step.now } else { none }
 }
 
-// The valve has 60 seconds to close, and then the flow has 30 to stop.
+pub spec fn History.draining_time(self) -> Duration {
+  match self {
+    :requested(_, draining_time, _) => draining_time
+    :then(earlier, _) => earlier.draining_time()
+  }
+}
+
+// The valve has 60 seconds to close. Then the flow has the draining time to stop, or as much of it
+// as comes within 90 seconds of the request.
 spec fn History.time_limit(self) -> MonotonicTime {
-  if @first_closed_at() is some(closed) { closed + 30s } else { @start() + 60s }
+  closed = @first_closed_at() else return @start() + 60s
+  min(closed + @draining_time(), @start() + 90s)
 }
 
 // When the valve last said something new, or came to owe a reply by reconnecting.
@@ -249,6 +260,7 @@ pub spec fn Shutoff.follows(self, history: History) -> Bool {
         and @stage_deadline == answer.at + 1s
       else => @stage_deadline == history.valve_quiet_since() + 10s
     }
+    and @draining_time == history.draining_time()
     and @deadline == history.time_limit()
     and @answer_deadline == history.start() + 90s
     and @deadline <= history.start() + if @has_closed { 90s } else { 60s }

@@ -194,7 +194,7 @@ fn Hub.shut_off(edit self, edit tx: Tx, operator: Session, valve: Str) fails Rej
 fn Hub.start_request(edit self, edit tx: Tx, valve: Str, asker: Session?) {
   claim before Request.new(command: command, now: now) { is_drawn_now(command, now) }
 
-  var started = Request(random_id(), valve, Clock.now(), random_id(), Clock.monotonic())
+  var started = Request(random_id(), valve, Clock.now(), random_id(), 30s, Clock.monotonic())
   started.watchers = @holds.watchers_of(valve)
   if asker is some(operator) {
     started.watchers.push_unique(operator.id)

@@ -60,16 +60,17 @@ pub fn Request.new(
   valve: Str,
   requested_at: Moment,
   command: Challenge,
+  draining_time: Duration,
   now: MonotonicTime,
 ) -> Request {
-  claim result.history == :requested(command, now)
+  claim result.history == :requested(command, draining_time, now)
 
   Request {
     id,
     valve,
     requested_at,
-    shutoff: Shutoff(command, now),
-    history: proof_only(:requested(command, now)),
+    shutoff: Shutoff(command, draining_time, now),
+    history: proof_only(:requested(command, draining_time, now)),
     watchers: [],
     pace: Pace(now),
     began_at: now,

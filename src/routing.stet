@@ -63,7 +63,7 @@ spec fn has_heard(before: Request?, after: Request?, event: Event) -> Bool {
 // It has no history, so it owes nothing to an earlier request's replies. Its watchers are whoever
 // asked for it, and those who follow its valve's hold.
 spec fn is_new(request: Request?, holds: Holds, asker: sessions.SessionId?) -> Bool {
-  request is some(it) and it.history is :requested(_, _) and every id: sessions.SessionId {
+  request is some(it) and it.history is :requested(_, _, _) and every id: sessions.SessionId {
     it.watchers.has(id) == (asker == id or holds.is_followed_by(it.valve, id))
   }
 }

@@ -10,10 +10,9 @@ part history
 
 import uuid
 
-const reply_time = 10s  // How long a device may be quiet while we wait for it.
-const closing_time = 60s  // From the request until the valve has to read closed.
-const draining_time = 30s  // From when the valve first reads closed until the flow has to be zero.
-const answer_time = 90s  // From the request until its outcome, whatever the devices do.
+const reply_time = 10s       // How long a device may be quiet while we wait for it.
+const closing_time = 60s     // From the request until the valve has to read closed.
+const answer_time = 90s      // From the request until its outcome, whatever the devices do.
 const reading_interval = 1s  // The pause after a reading that shows flow.
 
 // How long a reading says that water is still running: until the next one is due.
@@ -56,6 +55,7 @@ pub type Shutoff {
   pub readonly command: Challenge,
   pub readonly last_sequence: Int? = none,  // of the position reports for this command
   pub readonly last_flow: Flow? = none,
+  draining_time: Duration,  // from when the valve first reads closed until the flow has to be zero
   has_closed: Bool = false,
   measured_at: MonotonicTime = MonotonicTime.distant_past(),  // when last_flow came
   stage_deadline: MonotonicTime,  // when the awaited device is silent, or the pause is over
@@ -65,9 +65,10 @@ pub type Shutoff {
   // A zero reading ends it, so water is never said to be running at a flow of zero.
   claim if @last_flow == 0 { @stage is :ended(:confirmed) }
 
-pub fn Shutoff.new(command: Challenge, now: MonotonicTime) -> Shutoff {
+pub fn Shutoff.new(command: Challenge, draining_time: Duration, now: MonotonicTime) -> Shutoff {
   Shutoff {
     command,
+    draining_time,
     stage_deadline: now + reply_time,
     deadline: now + closing_time,
     answer_deadline: now + answer_time,
@@ -258,7 +259,8 @@ fn Shutoff.hear_position(edit self, position: Position, now: MonotonicTime, fres
       @wait_in(:measuring(fresh), now)
 
       // The deadline is set only once, or a valve that kept reopening could put it off forever.
-      if not @has_closed { @deadline = now + draining_time }
+      // The operator's answer doesn't wait for a pipe that's slow to drain.
+      if not @has_closed { @deadline = min(now + @draining_time, @answer_deadline) }
       @has_closed = true
     }
   }

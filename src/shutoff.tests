@@ -3,9 +3,9 @@ type Bench { shutoff: Shutoff, now: MonotonicTime, issued: Int = 0 }
 
 fn challenge(number: Int) -> Challenge { uuid.Uuid { high: 0, low: u64(number) } }
 
-fn Bench.new() -> Bench {
+fn Bench.new(draining_time: Duration = 30s) -> Bench {
   now = Clock.monotonic()
-  Bench { shutoff: Shutoff(challenge(0), now), now }
+  Bench { shutoff: Shutoff(challenge(0), draining_time, now), now }
 }
 
 fn Bench.apply(edit self, event: Event) -> Bool {
@@ -33,8 +33,8 @@ fn Bench.outcome(self) -> Outcome? {
   if @shutoff.stage is :ended(outcome) { outcome } else { none }
 }
 
-fn with_closed_valve() -> Bench {
-  var bench = Bench()
+fn with_closed_valve(draining_time: Duration = 30s) -> Bench {
+  var bench = Bench(draining_time)
   expect bench.reply(:accept) and bench.reply(:position(1, :closed))
   bench
 }
@@ -272,4 +272,64 @@ test "water is said to be running only on a reading from the last eleven seconds
     bench.wait(16s - age)
     expect bench.outcome() == :meter_silent
   }
+}
+
+// ## Draining times
+
+// The valve reports every second, and has just read closed for the first time.
+fn with_valve_closed_at(second: Int, draining_time: Duration) -> Bench {
+  var bench = Bench(draining_time)
+  expect bench.reply(:accept)
+  for sequence in 0..second {
+    expect bench.reply(:position(sequence, :closing))
+    bench.wait(1s)
+  }
+
+  expect bench.reply(:position(second, :closed))
+  bench
+}
+
+test "a pipe gets all of its draining time that comes within ninety seconds of the request" {
+  (closed_at, draining_time, end) = each(
+    (0, 5s, 5),
+    (59, 5s, 64),
+    (59, 30s, 89),
+    (59, 32s, 90),
+    (9, 80s, 89),
+    (10, 80s, 90),
+    (11, 80s, 90),
+    (59, 80s, 90),
+  )
+  var bench = with_valve_closed_at(closed_at, draining_time)
+  for _ in closed_at..end - 1 {
+    expect bench.measure(400)
+    bench.wait(1s)
+  }
+
+  is_drained = each(true, false)
+  bench.wait(999ms)
+  if is_drained { expect bench.measure(0) }
+  bench.wait(1ms)
+  expect bench.outcome() == if is_drained { Outcome.confirmed } else { Outcome.still_flowing(400) }
+}
+
+test "a meter has its ten seconds, even if the pipe has less time to drain" {
+  var bench = with_closed_valve(each(5s, 9s, 10s))
+  (flow, outcome) =
+    each<(Flow?, Outcome)>((0, :confirmed), (400, :still_flowing(400)), (none, :meter_silent))
+  bench.wait(9_999ms)
+  expect bench.outcome() is none
+  if flow is some(it) { expect bench.measure(it) }
+  bench.wait(1ms)
+  expect bench.outcome() == outcome
+}
+
+test "a valve that closes late and reopens for good is given up on at ninety seconds" {
+  var bench = with_valve_closed_at(55, 80s)
+  for second in 55..90 {
+    expect bench.reply(:position(second + 1, :open))
+    bench.wait(1s)
+  }
+
+  expect bench.outcome() == :valve_not_closed
 }
