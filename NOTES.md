@@ -48,6 +48,7 @@
 - A position report that comes before `accept` is ignored, but later ones still need a higher
   sequence.
 - A valve may refuse even after it has accepted.
+- A valve's entry that repeats a field is refused, like one with a third.
 - A draining time that's shorter than the meter's 10 s doesn't shorten those. If there's no reading
   yet when it's up, the first one decides.
 - Backward flow, which is negative, counts as running water.

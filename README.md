@@ -19,7 +19,14 @@ place of `works`, try `refuses`, `leaks`, `valve-quiet` or `meter-quiet`.
   2 valve, 3 meter) and its token. Make each token from 16 random bytes. In place of the token, a
   line may have `sha256:` and the token's hash in hex.
 - **The pairs file** is a JSON object that gives each valve's meter, for up to 10,000 valves. Every
-  valve and meter has to be in exactly one pair, or the server won't start.
+  valve and meter has to be in exactly one pair, or the server won't start. In place of the
+  meter's name, a valve may have an object that also gives its *draining time*:
+
+      {"v1": {"meter": "m1", "drain_seconds": 60}, "v2": "m2"}
+
+  Both fields are required, and no others are allowed. `drain_seconds` is a whole number from 5 to
+  80, with no point or exponent, and a plain name means 30. For any other entry, the server exits
+  with 2 and names the valve.
 - **The data folder** has the holds, in `holds.json`, and is made if it's missing. The server exits
   with 2 if it can't read that file or save it, or if another server is using the folder.
 
@@ -68,15 +75,18 @@ watchers get only the latest, once a second. The final one is sent at once, and 
 | State | Meaning |
 |-|-|
 | `confirmed` | The valve read closed, and then its meter showed zero flow. |
-| `still_flowing` | Water was still running 30 s after the valve first read closed, by a reading from the last 11 s. |
+| `still_flowing` | Water was still running when the draining time was up, by a reading from the last 11 s. |
 | `refused` | The valve refused. |
-| `valve_not_closed` | The valve didn't read closed within 60 s of the request, no longer did when the 30 s were up, or closed again too late to be measured. |
+| `valve_not_closed` | The valve didn't read closed within 60 s of the request, no longer did when the draining time was up, or closed again too late to be measured. |
 | `valve_silent` | The valve owed a reply for 10 s. It has to report at least that often until it's closed. |
 | `meter_silent` | The meter owed a reading for 10 s. |
 
-If the 30 s are up with the valve closed but no reading from the last 11 s, the meter still has the
-rest of its 10 s, and its answer decides. A valve that reopens or reconnects in that time ends the
-shutoff as `valve_not_closed`. It also ends that way if the meter still has time left 90 s after the
+The draining time counts from when the valve first reads closed. **It's up 90 s after the request at
+the latest,** so a valve with 80 s gets all of them only if it closes within 10 s.
+
+If it's up with the valve closed but no reading from the last 11 s, the meter still has the rest of
+its 10 s, and its answer decides. A valve that reopens or reconnects in that time ends the shutoff
+as `valve_not_closed`. It also ends that way if the meter still has time left 90 s after the
 request, since the valve didn't stay closed long enough to be measured. The timer looks at these
 limits every 100 ms, so the news may follow one by that much.
 

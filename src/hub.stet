@@ -23,6 +23,7 @@ pub type Hub {
   pub sessions: Sessions = Sessions(),
   meters: Table<Text, Text>,                 // by valve
   valves: Table<Text, Text>,                 // by meter
+  draining_times: Table<Text, Duration>,     // by valve
   requests: Table<Text, Request> = Table(),  // each valve's latest
   pub readonly holds: Holds,
 }
@@ -39,6 +40,19 @@ pub type Hub {
 
   claim every method {
     every valve: Text { @meters.get(valve) == (old @meters).get(valve) }
+  }
+
+  // **Its own time.** Each request has its valve's draining time, which never changes.
+  claim every valve: Text {
+    if @requests.get(valve) is some(latest) {
+      @draining_times.get(valve) == latest.history.draining_time()
+    }
+  }
+
+  claim every method {
+    every valve: Text {
+      @draining_times.get(valve) == (old @draining_times).get(valve)
+    }
   }
 
   // **Nothing is made up.** A status shows its valve's request as the change leaves it.
@@ -65,6 +79,7 @@ fn Hub.visit_tables(edit self, edit visitor: Visitor) {
   @sessions.visit_tables(edit visitor)
   @meters.visit(edit visitor)
   @valves.visit(edit visitor)
+  @draining_times.visit(edit visitor)
   @requests.visit(edit visitor)
   @holds.visit_tables(edit visitor)
 }
@@ -75,8 +90,10 @@ pub fn new(site: Site, saved: [Hold]) -> SharedState<Hub> {
 
 fn Hub.new(site: Site, saved: [Hold]) -> Hub {
   claim every pair in site.pairs { result.meters.get(pair.valve) == pair.meter }
+  claim every pair in site.pairs { result.draining_times.get(pair.valve) == pair.draining_time }
 
   var meters = Table<Text, Text>(), valves = Table<Text, Text>()
+  var draining_times = Table<Text, Duration>()
   for at, pair in site.pairs {
     invariant every done in site.pairs[..at] { meters.get(done.valve) == done.meter }
     invariant every later in site.pairs[at..] {
@@ -85,9 +102,10 @@ fn Hub.new(site: Site, saved: [Hold]) -> Hub {
 
     meters.put(pair.valve, pair.meter)
     valves.put(pair.meter, pair.valve)
+    draining_times.put(pair.valve, pair.draining_time)
   }
 
-  Hub { meters, valves, holds: Holds(saved) }
+  Hub { meters, valves, draining_times, holds: Holds(saved) }
 }
 
 // A counter would repeat itself after a restart, and a device could answer ahead of time.
@@ -194,7 +212,9 @@ fn Hub.shut_off(edit self, edit tx: Tx, operator: Session, valve: Str) fails Rej
 fn Hub.start_request(edit self, edit tx: Tx, valve: Str, asker: Session?) {
   claim before Request.new(command: command, now: now) { is_drawn_now(command, now) }
 
-  var started = Request(random_id(), valve, Clock.now(), random_id(), 30s, Clock.monotonic())
+  draining_time = @draining_times.at(valve)
+  var started =
+    Request(random_id(), valve, Clock.now(), random_id(), draining_time, Clock.monotonic())
   started.watchers = @holds.watchers_of(valve)
   if asker is some(operator) {
     started.watchers.push_unique(operator.id)

@@ -11,6 +11,7 @@ import server/listener
 import ./hold_file
 import ./holds { Holds }
 import ./hub { Hub, Shared }
+import ./pairs_file
 import ./request { Request }
 import ./saver
 import ./sessions { Sessions }
@@ -31,7 +32,7 @@ claim never uses Hub.settle except [saver.run]
 data Options is cli.Cli {
   listen: net.Address,  // where operators and devices connect
   tokens: cli.File,     // each client's name, role and token
-  pairs: cli.File,      // the meter for each valve
+  pairs: cli.File,      // the meter and the draining time for each valve
   data: cli.File,       // the folder for the holds
 }
 
@@ -39,8 +40,8 @@ data Options is cli.Cli {
 fn main() {
   options = cli.read<Options>("leak-valve")
   tokens = config.tokens_from_file(options.tokens.path())
-  meters = settings.json_file<Map<Text, Text>>(options.pairs.path())
-  site = Site(tokens, meters) catch e { fail settings.invalid("--tokens and --pairs", e.text()) }
+  pipes = pairs_file.read(options.pairs.path())
+  site = Site(tokens, pipes) catch e { fail settings.invalid("--tokens and --pairs", e.text()) }
   site.check_fits(talk.options.effective_max_connections())
 
   folder = options.data.path()
@@ -50,7 +51,7 @@ fn main() {
   }
 
   for hold in holds {
-    if not meters.has(hold.valve) {
+    if not pipes.has(hold.valve) {
       Log.line("hold on {hold.valve}: it starts nothing, since the valve isn't in the pairs file")
     }
   }

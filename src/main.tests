@@ -45,7 +45,7 @@ fn complaint(tokens: Str, pairs_json: Str) -> Text {
   write_file("tokens", tokens)
   write_file("pairs.json", pairs_json)
   run = run_command(arguments)
-  expect run.exit_code == 2
+  expect run.exit_code == 2 and run.stdout == ""
   run.stderr
 }
 
@@ -57,6 +57,31 @@ test "the server won't start unless each valve has a meter of its own" {
     expect complaint(tokens, `{"v": "m", "w": "m"}`).contains("is paired with two valves")
     expect complaint(tokens, `{"v": "m"}`).contains("isn't in any pair")
     expect complaint(tokens, `{"v": "m", "v": "m"}`).contains("pairs.json")
+  })
+}
+
+test "the server won't start on an entry that's neither a name nor a meter and a draining time" {
+  scenarios.run(main, autostart: false, () => {
+    tokens = tokens_file("v1 2, m1 3, v2 2, m2 3")
+    times = ["4", "81", "-30", "7.5", "60.0", `"60"`, "null", "18446744073709551676"]
+    for entry in times.map(time => "\{\"meter\": \"m1\", \"drain_seconds\": {time}}") + [
+      `{"meter": "m1"}`,
+      `{"drain_seconds": 60}`,
+      `{"meter": "m1", "drain_seconds": 60, "note": null}`,
+      `{"meter": "m1", "drain_seconds": 60, "drain_seconds": 5}`,
+      `{"meter": null, "drain_seconds": 60}`,
+      `{"meter": "m9", "drain_seconds": 60}`,
+      `["m1", 60]`,
+      "60",
+      "null",
+    ] {
+      said = complaint(tokens, "\{\"v2\": \"m2\", \"v1\": {entry}}")
+      expect said.contains(if entry.contains("m9") { "m9" } else { "v1" })
+      expect not said.contains("v2")
+    }
+
+    shared = `{"v1": {"meter": "m1", "drain_seconds": 60}, "v2": "m1"}`
+    expect complaint(tokens, shared).contains(`"m1" is paired with two valves`)
   })
 }
 
@@ -1348,6 +1373,167 @@ test "a hold whose valve has left the site is kept, and starts nothing until the
     kill()
     start_with_valves(["riser", "garden"])
     expect story(sign_in_on("again", "riser")) == if is_released { "" } else { "close" }
+  })
+}
+
+// ## Draining times
+
+// Starts the server again with this draining time for the riser, and a plain name for the garden.
+fn restart_with_draining_time(seconds: Int) {
+  kill()
+  entry = "\{\"meter\": \"riser-meter\", \"drain_seconds\": {seconds}}"
+  write_file("pairs.json", pairs.replace(`"riser-meter"`, entry))
+  start([])
+}
+
+// Has ann shut off a riser with this draining time. The scenario gets the time that she asked.
+fn with_slow_riser(seconds: Int, scenario: fn(MonotonicTime)) {
+  with_server(() => {
+    restart_with_draining_time(seconds)
+    sign_in(["ann", "riser", "riser-meter"])
+    began = Clock.monotonic()
+    expect story(send("ann", shut_off("riser"))) == "started, commanded"
+    scenario(began)
+  })
+}
+
+// Has a valve accept its command, and report each position at its second.
+fn play_valve(valve: Str, began: MonotonicTime, reports: [(Int, Str)]) {
+  command = challenge_in(receive(valve), "close")
+  expect send(valve, accept(command)) == []
+  for (second, reads) in reports {
+    wait_until(began + 1s * second)
+    expect send(valve, position(command, second, reads)) == []
+  }
+}
+
+// Has a meter answer each challenge with this flow, until the time comes.
+fn play_meter(meter: Str, flow: Str, until: MonotonicTime) {
+  var asked = List<Text>()
+  while Clock.monotonic() < until or asked != [] {
+    heard = if asked.last() is some(newest) {
+      send(meter, reading(field(newest, "challenge"), flow))
+    } else {
+      receive(meter)
+    }
+
+    asked = of_type(heard, "measure")
+  }
+}
+
+// Expects ann to be told this ending at this time, give or take the timer's delay, and none before.
+fn expect_ending_at(time: MonotonicTime, ending: Str) {
+  wait_until(time - 110ms)
+  expect not story(receive("ann")).contains("!")
+  wait_until(time + 10ms)
+  expect story(receive("ann")) == ending
+}
+
+// Has the riser make these reports while its meter reads 400, until it ends at this second.
+fn expect_leak(began: MonotonicTime, reports: [(Int, Str)], end: Int, ending: Str) {
+  _ = tasks.all(
+    () => play_valve("riser", began, reports),
+    () => play_meter("riser-meter", "400", until: began + 1s * end),
+    () => expect_ending_at(began + 1s * end, ending),
+  )
+}
+
+fn every_five_seconds(from: Int, until: Int, reads: Str) -> List<(Int, Str)> {
+  List.filled_by((until - from).ceil_div(5), i => (from + 5 * i, reads))
+}
+
+test "a valve's draining time is its own, and a plain name's is thirty seconds" {
+  with_slow_riser(60, began => {
+    sign_in(["garden", "garden-meter"])
+    expect story(send("ann", shut_off("garden"))) == "started, commanded"
+    _ = tasks.all(
+      () => tasks.map(["riser", "garden"], valve => {
+        play_valve(valve, began, [(2, "closed")])
+        play_meter("{valve}-meter", "400", until: began + 47s)
+        play_meter("{valve}-meter", "0", until: began + 48300ms)
+      }),
+      () => {
+        expect_ending_at(began + 32s, "still_flowing 400!")
+        wait_until(began + 46900ms)
+        expect receive("ann") == []
+      },
+    )
+
+    ending = receive("ann")
+    expect story(ending) == "confirmed 0!" and field(ending[0], "valve") == "riser"
+  })
+}
+
+test "water is said to keep running when its valve's draining time is up" {
+  (seconds, end) = each((5, 7), (30, 32), (60, 62), (80, 82))
+  with_slow_riser(seconds, began => expect_leak(began, [(2, "closed")], end, "still_flowing 400!"))
+}
+
+test "a draining time counts from when the valve first reads closed" {
+  with_slow_riser(60, began => {
+    (later, ending) = each<(List<(Int, Str)>, Str)>(
+      ([(40, "open"), (45, "closed")], "still_flowing 400!"),
+      (every_five_seconds(40, 62, "open"), "valve_not_closed 400!"),
+    )
+    expect_leak(began, [(2, "closed")] + later, 62, ending)
+  })
+}
+
+test "a zero confirms at once, however long the draining time" {
+  with_slow_riser(80, began => {
+    play_valve("riser", began, [(2, "closed")])
+    probe = challenge_in(receive("riser-meter"), "measure")
+    expect send("riser-meter", reading(probe, "0")) == []
+    expect story(receive("ann")) == "accepted, measuring, confirmed 0!"
+  })
+}
+
+test "a long draining time buys no time for a quiet meter" {
+  with_slow_riser(80, began => {
+    play_valve("riser", began, [(2, "closed")])
+    play_meter("riser-meter", "400", until: began + 38s)
+    wait_until(began + 39800ms)
+    probe = challenge_in(receive("riser-meter"), "measure")
+    wait_until(began + 40s)
+    expect send("riser-meter", reading(probe, "400")) == []
+    expect_ending_at(began + 51s, "meter_silent 400!")
+  })
+}
+
+test "a long draining time gives a valve no longer to close, and the answer no longer to come" {
+  with_slow_riser(80, began => {
+    (reports, end, ending) = each<(List<(Int, Str)>, Int, Str)>(
+      (every_five_seconds(5, 60, "closing"), 60, "valve_not_closed!"),
+      (every_five_seconds(5, 20, "closing") + [(20, "closed")], 90, "still_flowing 400!"),
+    )
+    expect_leak(began, reports, end, ending)
+  })
+}
+
+// Has the riser close as soon as it has this command, and leak until this many seconds later.
+fn leak_for(seconds: Int, command: Str) -> MonotonicTime {
+  end = Clock.monotonic() + 1s * seconds
+  closing = concat([frame(accept(command)), frame(position(command, 1, "closed"))])
+  expect send_bytes("riser", closing) == []
+  _ = tasks.all(
+    () => play_meter("riser-meter", "400", until: end),
+    () => expect_ending_at(end, "still_flowing 400!"),
+  )
+  end
+}
+
+test "a hold's requests get the draining time that the server was started with" {
+  with_server(() => {
+    restart_with_draining_time(10)
+    sign_in(["ann", "riser", "riser-meter"])
+    ended = leak_for(10, hold_riser())
+    _ = leak_for(10, command_at(ended + 30s))
+
+    restart_with_draining_time(20)
+    for name in ["ann", "riser", "riser-meter"] { close(name) }
+    sign_in(["ann", "riser-meter"])
+    expect story(send("ann", watch("riser"))) == "commanded"
+    _ = leak_for(20, challenge_in(sign_in_on("riser", "riser"), "close"))
   })
 }
 

@@ -1,5 +1,6 @@
 // Who may connect, in what role, and which meter is on each valve's pipe.
 import server/config
+import ./pairs_file { Pipe }
 
 const max_valves = 10_000
 const spare_connections = 16  // for operators, and for devices as they reconnect
@@ -13,7 +14,7 @@ pub table Role | code: Int {
 }
 
 pub data Member { name: Text, role: Role }
-pub data Pair { valve: Text, meter: Text }
+pub data Pair { valve: Text, meter: Text, draining_time: Duration }
 
 pub type Site { pub readonly pairs: List<Pair> }
   // Each valve has one meter of its own, and each meter has one valve.
@@ -40,25 +41,27 @@ BadSite is Shown {
   fn text(self) -> LogLine { "{@name} {@problem.words}" }
 }
 
-// `meters` gives the meter for each valve. Whatever looks like a slip is refused, since it would
+// `pipes` has the pipe for each valve. Whatever looks like a slip is refused, since it would
 // otherwise first show when a pipe has burst.
-pub fn Site.new(tokens: config.Tokens, meters: Map<Text, Text>) -> Site {
+pub fn Site.new(tokens: config.Tokens, pipes: Map<Text, Pipe>) -> Site {
   claim if succeeds {
-    result.pairs.size == meters.size
-      and every pair in result.pairs { meters.get(pair.valve) == pair.meter }
+    result.pairs.size == pipes.size and every pair in result.pairs {
+      pipes.get(pair.valve) == Pipe { meter: pair.meter, draining_time: pair.draining_time }
+    }
   }
 
   roles = roles_in(tokens)
   var pairs = List<Pair>(), paired = Set<Text>()
-  for valve, meter in meters {
+  for valve, pipe in pipes {
     invariant every pair in pairs { paired.has(pair.meter) and not _rest.has(pair.valve) }
 
+    Pipe { meter, draining_time } = pipe
     if pairs.size == max_valves { fail BadSite { name: valve, problem: :too_many } }
     if roles.get(valve) != :valve { fail BadSite { name: valve, problem: :not_a_valve } }
     if roles.get(meter) != :meter { fail BadSite { name: meter, problem: :not_a_meter } }
     if paired.has(meter) { fail BadSite { name: meter, problem: :shared } }
     paired.extend([valve, meter])
-    pairs.push(Pair { valve, meter })
+    pairs.push(Pair { valve, meter, draining_time })
   }
 
   for name, role in roles {
