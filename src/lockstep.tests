@@ -2,7 +2,7 @@
 // client has to be sent exactly what the model says.
 import tasks
 import time
-import server/scenarios { checkpoint, close, kill, start, wait }
+import server/scenarios { checkpoint, close, kill, start, wait, write_file }
 import ./clients {
   accept, field, keep_off, list_holds, position, reading, receive, refuse, release, send, shut_off,
   sign_in_on, story, watch,
@@ -15,6 +15,10 @@ import ./model { Id, Message, Model, Operator, Party, Pipe, Said }
 // the next turn.
 const turn_ms = 900
 const listen_ms = 700
+
+// With the others, an action could come just as the draining time is up, or 10 or 11 s before.
+// Those ties are tried in src/shutoff.tests, which has an exact clock.
+pub type DrainSeconds = Int where 5 <= it <= 80 and it % 9 > 2
 
 pub type Reads = open | closing | closed
 pub type Flow = Int where -1 <= it <= 2
@@ -50,7 +54,7 @@ const parties: List<Party> = [
 ]
 
 pub type Lockstep {
-  model: Model = Model(),
+  model: Model,
   connected: Set<Party> = Set(),
   uuids: Map<Id, Text> = Map.of_pairs([(0, "00000000-0000-0000-0000-000000000000")]),
   challenges: Map<Party, List<Id>> = Map(),  // all that each device has been sent
@@ -58,8 +62,16 @@ pub type Lockstep {
   pub readonly endings: List<Text> = [],  // the final statuses that ann was sent
 }
 
-pub fn Lockstep.new() -> Lockstep {
-  var lockstep = Lockstep {}
+// The riser has this draining time, if there is one. The garden always has a plain name.
+pub fn Lockstep.new(riser_seconds: DrainSeconds?) -> Lockstep {
+  var drain_seconds = Map<Pipe, Int>()
+  if riser_seconds is some(seconds) {
+    drain_seconds[:riser] = seconds
+    entry = "\{\"meter\": \"riser-meter\", \"drain_seconds\": {seconds}}"
+    write_file("pairs.json", "\{\"riser\": {entry}, \"garden\": \"garden-meter\"}")
+  }
+
+  var lockstep = Lockstep { model: Model(drain_seconds) }
   lockstep.restart()
   lockstep
 }

@@ -12,7 +12,7 @@ import ./clients {
   list_holds, position, reading, receive, refuse, release, send, send_bytes, shut_off, sign_in,
   sign_in_on, story, token_of, watch,
 }
-import ./lockstep { Action, Lockstep, Reads }
+import ./lockstep { Action, DrainSeconds, Lockstep, Reads }
 import ./model { Operator, Pipe }
 
 with scenarios
@@ -1722,9 +1722,9 @@ fn repeated(action: Action, count: Count) -> List<Action> {
 }
 
 // Plays the scenes until every shutoff has ended, and expects ann to be told these endings.
-fn play_in_lockstep(scenes: [Scene], endings: Str? = none) {
+fn play_in_lockstep(scenes: [Scene], endings: Str? = none, riser_seconds: DrainSeconds? = none) {
   with_server(() => {
-    var lockstep = Lockstep()
+    var lockstep = Lockstep(riser_seconds)
     for action in scenes.flat_map(scene => actions_in(scene)) { lockstep.play(action) }
     while lockstep.is_running() { lockstep.play(:nothing) }
     if endings is some(expected) { expect lockstep.endings.join(", ") == expected }
@@ -1742,6 +1742,46 @@ test "with holds too, each client is told just what the model says" (scenes: Sce
     :just(:keep_off(:bo, :garden)),
   ]
   play_in_lockstep(opening + scenes + [Scene.rests(12)])
+}
+
+test "with a draining time too, each client is told just what the model says" (
+  riser_seconds: DrainSeconds,
+  closes_after: Count,
+  flows_for: Count,
+  scenes: Scenes,
+) {
+  opening: List<Scene> = [
+    :just(:keep_off(:ann, :riser)),
+    :just(:accept(:riser, :newest)),
+    :keeps_reporting(:riser, :closing, closes_after),
+    :just(:report(:riser, :newest, 1, :closed)),
+    :closes(:bo, :garden),
+    :keeps_flowing(:riser, flows_for),
+  ]
+  play_in_lockstep(opening + scenes, riser_seconds: riser_seconds)
+}
+
+test "the model and the server agree on each way for a draining time to end" {
+  closes = Scene.closes(:ann, :riser)
+  closes_late: List<Scene> = [
+    :accepts(:ann, :riser),
+    :keeps_reporting(:riser, :closing, 8),
+    :just(:report(:riser, :newest, 1, :closed)),
+  ]
+  zero = Scene.just(:measure(:riser, :newest, 0))
+  stories: List<(DrainSeconds, List<Scene>, Text)> = [
+    (5, [closes, :keeps_flowing(:riser, 1), zero], "still_flowing 2!"),
+    (5, [closes, :idles(8), zero], "confirmed 0!"),
+    (5, [closes], "meter_silent!"),
+    (5, [closes, :keeps_reporting(:riser, :open, 2)], "valve_not_closed!"),
+    (5, [:closes(:ann, :garden), :keeps_flowing(:garden, 6)], "still_flowing 2!"),
+    (80, [closes, :keeps_flowing(:riser, 13), zero], "confirmed 0!"),
+    (80, closes_late + [Scene.keeps_flowing(:riser, 8), zero], "confirmed 0!"),
+    (80, closes_late + [Scene.keeps_flowing(:riser, 9), zero], "still_flowing 2!"),
+    (80, closes_late + [Scene.keeps_reporting(:riser, :open, 9)], "valve_not_closed!"),
+  ]
+  (riser_seconds, scenes, endings) = each(stories)
+  play_in_lockstep(scenes, endings, riser_seconds)
 }
 
 test "the model and the server agree on each way for a hold to ask again" {

@@ -45,12 +45,13 @@ type Hold { by: Operator, since: Int, followers: List<Operator> = [] }
 pub type Model {
   pub now: Int = 0,
   pub sent: List<Message> = [],
+  drain_seconds: Map<Pipe, Int>,  // for the valves that the pairs file gives one
   runs: Map<Pipe, Run> = Map(),
   holds: Map<Pipe, Hold> = Map(),
   ids: Id = 0,
 }
 
-pub fn Model.new() -> Model { Model {} }
+pub fn Model.new(take drain_seconds: Map<Pipe, Int>) -> Model { Model { drain_seconds } }
 
 // ## What clients do
 
@@ -113,7 +114,8 @@ pub fn Model.valve_says(edit self, pipe: Pipe, echo: Id, said: Said) {
       if is_old or run.state == "commanded" { return @ignore(:valve(pipe), echo) }
       @enter(pipe, if reads == "closed" { "measuring" } else { reads })
       if reads == "closed" and run.state != "measuring" {
-        if not run.has_closed { @runs[pipe].limit = @now + 30_000 }
+        drained_at = @now + 1_000 * (@drain_seconds.get(pipe) else 30)
+        if not run.has_closed { @runs[pipe].limit = min(drained_at, run.answer_due) }
         @runs[pipe].has_closed = true
         @runs[pipe].asked_at = @now
         @ask(pipe)
