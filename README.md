@@ -35,10 +35,11 @@ behind a TLS tunnel. Only holds are saved. The log, on standard error, has each 
 which hold started it and its outcome, and who placed and released each hold.
 
 The server needs room for a connection from every valve and meter, and 16 more. Otherwise it exits
-with 1 before it listens, and says how to get more. Connections can have about three quarters of the
-hard limit on file descriptors (`ulimit -Hn`), whatever the soft limit is. Set it to twice the
-connections that you need. That's enough even if they all come from one public address, which is
-never allowed to fill the server. Make it at least 40, or a full server has none left to save with.
+with 1 before it listens, and says how to get more. Connections can have up to three quarters of the
+hard limit on file descriptors (`ulimit -Hn`), whatever the soft limit is, and always leave 18 for
+saving and the server's other work. Set it to twice the connections that you need, and at least 36.
+Make that three times if they all come from one public address, which is never allowed to fill the
+server. The check doesn't count any descriptors that the server inherits, beyond the standard three.
 
 No places are kept for operators, so a flood of connections from the network can still get an
 operator `try_later`.
@@ -181,7 +182,8 @@ bits. The server can't tell if a device lies, or answers a new challenge with an
   disk, and that no shutoff waits for the disk.
 - Holding every valve of a large site at once: a third as many as the machine has file descriptors,
   up to 10,000.
-- That the server starts only on a site that it has room for.
+- That the server starts only on a site that it has room for, that the limit it advises works, and
+  that it can save a hold when it's full.
 - That no token is sent back or logged, and that the throttle slows an address's guesses.
 - That a client that's told goodbye gives up its place, as does a device's replaced connection even
   if it isn't reading.

@@ -13,6 +13,7 @@ import ./holds { Holds }
 import ./hub { Hub, Shared }
 import ./pairs_file
 import ./request { Request }
+import ./room
 import ./saver
 import ./sessions { Sessions }
 import ./site { Site }
@@ -42,7 +43,7 @@ fn main() {
   tokens = config.tokens_from_file(options.tokens.path())
   pipes = pairs_file.read(options.pairs.path())
   site = Site(tokens, pipes) catch e { fail settings.invalid("--tokens and --pairs", e.text()) }
-  site.check_fits(talk.options.effective_max_connections())
+  listening = room.fit(talk.options, site.connections_needed())
 
   folder = options.data.path()
   _lock = hold_file.lock(folder) catch e { fail settings.invalid("--data", "can't be used: {e}") }
@@ -61,7 +62,7 @@ fn main() {
     has_listened = listener.serve(
       options.listen.host,
       options.listen.port,
-      talk.options,
+      listening,
       port => Console.line("listening on {options.listen.line_with_port(port)}"),
       connection => talk.handle_connection(edit connection, tokens),
       talk.send_goodbye,

@@ -3,6 +3,7 @@ import fake_net { Network }
 import json
 import tasks
 import time
+import unix { FakeProcess, Process }
 import server/scenarios {
   checkpoint, close, kill, move_clock, power_loss, read_file, run_command, send_sigterm,
   set_disk_fault, start, wait, write_bytes_until, write_file,
@@ -448,8 +449,15 @@ test "no token is sent back or logged, and a refusal doesn't say how near a gues
   })
 }
 
+fn with_descriptors(limit: Int) -> FakeProcess {
+  var process = FakeProcess.new()
+  process.limits[:files] = (limit, limit)
+  process
+}
+
 // test/run.stet does this on real sockets, but only with as many valves as its machine can hold.
-test "an operator can shut off all 10,000 valves of the largest site at once" {
+test "an operator can shut off all 10,000 valves of the largest site at once"
+    with Process = with_descriptors(40_032) {
   set_time_limit(480s)
   valves = List.filled_by(10_000, i => "v{i}")
   with_server(() => {

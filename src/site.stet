@@ -71,20 +71,8 @@ pub fn Site.new(tokens: config.Tokens, pipes: Map<Text, Pipe>) -> Site {
   Site { pairs }
 }
 
-pub data NoRoom { needed: Int, room: Int }
-
-// The listener keeps some file descriptors back, but never as many as half.
-NoRoom is Shown {
-  fn text(self) -> LogLine {
-    "this site needs {@needed} connections, but there's room for only {@room}. Raise the hard limit on file descriptors (ulimit -Hn) to {@needed * 2}, or if it's that high already, give the server more memory"
-  }
-}
-
-// Fails if the site's own devices could fill a server that holds this many connections.
-pub fn Site.check_fits(self, room: Int) {
-  needed = @pairs.size * 2 + spare_connections
-  if room < needed { fail NoRoom { needed, room } }
-}
+// With fewer than this, the site's own devices could fill the server.
+pub fn Site.connections_needed(self) -> Int { @pairs.size * 2 + spare_connections }
 
 fn roles_in(tokens: config.Tokens) -> Map<Text, Role> {
   var roles = Map<Text, Role>()

@@ -73,6 +73,14 @@ def receive(client):
     return json.loads(read_exact(client, size))
 
 
+def answer(client):
+    """Returns an operator's next message that isn't about a request."""
+    while (reply := receive(client))["type"] in ["started", "status"]:
+        pass
+
+    return reply
+
+
 def connect(opening):
     client = socket.create_connection(("127.0.0.1", PORT), timeout=30)
     client.sendall(opening)

@@ -8,17 +8,10 @@ import resource
 import shutil
 import threading
 
-from harness import connect, frame, hello, receive, serving, sign_in, started
+from harness import answer, connect, frame, hello, receive, serving, sign_in, started
 
 _, DESCRIPTORS = resource.getrlimit(resource.RLIMIT_NOFILE)
 VALVES = min(10_000, DESCRIPTORS // 3)
-
-
-def answer(client):
-    while (reply := receive(client))["type"] in ["started", "status"]:
-        pass
-
-    return reply
 
 
 def ask_all(kind, valves):
@@ -67,7 +60,7 @@ def check_largest_sites():
 
 def check_full_server():
     """A save needs file descriptors, and with the least limit that README.md gives, it has them."""
-    with serving(["riser"], 40), contextlib.ExitStack() as clients:
+    with serving(["riser"], 36), contextlib.ExitStack() as clients:
         ann = clients.enter_context(sign_in("ann"))
         while receive(clients.enter_context(connect(hello("ann"))))["type"] == "welcome":
             pass

@@ -1,12 +1,15 @@
 #!/usr/bin/env python3
-"""The server starts only on a site that it can hold: every valve and meter, and 16 more."""
+"""The server starts only on a site that it can hold: every valve and meter, and 16 more. It can
+still save when it's full.
+"""
 import contextlib
 import itertools
 import re
 import resource
+import shutil
 import subprocess
 
-from harness import connect, hello, receive, serving, sign_in, started
+from harness import answer, connect, frame, hello, receive, serving, sign_in, started
 
 
 def site(pairs):
@@ -52,11 +55,42 @@ def check_every_size(descriptors):
         pass
 
 
+def check_saves_when_full(pairs):
+    """Every device and 16 operators sign in, then as many more as it takes, and a hold is saved."""
+    with signed_in(pairs, operators=15), sign_in("ann") as ann, contextlib.ExitStack() as clients:
+        while (reply := receive(clients.enter_context(connect(hello("ann")))))["type"] == "welcome":
+            pass
+
+        assert reply == {"type": "goodbye", "reason": "try_later"}
+        ann.sendall(frame(type="keep_off", valve="v0"))
+        assert (reply := answer(ann))["type"] == "held", reply
+
+
+def check_low_limit(pairs, descriptors):
+    """The server works in full, or advises a limit under which it does. Returns whether it started."""
+    shutil.rmtree("data", ignore_errors=True)
+    with started(site(pairs), descriptors, stderr=subprocess.PIPE) as server:
+        if server.stdout.readline():
+            check_saves_when_full(pairs)
+            return True
+
+        _, _, advice = numbers_in_refusal(server)
+
+    with serving(site(pairs), advice):
+        check_saves_when_full(pairs)
+
+    return False
+
+
 # This script holds the other end of each connection.
 _, hard_limit = resource.getrlimit(resource.RLIMIT_NOFILE)
 resource.setrlimit(resource.RLIMIT_NOFILE, (4096, hard_limit))
 
-for descriptors in [32, 63, 128, 301]:
+for pairs, least in [(1, 36), (2, 38), (7, 48)]:
+    for descriptors in range(24, 49):
+        assert check_low_limit(pairs, descriptors) == (descriptors >= least), (pairs, descriptors)
+
+for descriptors in [36, 44, 63, 128, 301]:
     check_every_size(descriptors)
 
 with started(site(400), 1024, stderr=subprocess.PIPE) as server:
