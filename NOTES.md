@@ -65,6 +65,8 @@
 - Stopping the server drops the shutoffs that are running, with no final status. A `keep_off` or
   `release` that has had no reply by then may or may not have been saved.
 - The check at startup counts every place, though one public address can't have them all.
+- A save that finds no free file descriptor, as when a crowd is being turned away, waits up to 5 s
+  for one before it gives `not_saved`.
 - A device that connects while a request is running belongs to that request, and doesn't bring a
   hold's next one forward.
 - After `confirmed`, a held valve's `closed` is `ignored`, but later reports still need a higher

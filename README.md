@@ -183,7 +183,7 @@ bits. The server can't tell if a device lies, or answers a new challenge with an
 - Holding every valve of a large site at once: a third as many as the machine has file descriptors,
   up to 10,000.
 - That the server starts only on a site that it has room for, that the limit it advises works, and
-  that it can save a hold when it's full.
+  that it can save a hold when it's full, even with a crowd being turned away.
 - That no token is sent back or logged, and that the throttle slows an address's guesses.
 - That a client that's told goodbye gives up its place, as does a device's replaced connection even
   if it isn't reading.

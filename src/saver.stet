@@ -6,8 +6,13 @@ import tasks
 import ./hold_file
 import ./holds { Change }
 import ./hub { Shared }
+import ./protocol { Hold }
 
 const retry_interval = 1s
+
+// How long a save waits for file descriptors, and how often it looks.
+const descriptor_wait = 5s
+const descriptor_interval = 10ms
 
 // Saves all of the changes that are waiting at once, and then has each of them answered. A panic
 // here is left to end the server, like one in the timer.
@@ -37,10 +42,25 @@ fn try_save(folder: Path, changes: [Change]) -> Bool {
   claim if result { io.save returned _ }
 
   next = shared_state.read(Shared, hub => hub.holds.after(changes))
-  cores.without_blocking(() => hold_file.save(folder, next)) catch e {
+  save_when_able(folder, next) catch e {
     if not changes.is_empty() { Log.line("the holds couldn't be saved: {e}") }
     return false
   }
 
   true
+}
+
+// A client that's being turned away has a descriptor for a moment, and the listener doesn't stop a
+// crowd of them from taking those that are kept for saving.
+fn save_when_able(folder: Path, holds: [Hold]) {
+  deadline = Clock.monotonic() + descriptor_wait
+  loop {
+    cores.without_blocking(() => hold_file.save(folder, holds)) catch io.Error(e) {
+      if e.reason is not :too_many or Clock.monotonic() >= deadline { fail e }
+      if tasks.sleep(descriptor_interval) is not :woke { fail e }
+      continue
+    }
+
+    return
+  }
 }

@@ -8,6 +8,7 @@ import re
 import resource
 import shutil
 import subprocess
+import time
 
 from harness import answer, connect, frame, hello, receive, serving, sign_in, started
 
@@ -55,13 +56,19 @@ def check_every_size(descriptors):
         pass
 
 
-def check_saves_when_full(pairs):
-    """Every device and 16 operators sign in, then as many more as it takes, and a hold is saved."""
+def check_saves_when_full(pairs, crowd=0):
+    """Every device and 16 operators sign in, then as many more as it takes, and a hold is saved.
+
+    The crowd tries to get in just before the hold is placed.
+    """
     with signed_in(pairs, operators=15), sign_in("ann") as ann, contextlib.ExitStack() as clients:
         while (reply := receive(clients.enter_context(connect(hello("ann")))))["type"] == "welcome":
             pass
 
         assert reply == {"type": "goodbye", "reason": "try_later"}
+        for _ in range(crowd):
+            clients.enter_context(connect(b""))
+
         ann.sendall(frame(type="keep_off", valve="v0"))
         assert (reply := answer(ann))["type"] == "held", reply
 
@@ -82,6 +89,20 @@ def check_low_limit(pairs, descriptors):
     return False
 
 
+def check_no_descriptors():
+    """A save that never gets a descriptor is given up after 5 s, and holds up no shutoff."""
+    shutil.rmtree("data")
+    with started(site(2), 128) as server:
+        assert server.stdout.readline(), "the server didn't start"
+        with sign_in("ann") as ann, sign_in("v1") as valve:
+            resource.prlimit(server.pid, resource.RLIMIT_NOFILE, (3, 128))
+            began = time.monotonic()
+            ann.sendall(frame(type="keep_off", valve="v0") + frame(type="shut_off", valve="v1"))
+            assert receive(valve)["type"] == "close" and time.monotonic() - began < 4.9
+            assert answer(ann) == {"type": "rejected", "valve": "v0", "reason": "not_saved"}
+            assert time.monotonic() - began > 4.9
+
+
 # This script holds the other end of each connection.
 _, hard_limit = resource.getrlimit(resource.RLIMIT_NOFILE)
 resource.setrlimit(resource.RLIMIT_NOFILE, (4096, hard_limit))
@@ -89,6 +110,13 @@ resource.setrlimit(resource.RLIMIT_NOFILE, (4096, hard_limit))
 for pairs, least in [(1, 36), (2, 38), (7, 48)]:
     for descriptors in range(24, 49):
         assert check_low_limit(pairs, descriptors) == (descriptors >= least), (pairs, descriptors)
+
+for descriptors in [36, 48, 64, 128]:
+    shutil.rmtree("data")
+    with serving(site(1), descriptors):
+        check_saves_when_full(1, crowd=60)
+
+check_no_descriptors()
 
 for descriptors in [36, 44, 63, 128, 301]:
     check_every_size(descriptors)
