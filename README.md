@@ -130,9 +130,11 @@ any events in any order:
   challenge until the reading, the valve's newest report for its latest command said closed, and
   neither device reconnected.
 - It ends with just the outcome that's given above for what happened, and no outcome can stand for
-  another. That covers the 10, 30, 60 and 90 second limits, and that `still_flowing` rests on a
-  reading that wasn't zero, from the last 11 of the 30 seconds or later. A timely zero does confirm
-  it, and a timely refusal does end it.
+  another. That covers the draining time and the 10, 60 and 90 second limits, and that
+  `still_flowing` rests on a reading that wasn't zero, from the last 11 seconds of the draining time
+  or later. A timely zero does confirm it, and a timely refusal does end it.
+- It's `still_flowing` only once the pipe has had all of its draining time, or else 90 seconds after
+  the request if that time is over 30 seconds.
 - No device is called silent until a reply has been due from it for 10 seconds. A reading counts as
   due a second after the last one, even if the timer hasn't yet asked for it.
 - It's over by the first event or timer that comes after a limit has run out, and so by the first
@@ -156,6 +158,8 @@ any events in any order:
   and has a hold that's saved or marked as being saved. When the timer gets to a valve with a saved
   hold 60 seconds after its last request ended, it does start one.
 - A new request remembers nothing of the last, whoever started it.
+- Every request, including a hold's, has the draining time that was read for its own valve at
+  startup. Reading it from the pairs file is only tested.
 - Only an operator's own `keep_off` or `release` is queued to be saved. While the server runs, a
   saved hold stays as it is until a release of its valve is reported as saved. A change that's
   reported as not saved is only ever rejected.
@@ -190,7 +194,7 @@ bits. The server can't tell if a device lies, or answers a new challenge with an
 
 Besides examples, two tests play generated events against the whole server. One knows only what
 would be false comfort. The other (src/lockstep.tests) has two operators and two pairs, with
-refusals, watchers, holds, disconnections and restarts. In each turn of 0.9 s, it compares every
-message with what a plain model says (src/model.tests).
+refusals, watchers, holds, draining times, disconnections and restarts. In each turn of 0.9 s, it
+compares every message with what a plain model says (src/model.tests).
 
 The size of a frame that the server sends is checked at run time.

@@ -202,6 +202,11 @@ pub spec fn History.shows_meter_is_quiet(self) -> Bool {
   before.reads_closed() and before.last_answer() is some(answer) and step.now >= answer.at + 11s
 }
 
+// At the last step, the whole draining time had passed since the valve first read closed.
+pub spec fn History.shows_pipe_had_its_time(self) -> Bool {
+  @first_closed_at() is some(closed) and @end() >= closed + @draining_time()
+}
+
 // ## Outcomes
 
 // Whether the last step is one that ends a shutoff with this outcome.
@@ -264,4 +269,9 @@ pub spec fn Shutoff.follows(self, history: History) -> Bool {
     and @deadline == history.time_limit()
     and @answer_deadline == history.start() + 90s
     and @deadline <= history.start() + if @has_closed { 90s } else { 60s }
+    and (if history.first_closed_at() is some(closed) {
+      closed < history.start() + 60s
+    } else {
+      true
+    })
 }

@@ -211,6 +211,13 @@ fn Hub.shut_off(edit self, edit tx: Tx, operator: Session, valve: Str) fails Rej
 // With no operator, it's the valve's hold that asks.
 fn Hub.start_request(edit self, edit tx: Tx, valve: Str, asker: Session?) {
   claim before Request.new(command: command, now: now) { is_drawn_now(command, now) }
+  claim every other: Text {
+    other == valve or identical(@requests.get(other), (old @requests).get(other))
+  }
+
+  claim @requests.get(valve) is some(it)
+    and it.valve == valve
+    and @draining_times.get(valve) == it.history.draining_time()
 
   draining_time = @draining_times.at(valve)
   var started =
@@ -232,6 +239,11 @@ fn Hub.start_request(edit self, edit tx: Tx, valve: Str, asker: Session?) {
 // Shows the valve's latest request, and follows it to its end if it's still running. If the valve
 // is held, it follows the later ones too.
 fn Hub.watch(edit self, edit tx: Tx, operator: Session, valve: Str) fails RejectionReason {
+  claim every other: Text {
+    (before, after) = ((old @requests).get(other), @requests.get(other))
+    is_unchanged(before, after) and after?.valve == before?.valve
+  }
+
   if not @meters.has(valve) { fail RejectionReason.unknown_valve }
   @holds.follow(valve, operator.id, @sessions)
   edit latest = @requests.get_to_edit(valve) else fail RejectionReason.no_request

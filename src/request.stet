@@ -35,6 +35,13 @@ pub type Request {
   claim if @shutoff.stage is :ended(:valve_silent) { @history.shows_valve_is_quiet() }
   claim if @shutoff.stage is :ended(:meter_silent) { @history.shows_meter_is_quiet() }
 
+  // **No hasty verdict.** Water is said to keep running only once the pipe has had all of its time.
+  // The 90 seconds can cut that short, but never if it's 30 or less.
+  claim if @shutoff.stage is :ended(:still_flowing(_)) {
+    @history.shows_pipe_had_its_time()
+      or (@history.draining_time() > 30s and @history.end() >= @history.start() + 90s)
+  }
+
   // **The true reason.** The outcome is the one that the history shows, and it isn't put off.
   claim if @shutoff.stage is :ended(outcome) {
     @history.ends_as(outcome)
