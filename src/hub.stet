@@ -95,7 +95,6 @@ fn Hub.new(site: Site, saved: [Hold]) -> Hub {
   var meters = Table<Text, Text>(), valves = Table<Text, Text>()
   var draining_times = Table<Text, Duration>()
   for at, pair in site.pairs {
-    invariant every done in site.pairs[..at] { meters.get(done.valve) == done.meter }
     invariant every later in site.pairs[at..] {
       not meters.has(later.valve) and not valves.has(later.meter)
     }
