@@ -124,61 +124,69 @@ a hold is already in force while it's being saved. **After `not_saved`:**
 
 ## What's proved
 
-**Of every request that the server holds** (src/request.stet, in the words of src/history.stet), for
-any events in any order:
+**Of every request** (src/request.stet, in the words of src/history.stet), for any events in any
+order:
 - It's confirmed only by a zero reading, the first to answer its challenge. From the making of that
   challenge until the reading, the valve's newest report for its latest command said closed, and
-  neither device reconnected.
-- It ends with just the outcome that's given above for what happened, and no outcome can stand for
-  another. That covers the draining time and the 10, 60 and 90 second limits, and that
-  `still_flowing` rests on a reading that wasn't zero, from the last 11 seconds of the draining time
-  or later. A timely zero does confirm it, and a timely refusal does end it.
-- It's `still_flowing` only once the pipe has had all of its draining time, or else 90 seconds after
-  the request if that time is over 30 seconds.
-- No device is called silent until a reply has been due from it for 10 seconds. A reading counts as
-  due a second after the last one, even if the timer hasn't yet asked for it.
+  neither device reconnected. The valve needn't still be connected.
+- It ends with the one outcome that the rules above give, including the draining time and the 10, 60
+  and 90 second limits. A timely zero does confirm it, and a timely refusal does end it.
+- `valve_not_closed` isn't proved to be the valve's fault. It's also the outcome if, at 90 seconds,
+  there's no recent reading and the meter still has time, however long the valve has been closed.
+- It's `still_flowing` only once the whole draining time has passed since the valve first read
+  closed. The 90 seconds can cut that time short, but only if it's over 30 seconds.
+- `still_flowing` rests on a reading that wasn't zero, and came at most 11 seconds before the
+  draining time was up. With a short draining time, that may be the very first reading.
+- No device is called silent until a reply has been due from it for 10 seconds, counting any time
+  that it wasn't connected. A reading is due a second after the last one, even if the timer hasn't
+  yet asked for it.
 - It's over by the first event or timer that comes after a limit has run out, and so by the first
   that comes 90 seconds after the request. Its outcome never changes.
 - While a device still has time to answer, a reply with any other challenge changes nothing at all,
   and nor does a position report that's no newer than the last.
-- It calls for a hold's next request at just the times that are given above, counting the
-  connections and reports that it's told of once it has ended. Those never change its status.
+- If its valve is held, the next request is due no later than 30 seconds after it fails or 60
+  seconds after it's confirmed, and never within 5 seconds of its start. Just which connections and
+  reports bring that forward is only tested. They never change its status.
 - The rules of a shutoff (src/shutoff.stet) never panic.
 
-**Of the server around them** (src/hub.stet, src/talk.stet and src/site.stet):
+**Of the server around the requests** (src/hub.stet, src/talk.stet and src/site.stet):
 - A client acts only under the name and role that the token check gave for it, and only once the
   throttle on guesses has let it in.
+- Each valve keeps the meter and the draining time that were read for it at startup. All of its
+  requests have that time, including a hold's.
 - A device's replies reach its own valve's shutoff and no other, as does the news that it has
-  connected. Each meter belongs to the one valve that the pairs file gives it.
-- Nothing that a connection says affects a request once its session is marked as over. Which
-  sessions are so marked, such as one that's been replaced, is only tested.
-- The only messages that start a request are an operator's `shut_off` and `keep_off`, and they do
-  start one if the session isn't over, and that valve is known and has none running.
+  connected.
+- Nothing that a connection says affects a request once the server has marked that connection as
+  over. That it marks the right ones, such as one that's been replaced, is only tested.
+- The only messages that start a request are an operator's `shut_off` and `keep_off`. They do start
+  one if the connection isn't over, and the valve is known and has none running.
 - The server starts a request by itself only for a valve that's in the pairs file, has none running,
   and has a hold that's saved or marked as being saved. When the timer gets to a valve with a saved
   hold 60 seconds after its last request ended, it does start one.
-- A new request remembers nothing of the last, whoever started it.
-- Every request, including a hold's, has the draining time that was read for its own valve at
-  startup. Reading it from the pairs file is only tested.
+- A new request starts with no evidence from the last, whoever started it.
 - Only an operator's own `keep_off` or `release` is queued to be saved. While the server runs, a
-  saved hold stays as it is until a release of its valve is reported as saved. A change that's
-  reported as not saved is only ever rejected.
+  saved hold stays as it is until a release of its valve is reported as saved.
+- If a change is reported as not saved, the only reply that it can get is `rejected`. That a
+  rejected `keep_off` leaves no hold behind is only tested.
 - Each status that's queued for a client names a valve's latest request. It's final only once that
-  has ended, and then gives its true outcome, so it says `confirmed` only on the evidence above.
-- When a request ends, its status is handed to the outbox of each of its watchers.
+  has ended, and then gives that request's outcome, so it says `confirmed` only on the evidence
+  above.
+- When a request ends, its status is handed to the outgoing queue of each of its watchers.
 - Each challenge is newly drawn from the random source.
 
-**Where the proofs stop.** They start from a parsed message and a checked token, and stop at a
-client's outbox. They're about calls that return: a panic elsewhere drops its change and ends that
-connection, or the server if it's in the timer. That no challenge is used twice rests on 122 random
-bits. The server can't tell if a device lies, or answers a new challenge with an old measurement.
+**Where the proofs stop.** They start once the files have been read, a message parsed and a token
+checked, and they stop at a client's outgoing queue. They don't cover the disk, or that the timer
+runs. A panic outside the rules of a shutoff isn't ruled out: it drops its change and ends that
+connection, or the whole server if it's in the timer or the task that saves. That no challenge is
+used twice rests on 122 random bits. The server can't tell if a device lies, or answers a new
+challenge with an old measurement.
 
 ## What's only tested
 
-- The frames and their JSON, reading the two files, and looking up a client's token in them.
+- The frames and their JSON, reading the three files, and looking up a client's token in them.
 - That the timers run, and that each challenge is sent, and to the right device.
-- Who counts as a watcher, the states before the final one and their pace, and that outboxes deliver
-  in order to the right connection.
+- Who counts as a watcher, the states before the final one and their pace, and that queued messages
+  are delivered in order to the right connection.
 - Replaced connections, restarts, and 10,000 shutoffs at once.
 - That the timer finds each hold that's due, that a held valve's ended request is told what its
   devices do, that a rejected hold stops, and who follows a hold.
