@@ -61,6 +61,6 @@ All of it was against the built server, in real time. Apart from the above, it d
 - The advised limit on descriptors for 44 sizes of site, and saving on a full server under a steady
   crowd.
 - 7,460 connected pairs, the most that there was room for here, all held at once with mixed draining
-  times, and then a restart. Every hold and outcome was right, and was in the log.
+  times, and then a restart. The counts of holds, outcomes and log lines were all right.
 
 I didn't try 10,000 real pairs, callers from a public address, or a real power cut.
