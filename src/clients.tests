@@ -4,7 +4,7 @@ import fake_net
 import json
 import net
 import server/listener
-import server/scenarios { write_bytes }
+import server/scenarios { wait, write_bytes }
 
 pub fn frame(body: Str) -> List<u8> { concat([u32(body.size).be_bytes(), body]) }
 
@@ -34,6 +34,10 @@ pub fn first_reply_at(address: Str, message: Str) -> Text {
   socket = net.connect("127.0.0.1", 8090)
   var connection = listener.wrap_outgoing(socket.id(), 1s)
   connection.send(frame(message))
+  read_message(edit connection)
+}
+
+fn read_message(edit connection: listener.Connection) -> Text {
   size = connection.read_exact(4).be32(0) else panic("four bytes were read")
   connection.read_exact(size).utf8_lossy()
 }
@@ -61,6 +65,27 @@ pub fn sign_in(names: [Str]) {
 }
 
 pub fn field(message: Str, name: Str) -> Text { json.parse(message).at(name).text() }
+
+// A client that reads only when it's told to. The simulated network holds 64 KB for it.
+pub type SlowClient { socket: net.Conn, connection: listener.Connection }
+
+pub fn SlowClient.new(name: Str) -> SlowClient {
+  socket = net.connect("127.0.0.1", 8090)
+  connection = listener.wrap_outgoing(socket.id(), 1s)
+  var client = SlowClient { socket, connection }
+  client.send([hello(name)])
+  expect story(client.read(1)) == "welcome"
+  client
+}
+
+pub fn SlowClient.send(self, messages: [Text]) {
+  @socket.add(messages.flat_map(message => frame(message)))
+  wait(10ms)
+}
+
+pub fn SlowClient.read(edit self, count: Size) -> List<Text> {
+  List.filled_by(count, _ => read_message(edit @connection))
+}
 
 // ## Operators
 

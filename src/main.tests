@@ -9,9 +9,9 @@ import server/scenarios {
   set_disk_fault, start, wait, write_bytes_until, write_file,
 }
 import ./clients {
-  accept, challenge_in, field, first_reply_at, frame, goodbye, hello, hello_with, ignored, keep_off,
-  list_holds, position, reading, receive, refuse, release, send, send_bytes, shut_off, sign_in,
-  sign_in_on, story, token_of, watch,
+  SlowClient, accept, challenge_in, field, first_reply_at, frame, goodbye, hello, hello_with,
+  ignored, keep_off, list_holds, position, reading, receive, refuse, release, send, send_bytes,
+  shut_off, sign_in, sign_in_on, story, token_of, watch,
 }
 import ./lockstep { Action, DrainSeconds, Lockstep, Reads }
 import ./model { Operator, Pipe }
@@ -845,6 +845,20 @@ test "whatever a valve does, its watchers get few statuses, and the latest withi
 
     _ = send("riser", refuse(command, "jammed"))
     expect story(heard + receive("ann")).ends_with("!")
+  })
+}
+
+// ## Slow links
+
+test "an operator's command is carried out while her news fills the link" {
+  with_riser(() => {
+    _ = command_riser()
+    sign_in(["garden"])
+    var ann = SlowClient("ann")
+    ann.send(List.filled(1_000, watch("riser")))
+    ann.send([shut_off("garden")])
+    _ = challenge_in(receive("garden"), "close")
+    expect story(ann.read(1_002)[999..]) == "commanded, started, commanded"
   })
 }
 

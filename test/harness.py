@@ -17,14 +17,15 @@ def token_of(name):
 
 
 @contextlib.contextmanager
-def started(valves, descriptors, soft_limit=None, stderr=None):
-    """Starts a server for ann, these valves, and a meter for each, such as riser-meter."""
+def started(valves, descriptors, soft_limit=None, stderr=None, drain_seconds=None):
+    """Starts a server for ann, bob, these valves, and a meter for each, such as riser-meter."""
     pairs = {valve: f"{valve}-meter" for valve in valves}
+    timed = {valve: {"meter": meter, "drain_seconds": drain_seconds} for valve, meter in pairs.items()}
     with open("pairs.json", "w") as file:
-        json.dump(pairs, file)
+        json.dump(timed if drain_seconds else pairs, file)
 
     with open("tokens", "w") as file:
-        for role, names in enumerate([["ann"], pairs.keys(), pairs.values()], start=1):
+        for role, names in enumerate([["ann", "bob"], pairs.keys(), pairs.values()], start=1):
             for name in names:
                 print(name, role, token_of(name), file=file)
 
