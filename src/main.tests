@@ -862,6 +862,51 @@ test "an operator's command is carried out while her news fills the link" {
   })
 }
 
+type Order = shut_off | keep_off | release
+
+// Each of `watches` gets a status, and about 365 of those fill the link.
+type MessageCount = Int where 0 <= it <= 1_000
+data Errand { watches: MessageCount, reads: MessageCount, order: Order, pipe: Pipe }
+type Errands = List<Errand> where it.size <= 6
+
+test "however little an operator has read, each command acts at once, and its replies keep order" (
+  errands: Errands,
+) {
+  with_server(() => {
+    sign_in(["bo", "riser", "garden"])
+    refuse_bo()
+    var ann = SlowClient("ann"), held = Set<Text>(), owed = List<Text>()
+    for errand in errands {
+      valve = errand.pipe.name
+      ann.send(List.filled(errand.watches, watch("riser")))
+      owed.grow_by(errand.watches, "refused!")
+      if errand.order is :release {
+        ann.send([release(valve)])
+        owed.push(if held.swap_remove(valve) { "released {valve} by ann" } else { "not_held" })
+      } else {
+        ann.send([if errand.order is :keep_off { keep_off(valve) } else { shut_off(valve) }])
+        expect send(valve, refuse(challenge_in(receive(valve), "close"), "jammed")) == []
+        owed.extend(["started", "commanded"])
+        if errand.order is :keep_off {
+          held.add(valve)
+          owed.push("held {valve} by ann")
+        }
+
+        owed.push("refused!")
+      }
+
+      wait(100ms)
+      listed = of_type(send("bo", list_holds), "held").map(hold => field(hold, "valve"))
+      expect listed == held.keys().sorted()
+      count = min(errand.reads, owed.size)
+      expect story(ann.read(count)) == owed[..count].join(", ")
+      owed.remove_range(0, count)
+    }
+
+    expect story(ann.read(owed.size)) == owed.join(", ")
+  })
+}
+
 // ## The data folder
 
 // Returns what the server says as it refuses to start with these arguments.
