@@ -10,7 +10,7 @@
 1. I'm never told that the water is off unless the valve reads closed, and its own meter shows zero
    flow in a reading taken after that.
 2. An old or repeated reply never confirms my request, even after a reconnection or a restart.
-3. I get my answer within 90 seconds, and if the shutoff failed it says why: the water kept
+3. My answer is sent within 90 seconds, and if the shutoff failed it says why: the water kept
    running, the valve refused or didn't close, the valve went quiet or the meter went quiet. A
    device is never called quiet before it has had its time to answer.
 4. Once I've been told how a request ended, that never changes.
@@ -26,6 +26,7 @@
 12. A valve's draining time affects that valve alone. A plain meter name means 30 s.
 13. A server that starts has room for every device and 16 more connections, and can save a hold
     while it's full.
+14. While the server runs, my unread news never delays a shutoff's commands and measurements.
 
 ## Other rules
 - Any operator may shut off or watch any valve, and may have any number of connections at once.
@@ -59,6 +60,9 @@
 - A device's new connection replaces its old one, which gives up its place at once.
 - A client that's silent for 10 s before signing in, takes 10 s over a frame, or falls 100,000
   messages behind is disconnected. Once signed in, it may stay silent for as long as it likes.
+- Replies count toward an operator's 100,000 as soon as her commands arrive, so many `holds` at once
+  can pass it on any link. She then gets only what was already on its way, and `too_slow`.
+- A device that leaves its buffers full of unread messages isn't heard until it reads.
 - A client that's at fault, or replaced, is cut off straight after its goodbye, so one that's still
   sending may see only a reset. The server doesn't wait to say it to a device, so one that has left
   its buffers full of unread messages misses it.

@@ -97,6 +97,14 @@ challenge, which voids its old one, and a valve then starts again from `accept`.
 newest challenge counts, and a valve that bounces can bring several at once, so a slow meter should
 skip to the last.
 
+## Slow links
+
+An operator's commands are carried out as they reach the server, in order, however far behind her
+news is. The news itself can lag, so **a slow link can deliver an outcome after the 90 seconds.** A
+connection that falls 100,000 messages behind gets `too_slow`, and nothing more that it sends is
+carried out. **If you hang up, or are cut off, a command with no reply yet may or may not have been
+carried out.** Check with `watch` or `holds`, or send it again.
+
 ## Holds
 
 When a held valve has no request running, the server starts an ordinary one at the first of these:
@@ -187,6 +195,8 @@ challenge with an old measurement.
 - That the timers run, and that each challenge is sent, and to the right device.
 - Who counts as a watcher, the states before the final one and their pace, and that queued messages
   are delivered in order to the right connection.
+- That an operator's commands don't wait for her unread news, and the limit on that news.
+  slow/slow_link.py tries 2,000 leaking valves at 1 Mbit/s, and is run by hand.
 - Replaced connections, restarts, and 10,000 shutoffs at once.
 - That the timer finds each hold that's due, that a held valve's ended request is told what its
   devices do, that a rejected hold stops, and who follows a hold.

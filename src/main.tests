@@ -862,6 +862,50 @@ test "an operator's command is carried out while her news fills the link" {
   })
 }
 
+test "an operator who is behind gets her replies before a goodbye" {
+  with_riser(() => {
+    _ = command_riser()
+    var ann = SlowClient("ann")
+    ann.send(List.filled(1_000, watch("riser")))
+    (last_words, reason) = each<(Text, Str)>(("", "bad_message"), (hello("ann"), "not_allowed"))
+    ann.send([last_words, shut_off("garden")])
+    wait(15s)
+    expect story(ann.read(1_000)) == List.filled(1_000, "commanded").join(", ")
+    expect ann.read(1) == goodbye(reason)[..1]
+    expect story(send("ann", watch("garden"))) == "valve_silent!, no_request"
+  })
+}
+
+test "a shutdown lets an operator who is behind catch up, but doesn't wait long for her" {
+  with_riser(() => {
+    _ = command_riser()
+    var ann = SlowClient("ann")
+    ann.send(List.filled(1_000, watch("riser")))
+    since = checkpoint()
+    is_reading = each(true, false)
+    _ = tasks.all(
+      () => if is_reading {
+        _ = tasks.sleep(1s)
+        expect ann.read(1_001)[1_000..] == goodbye("shutting_down")[..1]
+      },
+      send_sigterm,
+    )
+    expect since.exit_codes() == [0] and checkpoint().at - since.at <= 4_100
+  })
+}
+
+test "an operator who reads nothing for a minute gives up her place, whatever she sends" {
+  with_server(() => {
+    ann = SlowClient("ann")
+    ann.send(List.filled(5_000, ping))
+    wait(55s)
+    ann.send([ping])
+    expect places_taken() == 1
+    wait(10s)
+    expect places_taken() == 0
+  })
+}
+
 type Order = shut_off | keep_off | release
 
 // Each of `watches` gets a status, and about 365 of those fill the link.

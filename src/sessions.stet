@@ -1,4 +1,4 @@
-// The clients that are signed in, each with an outbox. Only a session's own task writes to its
+// The clients that are signed in, each with an outbox. Only one task of a session writes to its
 // socket, so its messages stay in order and a slow client holds up nobody else.
 import shared_state { Queue, Table, Tx, Visitor }
 import tasks
@@ -11,11 +11,19 @@ const session_replaced = tasks.Notify.new()
 // That's ten for each valve of the largest site. One request sends no more than about 120.
 const max_outbox_size = 100_000
 
+// Messages that have been taken no longer count toward that limit, and go out before a goodbye.
+const max_batch_size = 500
+
 pub type SessionId = distinct Int
 pub data Session { id: SessionId, member: Member }
 
-// Once `dismissal` is set, the session is told nothing else, and nothing that it says counts.
-data Outbox { messages: Queue<FromServer> = Queue(), dismissal: GoodbyeReason? = none }
+// Once `dismissal` is set, the session is told nothing else, and nothing that it says counts. The
+// same goes for `is_finished`, except that the messages that it has are still sent.
+data Outbox {
+  messages: Queue<FromServer> = Queue(),
+  dismissal: GoodbyeReason? = none,
+  is_finished: Bool = false,
+}
 
 pub type Sessions {
   outboxes: Table<SessionId, Outbox> = Table(),
@@ -61,13 +69,18 @@ pub fn Sessions.close(edit self, session: Session) {
 }
 
 pub fn Sessions.is_active(self, id: SessionId) -> Bool {
-  @outboxes.get(id) is some(outbox) and outbox.dismissal is none
+  @outboxes.get(id) is some(outbox) and outbox.dismissal is none and not outbox.is_finished
 }
 
 pub fn Sessions.is_replaced(self, id: SessionId) -> Bool { @outboxes.at(id).dismissal == :replaced }
 
 fn Sessions.dismiss(edit self, edit tx: Tx, id: SessionId, reason: GoodbyeReason) {
   @outboxes.put(id, Outbox { dismissal: reason })
+  tx.wake_all(news_for(id))
+}
+
+pub fn Sessions.finish(edit self, edit tx: Tx, id: SessionId) {
+  @outboxes.at_to_edit(id).is_finished = true
   tx.wake_all(news_for(id))
 }
 
@@ -85,16 +98,18 @@ pub fn Sessions.tell_device(edit self, edit tx: Tx, name: Str, take message: Fro
 }
 
 pub fn Sessions.has_news(self, id: SessionId) -> Bool {
-  outbox = @outboxes.at(id)
-  outbox.dismissal is not none or not outbox.messages.is_empty()
+  not @is_active(id) or not @outboxes.at(id).messages.is_empty()
 }
 
-// Fails if the session has been dismissed.
+// Takes the oldest, or fails if the session has been dismissed.
 pub fn Sessions.take_messages(edit self, id: SessionId) -> List<FromServer> fails GoodbyeReason {
   edit outbox = @outboxes.at_to_edit(id)
   if outbox.dismissal is some(reason) { fail reason }
   var messages = List<FromServer>()
-  while outbox.messages.pop_front() is some(message) { messages.push(message) }
+  while messages.size < max_batch_size and outbox.messages.pop_front() is some(message) {
+    messages.push(message)
+  }
+
   messages
 }
 

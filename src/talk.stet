@@ -21,6 +21,9 @@ pub const options: listener.Options = listener.Options {
   files_per_connection: 0,
 }
 
+// How much of a shutdown an operator has to read the news that she's owed.
+const catch_up_time = 3400ms
+
 pub fn handle_connection(edit connection: listener.Connection, tokens: config.Tokens) {
   // A client only ever acts as the owner of the token that it signed in with, and on what it sent.
   claim before Hub.connect(member: member) { is_signed_in(member) }
@@ -94,12 +97,12 @@ fn converse(edit connection: listener.Connection, member: Member) {
   }
 
   session = client.session
-  if member.role is :operator { return exchange_messages(edit connection, session) }
+  if member.role is :operator { return serve_operator(edit connection, session) }
 
   // A device can sign in as often as it likes, so its old connections mustn't keep their places
   // while they wait for it to read. Being replaced cuts short any wait, and its goodbye has none.
   tasks.cancel_when(
-    () => exchange_messages(edit connection, session),
+    () => serve_device(edit connection, session),
     () => _ = sessions.replacement_of(session.id).wait_until(() => is_replaced(session.id)),
   ) catch failure {
     connection.write_timeout = 0s
@@ -112,7 +115,68 @@ fn is_replaced(id: SessionId) -> Bool {
   shared_state.read(Shared, hub => hub.sessions.is_replaced(id))
 }
 
-fn exchange_messages(edit connection: listener.Connection, session: Session) {
+type Ending = goodbye(GoodbyeReason) | other(listener.EndReason)
+
+// Commands and news each have a task, so that a command never waits for the news to be read. If the
+// commands end first, the connection lasts until their replies have been sent.
+fn serve_operator(edit connection: listener.Connection, operator: Session) {
+  socket = connection.socket
+  (ending, _) = tasks.all(
+    () => {
+      why = read_commands(edit connection, operator)
+      shared_state.change(Shared, (hub, tx) => hub.sessions.finish(edit tx, operator.id))
+      why
+    },
+    () => with_time_to_finish(() => send_news(socket, operator.id)),
+  )
+
+  match ending {
+    :goodbye(reason) => fail reason
+    :other(reason) => fail reason
+  }
+}
+
+// A shutdown cancels a connection that's between commands at once, even if it's behind on its news.
+fn with_time_to_finish<E>(work: fn() fails E) fails E {
+  tasks.uncanceled(forever, () => tasks.cancel_when(work, () => {
+    _ = Signal.wait_for_term()
+    _ = tasks.sleep(catch_up_time)
+  }))
+}
+
+fn read_commands(edit connection: listener.Connection, operator: Session) -> Ending {
+  connection.idle_timeout = forever
+  {
+    // The news needs its turns too, or a flood of commands would put even a fast reader behind.
+    while tasks.yield_now() {
+      connection.mark_idle()
+      message = read_message(edit connection)
+      shared_state.change(Shared, (hub, tx) => hub.receive(edit tx, operator, message))
+    }
+
+    Ending.other(:draining)  // If it was the news that ended, its own failure is reported.
+  } catch failure {
+    match failure {
+      GoodbyeReason(reason) => :goodbye(reason)
+      listener.EndReason(reason) => :other(reason)
+    }
+  }
+}
+
+fn send_news(socket: net.ConnId, id: SessionId) {
+  while sessions.news_for(id).wait_until(() => has_news(id)) {
+    outgoing = shared_state.change(Shared, (hub, _) => hub.sessions.take_messages(id))
+    if outgoing.is_empty() { return }
+    bytes = outgoing.flat_map(message => message.frame())
+    written = tasks.idle_write_timeout(options.write_timeout, () => Net.write(socket, bytes))
+    if written is not :sent { fail listener.EndReason.aborted }
+  }
+}
+
+fn has_news(id: SessionId) -> Bool { shared_state.read(Shared, hub => hub.sessions.has_news(id)) }
+
+// A device only answers what it's sent, so one that doesn't read can wait to be heard.
+fn serve_device(edit connection: listener.Connection, session: Session) {
   id = session.id
   loop {
     outgoing = shared_state.change(Shared, (hub, _) => hub.sessions.take_messages(id))
@@ -127,11 +191,7 @@ fn exchange_messages(edit connection: listener.Connection, session: Session) {
     if listener.is_draining() { fail listener.EndReason.draining }
 
     // A device may only listen for months. TCP keepalive drops a dead one.
-    _ = connection.wait_for_more_input_or(
-      sessions.news_for(id),
-      forever,
-      () => shared_state.read(Shared, hub => hub.sessions.has_news(id)),
-    )
+    _ = connection.wait_for_more_input_or(sessions.news_for(id), forever, () => has_news(id))
   }
 }
 

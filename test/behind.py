@@ -1,0 +1,45 @@
+#!/usr/bin/env python3
+"""An operator's commands are carried out until she's 100,000 messages behind. One who keeps up may
+send more than that at once.
+"""
+import subprocess
+import threading
+
+from harness import answer, frame, read_exact, receive, sign_in, started
+
+HELD = [f"v{i}" for i in range(100)]
+
+
+def check_limit():
+    with sign_in("ann") as ann, sign_in("bob") as bob, sign_in("garden") as valve:
+        bob.sendall(b"".join(frame(type="keep_off", valve=name) for name in HELD))
+        assert all(answer(bob)["type"] == "held" for _ in HELD)
+
+        # Each listing is 201 messages.
+        ann.sendall(frame(type="holds") * 497 + frame(type="shut_off", valve="garden"))
+        assert receive(valve)["type"] == "close"
+
+        # What she hasn't been sent by then is dropped, so that her goodbye doesn't wait for it.
+        ann.sendall(frame(type="holds") * 1_000)
+        count = 0
+        while (message := receive(ann))["type"] != "goodbye":
+            count += 1
+
+        assert message["reason"] == "too_slow" and count < 100_000, (message, count)
+
+
+def check_flood():
+    pong = b'\0\0\0\x0f{"type":"pong"}'
+    with sign_in("ann") as ann:
+        sender = threading.Thread(target=ann.sendall, args=[frame(type="ping") * 200_000])
+        sender.start()
+        for _ in range(20):
+            assert read_exact(ann, len(pong) * 10_000) == pong * 10_000
+
+        sender.join()
+
+
+with started(HELD + ["garden"], 512, stderr=subprocess.DEVNULL) as server:
+    assert server.stdout.readline(), "the server didn't start"
+    check_limit()
+    check_flood()
