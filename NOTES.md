@@ -22,7 +22,8 @@
    100 ms) without a request running.
 9. The server never starts a request by itself for a valve that isn't held.
 10. Each `confirmed` rests on its own request's evidence alone.
-11. A slow or failing disk never delays or prevents a shutoff.
+11. While the server runs, the saving of a hold never delays or prevents a shutoff, however slow or
+    bad the disk is.
 12. A valve's draining time affects that valve alone. A plain meter name means 30 s.
 13. A server that starts has room for every device and 16 more connections, and can save a hold
     while it's full.

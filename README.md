@@ -34,6 +34,13 @@ All three are read at startup. Nothing is encrypted, so keep the server on a pri
 behind a TLS tunnel. Only holds are saved. The log, on standard error, has each request, who or
 which hold started it and its outcome, and who placed and released each hold.
 
+**A log file on a slow disk holds up every shutoff,** since the server waits for each write to a
+file. It never waits for a pipe, so send the log through one:
+
+    tmp/main ... 2>&1 | cat >> server.log
+
+If the pipe's reader falls about 1 MB behind, lines are dropped, and the log says how many.
+
 The server needs room for a connection from every valve and meter, and 16 more. Otherwise it exits
 with 1 before it listens, and says how to get more. Connections can have up to three quarters of the
 hard limit on file descriptors (`ulimit -Hn`), whatever the soft limit is, and always leave 18 for
@@ -121,8 +128,9 @@ can be released, but starts nothing.
 A connection that sends `keep_off`, or `watch` for a held valve, gets the statuses of all of that
 valve's requests until it's sent `released`. Only an operator who asked for a request gets `started`.
 
-`held` and `released` are sent once the change would survive a crash. No shutoff waits for that, and
-a hold is already in force while it's being saved. **After `not_saved`:**
+`held` and `released` are sent once the change would survive a crash. No shutoff waits for that,
+whichever step of the save is slow, and a hold is already in force while it's being saved. **After
+`not_saved`:**
 - The running server is as it was before the change. A rejected `keep_off` has its shutoff, but
   leaves no new hold, so nobody will ask again. After a rejected `release`, a hold goes on.
 - The disk may have the change or not, so a restart could bring it into effect. The server tries
@@ -201,7 +209,9 @@ challenge with an old measurement.
 - That the timer finds each hold that's due, that a held valve's ended request is told what its
   devices do, that a rejected hold stops, and who follows a hold.
 - That each change is saved and truly reported, so that holds outlast crashes, power cuts and a bad
-  disk, and that no shutoff waits for the disk.
+  disk.
+- That no shutoff waits for a save. The scripts in test/ hang each of its system calls in turn with
+  strace, and are skipped where that can't run.
 - Holding every valve of a large site at once: a third as many as the machine has file descriptors,
   up to 10,000.
 - That the server starts only on a site that it has room for, that the limit it advises works, and

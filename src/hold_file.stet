@@ -16,17 +16,9 @@ pub fn lock(folder: Path) -> io.Lock {
   io.lock("{folder}/", lock_wait)
 }
 
-// Saves the holds again as it reads them. That shows that the folder can be used, and makes them
-// durable even if the last server was killed partway through a save.
-pub fn recover(folder: Path) -> List<Hold> {
-  holds = json.decode_strict<Contents>(
-    io.read(path_in(folder))
-  ).holds catch io.Error { reason: :missing, .. } {
-    []
-  }
-
-  save(folder, holds)
-  holds
+pub fn read(folder: Path) -> List<Hold> {
+  contents = io.read(path_in(folder)) catch io.Error { reason: :missing, .. } { return [] }
+  json.decode_strict<Contents>(contents).holds
 }
 
 pub fn save(folder: Path, holds: [Hold]) {

@@ -8,6 +8,8 @@ import settings
 import tasks
 import server/config
 import server/listener
+import server/mailbox
+import ./disk { Saves }
 import ./hold_file
 import ./holds { Holds }
 import ./hub { Hub, Shared }
@@ -47,12 +49,19 @@ fn main() {
 
   folder = options.data.path()
   _lock = hold_file.lock(folder) catch e { fail settings.invalid("--data", "can't be used: {e}") }
-  holds = hold_file.recover(folder) catch e {
+  with Saves = mailbox.new() {
+    _ = tasks.all(() => disk.run(folder), () => serve(options, listening, tokens, site))
+  }
+}
+
+fn serve(options: Options, listening: listener.Options, tokens: config.Tokens, site: Site) {
+  holds = saver.recover(options.data.path()) catch e {
     fail settings.invalid("--data", "has holds that can't be read or saved: {e}")
   }
 
+  valves = Set.of(site.pairs.map(pair => copy pair.valve))
   for hold in holds {
-    if not pipes.has(hold.valve) {
+    if not valves.has(hold.valve) {
       Log.line("hold on {hold.valve}: it starts nothing, since the valve isn't in the pairs file")
     }
   }
@@ -66,8 +75,10 @@ fn main() {
       port => Console.line("listening on {options.listen.line_with_port(port)}"),
       connection => talk.handle_connection(edit connection, tokens),
       talk.send_goodbye,
-      background: () => _ = tasks.all(hub.run_timers, () => saver.run(folder)),
+      background: () => _ = tasks.all(hub.run_timers, saver.run),
     )
-    if not has_listened { tasks.quit(1) }
+
+    // Returning would wait for the disk. A save that's cut short leaves the old holds or the new.
+    tasks.quit(if has_listened { 0 } else { 1 })
   }
 }

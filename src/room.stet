@@ -2,8 +2,8 @@
 import unix { Process }
 import server/listener
 
-// 12 are always open: the standard streams, the listener, the data folder's lock and the runtime's
-// own. A save takes 3 more, and 3 are for clients that are being turned away.
+// 14 are always open: the standard streams, the listener, the data folder's lock, and the runtime's
+// own for each thread. A save takes 3 more, and 1 is for a client that's being turned away.
 const kept_descriptors = 18
 
 pub data NoRoom { needed: Int, room: Int }

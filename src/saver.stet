@@ -1,8 +1,8 @@
-// The one task that uses the disk while the server runs, so that no shutoff waits for it.
-import cores
+// The one task that waits for the disk while the server runs, so that no shutoff has to.
 import io
 import shared_state
 import tasks
+import ./disk
 import ./hold_file
 import ./holds { Change }
 import ./hub { Shared }
@@ -14,9 +14,17 @@ const retry_interval = 1s
 const descriptor_wait = 5s
 const descriptor_interval = 10ms
 
+// Saves the holds again as it reads them. That shows that the folder can be used, and makes them
+// durable even if the last server was killed partway through a save.
+pub fn recover(folder: Path) -> List<Hold> {
+  saved = hold_file.read(folder)
+  disk.save(saved)
+  saved
+}
+
 // Saves all of the changes that are waiting at once, and then has each of them answered. A panic
 // here is left to end the server, like one in the timer.
-pub fn run(folder: Path) {
+pub fn run() {
   // The valves that the file may be wrong about. A save that fails may still have replaced it, so
   // they stay here, and it's saved again, until one succeeds.
   var in_doubt = Set<Text>()
@@ -30,7 +38,7 @@ pub fn run(folder: Path) {
     changes = shared_state.change(Shared, (hub, _) => hub.take_changes())
     altering = shared_state.read(Shared, hub => changes.filter(it => hub.holds.is_altered_by(it)))
     for change in altering { in_doubt.add(change.valve) }
-    if not in_doubt.is_empty() and try_save(folder, changes) { in_doubt.clear() }
+    if not in_doubt.is_empty() and try_save(changes) { in_doubt.clear() }
     for change in changes {
       is_saved = not in_doubt.has(change.valve)
       shared_state.change(Shared, (hub, tx) => hub.settle(edit tx, change, is_saved))
@@ -38,11 +46,11 @@ pub fn run(folder: Path) {
   }
 }
 
-fn try_save(folder: Path, changes: [Change]) -> Bool {
-  claim if result { io.save returned _ }
+fn try_save(changes: [Change]) -> Bool {
+  claim if result { disk.save returned _ }
 
   next = shared_state.read(Shared, hub => hub.holds.after(changes))
-  save_when_able(folder, next) catch e {
+  save_when_able(next) catch e {
     if not changes.is_empty() { Log.line("the holds couldn't be saved: {e}") }
     return false
   }
@@ -52,10 +60,10 @@ fn try_save(folder: Path, changes: [Change]) -> Bool {
 
 // A client that's being turned away has a descriptor for a moment, and the listener doesn't stop a
 // crowd of them from taking those that are kept for saving.
-fn save_when_able(folder: Path, holds: [Hold]) {
+fn save_when_able(holds: [Hold]) {
   deadline = Clock.monotonic() + descriptor_wait
   loop {
-    cores.without_blocking(() => hold_file.save(folder, holds)) catch io.Error(e) {
+    disk.save(copy holds) catch io.Error(e) {
       if e.reason is not :too_many or Clock.monotonic() >= deadline { fail e }
       if tasks.sleep(descriptor_interval) is not :woke { fail e }
       continue
