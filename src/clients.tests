@@ -4,7 +4,7 @@ import fake_net
 import json
 import net
 import server/listener
-import server/scenarios { wait, write_bytes }
+import server/scenarios { close, wait, write_bytes }
 
 pub fn frame(body: Str) -> List<u8> { concat([u32(body.size).be_bytes(), body]) }
 
@@ -141,5 +141,30 @@ pub fn position(challenge: Str, sequence: Int, reads: Str) -> Text {
 }
 
 pub fn reading(challenge: Str, flow: Str) -> Text { echo("reading", challenge, ",\"flow\":{flow}") }
+
+// The ways to be cut off for what you send. A valve may have meant any of them to say it's open.
+pub table Offense | reason: Str {
+  odd_position    | "bad_message"
+  extra_field     | "bad_message"
+  long_frame      | "too_long"
+  wrong_role      | "not_allowed"
+  second_hello    | "not_allowed"
+}
+
+// Has a device offend on the connection of its own name. Returns what came before its goodbye.
+pub fn offend(device: Str, offense: Offense, challenge: Str) -> List<Text> {
+  report = position(challenge, 99, "open")
+  messages = send(device, match offense {
+    :odd_position => position(challenge, 99, "opening")
+    :extra_field => report.replace("}", `,"fault":7}`)
+    :long_frame => report.pad_end(5_000)
+    :wrong_role => shut_off("garden")
+    :second_hello => hello(device)
+  })
+
+  expect messages.last_items(2) == goodbye(offense.reason)
+  close(device)
+  copy messages[..messages.size - 2]
+}
 
 pub fn ignored(challenge: Str) -> List<Text> { [echo("ignored", challenge)] }

@@ -9,9 +9,9 @@ import server/scenarios {
   set_disk_fault, start, wait, write_bytes_until, write_file,
 }
 import ./clients {
-  SlowClient, accept, challenge_in, field, first_reply_at, frame, goodbye, hello, hello_with,
-  ignored, keep_off, list_holds, position, reading, receive, refuse, release, send, send_bytes,
-  shut_off, sign_in, sign_in_on, story, token_of, watch,
+  Offense, SlowClient, offend, accept, challenge_in, field, first_reply_at, frame, goodbye, hello,
+  hello_with, ignored, keep_off, list_holds, position, reading, receive, refuse, release, send,
+  send_bytes, shut_off, sign_in, sign_in_on, story, token_of, watch,
 }
 import ./lockstep { Action, DrainSeconds, Lockstep, Reads }
 import ./model { Operator, Pipe }
@@ -1645,6 +1645,60 @@ test "a hold's requests get the draining time that the server was started with" 
     sign_in(["ann", "riser-meter"])
     expect story(send("ann", watch("riser"))) == "commanded"
     _ = leak_for(20, challenge_in(sign_in_on("riser", "riser"), "close"))
+  })
+}
+
+// ## Valves that are cut off
+
+// Has ann shut off a riser that reads closed at 2 s. The scenario begins at 3 s, and gets the time
+// that she asked, the valve's challenge, and the meter's, which hasn't been answered.
+fn with_closed_riser(scenario: fn(MonotonicTime, Str, Str)) {
+  with_riser(() => {
+    began = Clock.monotonic()
+    command = command_riser()
+    wait_until(began + 1900ms)
+    probe = close_riser(command)
+    wait_until(began + 3s)
+    scenario(began, command, probe)
+  })
+}
+
+test "a closed valve that's cut off has ten seconds to come back, and no zero counts till then" {
+  with_closed_riser((began, command, probe) => {
+    expect offend("riser", each(Offense.all), command) == []
+    expect story(receive("ann")) == "commanded"
+    wait_until(began + 4s)
+    expect send("riser-meter", reading(probe, "0")) == ignored(probe)
+    if each(true, false) { return expect_ending_at(began + 13s, "valve_silent!") }
+
+    wait_until(began + 8s)
+    again = challenge_in(sign_in_on("riser", "riser"), "close")
+    expect send("riser", accept(command)) == ignored(command)
+    expect send("riser-meter", reading(close_riser(again), "0")) == []
+    expect story(receive("ann")) == "confirmed 0!"
+  })
+}
+
+test "a pipe that drains after its valve is cut off is confirmed only if the valve just hung up" {
+  with_closed_riser((began, command, probe) => {
+    expect send("riser-meter", reading(probe, "400")) == []
+    offense = each<Offense?>(Offense.odd_position, none)
+    if offense is some(it) { _ = offend("riser", it, command) } else { close("riser") }
+    play_meter("riser-meter", "400", until: began + 5s)
+    play_meter("riser-meter", "0", until: began + 7s)
+    if offense is none {
+      expect story(receive("ann")) == "measuring 400, confirmed 0!"
+    } else {
+      expect_ending_at(began + 13100ms, "valve_silent 400!")
+    }
+  })
+}
+
+test "a held valve that's cut off after it was confirmed stays so, and isn't asked any sooner" {
+  with_confirmed_hold((began, command) => {
+    expect offend("riser", :odd_position, command) == []
+    wait_until(began + 60s)
+    expect story(send("ann", watch("riser"))) == "confirmed 0!"
   })
 }
 
