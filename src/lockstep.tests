@@ -4,8 +4,8 @@ import tasks
 import time
 import server/scenarios { checkpoint, close, kill, start, wait, write_file }
 import ./clients {
-  accept, field, keep_off, list_holds, position, reading, receive, refuse, release, send, shut_off,
-  sign_in_on, story, watch,
+  Offense, offend, accept, field, keep_off, list_holds, position, reading, receive, refuse, release,
+  send, shut_off, sign_in_on, story, watch,
 }
 import ./model { Id, Message, Model, Operator, Party, Pipe, Said }
 
@@ -41,6 +41,7 @@ pub type Action =
   | measure(Pipe, Echo, Flow)
   | connect(Party)
   | disconnect(Party)
+  | offend(Party, Offense)
   | restart
   | nothing
 
@@ -148,7 +149,7 @@ fn Lockstep.act(edit self, action: Action) -> (Party?, List<Text>) {
     :keep_off(operator, _) | :release(operator, _) | :holds(operator) => :operator(operator)
     :accept(pipe, _) | :refuse(pipe, _) | :report(pipe, _, _, _) => :valve(pipe)
     :measure(pipe, _, _) => :meter(pipe)
-    :connect(party) | :disconnect(party) => party
+    :connect(party) | :disconnect(party) | :offend(party, _) => party
     :restart | :nothing => return (none, [])
   }
 
@@ -192,6 +193,13 @@ fn Lockstep.act(edit self, action: Action) -> (Party?, List<Text>) {
       id = @pick(:meter(pipe), :meter(other(pipe)), echo)
       @model.meter_says(pipe, id, flow)
       reading(@uuids[id], "{flow}")
+    }
+    :offend(party, offense) => {
+      if party is :operator(_) { return (none, []) }
+      _ = offend(party.name(), offense, @uuids[@pick(party, party, :newest)])
+      _ = @connected.swap_remove(party)
+      @model.cut_off(party)
+      return (none, [])
     }
     :connect(_) | :disconnect(_) | :restart | :nothing => panic("these send no message")
   }

@@ -1713,6 +1713,7 @@ type Move =
   | report(Age, Sequence, is_closed: Bool)
   | measure(Age, is_zero: Bool)
   | valve_reconnects
+  | valve_offends(Offense)
   | meter_reconnects
   | pause(is_long: Bool)
 
@@ -1722,6 +1723,7 @@ type Moves = List<Move> where it.size <= 30
 type Witness {
   commands: List<Text> = [],
   probes: List<Text> = [],
+  is_cut_off: Bool = false,
   has_accepted: Bool = false,
   newest_report: Int = -1,
   is_closed: Bool = false,
@@ -1737,6 +1739,7 @@ fn Witness.play(edit self, move: Move) {
   var heard = List<Text>(), may_confirm = false
   match move {
     :request => heard = send("ann", shut_off("riser"))
+    :accept(_) | :report(_, _, _) | :valve_offends(_) if @is_cut_off => {}
     :accept(age) => {
       if aged(@commands, age) == @commands.last() { @has_accepted = true }
       heard = send("riser", accept(aged(@commands, age)))
@@ -1761,8 +1764,13 @@ fn Witness.play(edit self, move: Move) {
       heard = send("riser-meter", reading(probe, if is_zero { "0" } else { "5" }))
     }
     :valve_reconnects => {
-      close("riser")
+      if not @is_cut_off { close("riser") }
+      @is_cut_off = false
       heard = sign_in_on("riser", "riser")
+    }
+    :valve_offends(offense) => {
+      (@is_cut_off, @is_closed, @usable_probe) = (true, false, none)
+      heard = offend("riser", offense, aged(@commands, 0))
     }
     :meter_reconnects => {
       close("riser-meter")
@@ -1772,7 +1780,8 @@ fn Witness.play(edit self, move: Move) {
     :pause(is_long) => wait(if is_long { 8s } else { 1s })
   }
 
-  for name in ["riser", "riser-meter", "ann"] { heard += receive(name) }
+  if not @is_cut_off { heard += receive("riser") }
+  for name in ["riser-meter", "ann"] { heard += receive(name) }
   for message in heard { @hear(message, was_closed, may_confirm) }
 }
 
@@ -1967,6 +1976,7 @@ test "the model and the server agree on each way for a hold to ask again" {
 
 test "the model and the server agree on each way for a shutoff to end" {
   closes = Scene.closes(:ann, :riser)
+  cut_off = Scene.just(:offend(:valve(:riser), :odd_position))
   reconnects: List<Scene> = [:idles(6), :reconnects_closed(:riser)]
   closes_late: List<Scene> = [
     closes,
@@ -1988,6 +1998,11 @@ test "the model and the server agree on each way for a shutoff to end" {
     ([:accepts(:ann, :riser), :keeps_reporting(:riser, :closing, 13)], "valve_not_closed!"),
     ([closes, :keeps_reporting(:riser, :open, 6)], "valve_not_closed!"),
     ([closes], "meter_silent!"),
+    ([closes, cut_off, :just(:measure(:riser, :newest, 0))], "valve_silent!"),
+    ([closes, cut_off] + reconnects + [Scene.just(:measure(:riser, :newest, 0))], "confirmed 0!"),
+    ([closes, :keeps_flowing(:riser, 5), cut_off], "valve_not_closed 2!"),
+    ([:accepts(:ann, :riser), :idles(5), cut_off], "valve_silent!"),
+    ([closes, :just(:offend(:meter(:riser), :long_frame))], "meter_silent!"),
     ([closes, :keeps_flowing(:riser, 6)], "still_flowing 2!"),
     (
       [closes, :keeps_flowing(:riser, 1)] + reconnects[1..] + reconnects + reconnects,

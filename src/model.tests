@@ -161,6 +161,16 @@ pub fn Model.disconnect(edit self, party: Party) {
   }
 }
 
+// For what it sent. If it's a valve that reads closed, that's as if it had reconnected.
+pub fn Model.cut_off(edit self, party: Party) {
+  if party is :valve(pipe) {
+    @check_limits(pipe)
+    if @is_running(pipe) and @runs[pipe].state == "measuring" { @connect(party) }
+  }
+
+  @disconnect(party)
+}
+
 pub fn Model.restart(edit self) {
   @runs.clear()
   for pipe in @holds.keys() { @start(pipe, none) }
