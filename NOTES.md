@@ -28,6 +28,7 @@
 13. A server that starts has room for every device and 16 more connections, and can save a hold
     while it's full.
 14. While the server runs, my unread news never delays a shutoff's commands and measurements.
+15. I'm never told `confirmed` on the word of a valve that has since been cut off for what it sent.
 
 ## Other rules
 - Any operator may shut off or watch any valve, and may have any number of connections at once.
@@ -41,8 +42,10 @@
 - A valve with no hold that comes back after `valve_silent` isn't sent the command. But one that's
   already on its way can't be called back, so that valve may yet close.
 - A valve that read closed still counts as closed once its connection has gone, until it reconnects.
-  That holds even if we cut it off for a bad message.
-- A closed valve that reconnects too late to show that it's closed gives `valve_not_closed`.
+  That includes one that's disconnected as `too_slow`, as for half a frame.
+- A closed valve that reconnects, or is cut off for what it sent, too late to show again that it's
+  closed gives `valve_not_closed`. The 10 s to come back don't extend the draining time.
+- Cutting off a meter, or a valve that doesn't read closed, changes nothing in its shutoff.
 - A zero counts only if it's taken after the valve reads closed.
 - A device that isn't connected counts as quiet, and gets its message if it connects in time.
   Connecting gives it no more time, unless it's a valve that had already read closed.

@@ -104,6 +104,12 @@ challenge, which voids its old one, and a valve then starts again from `accept`.
 newest challenge counts, and a valve that bounces can bring several at once, so a slow meter should
 skip to the last.
 
+A valve that reads closed and is cut off with `bad_message`, `too_long` or `not_allowed` may have
+been trying to say that it had reopened. So its shutoff goes on as if it had reconnected: the state
+is `commanded` again, neither its word nor the meter's challenge counts, and it has 10 s to come back
+and accept. A valve whose connection just drops still counts as closed, and a request that has ended
+isn't affected.
+
 ## Slow links
 
 An operator's commands are carried out as they reach the server, in order, however far behind her
@@ -143,8 +149,9 @@ whichever step of the save is slow, and a hold is already in force while it's be
 **Of every request** (src/request.stet, in the words of src/history.stet), for any events in any
 order:
 - It's confirmed only by a zero reading, the first to answer its challenge. From the making of that
-  challenge until the reading, the valve's newest report for its latest command said closed, and
-  neither device reconnected. The valve needn't still be connected.
+  challenge until the reading, the valve's newest report for its latest command said closed,
+  neither device reconnected, and the valve wasn't cut off for what it sent. The valve needn't still
+  be connected.
 - It ends with the one outcome that the rules above give, including the draining time and the 10, 60
   and 90 second limits. A timely zero does confirm it, and a timely refusal does end it.
 - `valve_not_closed` isn't proved to be the valve's fault. It's also the outcome if, at 90 seconds,
@@ -172,6 +179,8 @@ order:
   requests have that time, including a hold's.
 - A device's replies reach its own valve's shutoff and no other, as does the news that it has
   connected.
+- When the server finds fault with a valve's message, that valve's shutoff is told that it's being cut
+  off, and no other is. Which messages are at fault is only tested.
 - Nothing that a connection says affects a request once the server has marked that connection as
   over. That it marks the right ones, such as one that's been replaced, is only tested.
 - The only messages that start a request are an operator's `shut_off` and `keep_off`. They do start

@@ -11,11 +11,16 @@ pub spec type History =
 
 // ## What the valve has said
 
-// The challenge that the valve was sent last: each connection gets a new one.
+// After this event, nothing that the valve has said counts.
+spec fn History.starts_over_at(self, event: Event) -> Bool {
+  event is :valve_connected or (event is :valve_cut_off and @reads_closed())
+}
+
+// The valve's latest challenge: each new start has its own.
 spec fn History.command(self) -> Challenge {
   match self {
     :requested(command, _, _) => command
-    :then(earlier, step) => if step.event is :valve_connected {
+    :then(earlier, step) => if earlier.starts_over_at(step.event) {
       step.fresh
     } else {
       earlier.command()
@@ -30,14 +35,14 @@ spec fn History.reply_in(self, event: Event) -> ValveReply? {
 
 spec fn History.has_accepted(self) -> Bool {
   :then(earlier, step) = self else return false
-  if step.event is :valve_connected { return false }
+  if earlier.starts_over_at(step.event) { return false }
   earlier.reply_in(step.event) == :accept or earlier.has_accepted()
 }
 
 // The highest sequence in any report for the latest command.
 spec fn History.highest_sequence(self) -> Int? {
   :then(earlier, step) = self else return none
-  if step.event is :valve_connected { return none }
+  if earlier.starts_over_at(step.event) { return none }
   :position(sequence, _) = earlier.reply_in(step.event) else return earlier.highest_sequence()
   max(sequence, earlier.highest_sequence() else sequence)
 }
@@ -48,10 +53,11 @@ spec fn History.new_position_in(self, event: Event) -> Position? {
   if @highest_sequence() is some(highest) and sequence <= highest { none } else { position }
 }
 
-// The valve has accepted its latest command, and its newest report since then says closed.
+// The valve has accepted its latest command, and its newest report since then says closed. It
+// hasn't reconnected or been cut off since.
 spec fn History.reads_closed(self) -> Bool {
   :then(earlier, step) = self else return false
-  if step.event is :valve_connected { return false }
+  if step.event is :valve_connected | :valve_cut_off { return false }
   position = earlier.new_position_in(step.event) else return earlier.reads_closed()
   position is :closed and earlier.has_accepted()
 }
@@ -147,10 +153,10 @@ spec fn History.time_limit(self) -> MonotonicTime {
   min(closed + @draining_time(), @start() + 90s)
 }
 
-// When the valve last said something new, or came to owe a reply by reconnecting.
+// When the valve last said something new, or came to owe a reply by starting over.
 spec fn History.valve_quiet_since(self) -> MonotonicTime {
   :then(earlier, step) = self else return @start()
-  restarts = if step.event is :valve_connected {
+  restarts = if earlier.starts_over_at(step.event) {
     earlier.reads_closed()
   } else if earlier.has_accepted() {
     earlier.new_position_in(step.event) is not none

@@ -195,6 +195,24 @@ pub fn Hub.receive(edit self, edit tx: Tx, session: Session, message: FromClient
   }
 }
 
+// A device is about to lose its connection for what it sent.
+pub fn Hub.cut_off(edit self, edit tx: Tx, device: Session) {
+  // A valve's own shutoff hears of it, unless the connection was already over. No other does.
+  claim every valve: Text {
+    (before, after) = ((old @requests).get(valve), @requests.get(valve))
+    if device.member == Member { name: valve, role: :valve }
+        and (old @sessions).is_active(device.id) {
+      has_heard(before, after, :valve_cut_off)
+    } else {
+      is_unchanged(before, after)
+    }
+  }
+
+  if device.member.role is :valve and @sessions.is_active(device.id) {
+    _ = @advance(edit tx, device.member.name, :valve_cut_off)
+  }
+}
+
 // ## Operators
 
 // A second request can't share one that's running, whose replies are older than it is.

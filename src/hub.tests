@@ -16,4 +16,12 @@ test "a valve's old session says nothing once a new one has replaced it" {
   expect hub.requests.at("riser").status().state is :commanded
   hub.receive(edit tx, current, accept)
   expect hub.requests.at("riser").status().state is :accepted
+
+  challenge = hub.requests.at("riser").shutoff.command
+  report = protocol.PositionReport { challenge, sequence: 1, position: :closed }
+  hub.receive(edit tx, current, :position(report))
+  hub.cut_off(edit tx, replaced)
+  expect hub.requests.at("riser").status().state is :measuring
+  hub.cut_off(edit tx, current)
+  expect hub.requests.at("riser").status().state is :commanded
 }

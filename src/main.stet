@@ -24,10 +24,11 @@ import ./talk
 // Nothing goes around the claims on these functions, to start a request, change a request or a
 // hold, or send news.
 claim never uses Request.new except [Hub.receive, Hub.renew]
-claim never uses Request.apply except [Hub.connect, Hub.receive, hub.run_timers]
+claim never uses Request.apply except [Hub.connect, Hub.receive, Hub.cut_off, hub.run_timers]
 claim never uses Sessions.tell except [Hub.connect, Hub.receive, Hub.advance, Hub.settle, Hub.renew]
 claim never uses Hub.connect except [talk.handle_connection]
 claim never uses Hub.receive except [talk.handle_connection]
+claim never uses Hub.cut_off except [talk.handle_connection]
 claim never uses Holds.ask except [Hub.receive]
 claim never uses Holds.settle except [Hub.settle]
 claim never uses Hub.settle except [saver.run]

@@ -412,11 +412,12 @@ test "knowing a challenge doesn't let a client speak for another" {
     probe = close_riser(command)
     expect send("garden-meter", reading(probe, "0")) == ignored(probe)
 
-    expect send("riser", reading(probe, "0")) == goodbye("not_allowed")
     expect send("bo", reading(probe, "0")) == goodbye("not_allowed")
     expect send("riser-meter", position(command, 2, "open")) == goodbye("not_allowed")
     expect send("garden", shut_off("garden")) == goodbye("not_allowed")
     expect receive("ann") == []
+    expect send("riser", reading(probe, "0")) == goodbye("not_allowed")
+    expect story(receive("ann")) == "commanded"
   })
 }
 

@@ -30,6 +30,7 @@ pub type Event =
   | valve_replied(echo: Challenge, reply: ValveReply)
   | meter_replied(echo: Challenge, flow: Flow)
   | valve_connected
+  | valve_cut_off  // for what it sent
   | meter_connected
   | time_passed
 
@@ -115,13 +116,14 @@ pub fn Shutoff.apply(edit self, event: Event, now: MonotonicTime, fresh: Challen
     }
   }
 
-  // The newest report is remembered until a newer one comes, or the valve reconnects.
+  // The newest report is remembered until a newer one comes, or the valve starts over.
   claim match event {
     :valve_replied(_, :position(sequence, _)) if result => @last_sequence == sequence
     :valve_replied(echo, :position(sequence, _))
       if was is :commanded and is_in_time and echo == old @command =>
         @last_sequence == max(sequence, old @last_sequence else sequence)
     :valve_connected => true
+    :valve_cut_off if was is :measuring(_) | :pausing => true
     else => @last_sequence == old @last_sequence
   }
 
@@ -163,6 +165,12 @@ pub fn Shutoff.apply(edit self, event: Event, now: MonotonicTime, fresh: Challen
       true
     }
     :valve_connected => {
+      @command_again(now, fresh)
+      true
+    }
+    :valve_cut_off => {
+      // It may have been trying to say that it had reopened.
+      if not @reads_closed() { return false }
       @command_again(now, fresh)
       true
     }

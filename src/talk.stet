@@ -28,6 +28,7 @@ pub fn handle_connection(edit connection: listener.Connection, tokens: config.To
   // A client only ever acts as the owner of the token that it signed in with, and on what it sent.
   claim before Hub.connect(member: member) { is_signed_in(member) }
   claim before Hub.receive(session: session) { is_signed_in(session.member) }
+  claim before Hub.cut_off(device: device) { is_signed_in(device.member) }
   claim before Hub.receive(message: message) {
     last take_message returned some(taken) and taken == message
   }
@@ -183,15 +184,26 @@ fn serve_device(edit connection: listener.Connection, session: Session) {
     for message in outgoing { connection.send(message.frame()) }
 
     connection.mark_idle()  // A shutdown doesn't wait for a connection that is between messages.
-    if take_message(edit connection) is some(message) {
-      shared_state.change(Shared, (hub, tx) => hub.receive(edit tx, session, message))
-      continue
-    }
-
+    if hear_device(edit connection, session) { continue }
     if listener.is_draining() { fail listener.EndReason.draining }
 
     // A device may only listen for months. TCP keepalive drops a dead one.
     _ = connection.wait_for_more_input_or(sessions.news_for(id), forever, () => has_news(id))
+  }
+}
+
+// Returns false if no whole message has arrived. If the device is to be cut off for this one, its
+// shutoff hears of that now, since the goodbye may take a while.
+fn hear_device(edit connection: listener.Connection, device: Session) -> Bool fails GoodbyeReason {
+  claim fails == (Hub.cut_off(device: device) called)
+
+  {
+    message = take_message(edit connection) else return false
+    shared_state.change(Shared, (hub, tx) => hub.receive(edit tx, device, message))
+    true
+  } catch reason {
+    shared_state.change(Shared, (hub, tx) => hub.cut_off(edit tx, device))
+    fail reason
   }
 }
 
