@@ -1622,6 +1622,41 @@ test "a long draining time gives a valve no longer to close, and the answer no l
   })
 }
 
+test "a valve that has been closed for seventy seconds isn't blamed, whenever its meter stops" {
+  with_slow_riser(80, began => {
+    // Just before 79 s, it depends on whether the timer asks the meter again by 80 s.
+    (read_at, endings) = each<(Duration, List<Str>)>(
+      (78_500ms, ["meter_silent 400!"]),
+      (78_940ms, ["meter_silent 400!", "still_flowing 400!"]),
+      (78_980ms, ["meter_silent 400!", "still_flowing 400!"]),
+      (79_200ms, ["still_flowing 400!"]),
+    )
+    play_valve("riser", began, every_five_seconds(5, 20, "closing") + [(20, "closed")])
+    play_meter("riser-meter", "400", until: began + 76s)
+    wait_until(began + 78s)
+    probe = challenge_in(receive("riser-meter"), "measure")
+    _ = receive("ann")
+    wait_until(began + read_at)
+    expect send("riser-meter", reading(probe, "400")) == []
+    wait_until(began + 90010ms)
+    expect endings.has(story(receive("ann")))
+  })
+}
+
+test "a valve that closes again only at 85 s is blamed if its meter doesn't answer after that" {
+  with_slow_riser(80, began => {
+    reports = every_five_seconds(5, 20, "closing")
+      + [(20, "closed")]
+      + every_five_seconds(60, 85, "open")
+      + [(85, "closed")]
+    _ = tasks.all(
+      () => play_valve("riser", began, reports),
+      () => play_meter("riser-meter", "400", until: began + 70s),
+      () => expect_ending_at(began + 90s, "valve_not_closed 400!"),
+    )
+  })
+}
+
 // Has the riser close as soon as it has this command, and leak until this many seconds later.
 fn leak_for(seconds: Int, command: Str) -> MonotonicTime {
   end = Clock.monotonic() + 1s * seconds

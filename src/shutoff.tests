@@ -333,3 +333,33 @@ test "a valve that closes late and reopens for good is given up on at ninety sec
 
   expect bench.outcome() == :valve_not_closed
 }
+
+// The valve has 80 s to drain, and has read closed since 20 s. Its meter has just read 400.
+fn with_last_reading_at(time: Duration) -> Bench {
+  var bench = with_valve_closed_at(20, 80s)
+  for _ in 20..76 {
+    expect bench.measure(400)
+    bench.wait(1s)
+  }
+
+  bench.wait(time - 76s)
+  expect bench.measure(400)
+  bench
+}
+
+test "a valve that has long been closed isn't blamed if the meter still has time at ninety seconds" {
+  (read_at, timer_delay, end, outcome) = each(
+    (78_500ms, 100ms, 89_600ms, Outcome.meter_silent),
+    (78_980ms, 20ms, 90s, Outcome.meter_silent),
+    (78_980ms, 21ms, 90s, Outcome.still_flowing(400)),
+    (78_999ms, 100ms, 90s, Outcome.still_flowing(400)),
+    (77s, 8s, 90s, Outcome.still_flowing(400)),
+    (79_200ms, 100ms, 90s, Outcome.still_flowing(400)),
+  )
+  var bench = with_last_reading_at(read_at)
+  bench.wait(1s + timer_delay)
+  bench.wait(end - read_at - 1s - timer_delay - 1ms)
+  expect bench.outcome() is none
+  bench.wait(1ms)
+  expect bench.outcome() == outcome
+}
