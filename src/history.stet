@@ -139,6 +139,13 @@ spec fn History.first_closed_at(self) -> MonotonicTime? {
   earlier.first_closed_at() else if @reads_closed() { step.now } else { none }
 }
 
+// When the valve came to read closed, if it has done so without a break ever since.
+spec fn History.closed_since(self) -> MonotonicTime? {
+  :then(earlier, step) = self else return none
+  if not @reads_closed() { return none }
+  earlier.closed_since() else step.now
+}
+
 pub spec fn History.draining_time(self) -> Duration {
   match self {
     :requested(_, draining_time, _) => draining_time
@@ -206,6 +213,14 @@ pub spec fn History.shows_meter_is_quiet(self) -> Bool {
   :then(before, step) = self else return false
   if before.question() is not none { return before.is_meter_late(step.now) }
   before.reads_closed() and before.last_answer() is some(answer) and step.now >= answer.at + 11s
+}
+
+// The valve had read closed for the 10 seconds before the last step, or before the 90 seconds ran
+// out, if the step came later.
+pub spec fn History.shows_valve_stayed_closed(self) -> Bool {
+  self is :then(before, step)
+    and before.closed_since() is some(since)
+    and since + 10s <= min(step.now, @start() + 90s)
 }
 
 // At the last step, the whole draining time had passed since the valve first read closed.

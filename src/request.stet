@@ -35,6 +35,9 @@ pub type Request {
   claim if @shutoff.stage is :ended(:valve_silent) { @history.shows_valve_is_quiet() }
   claim if @shutoff.stage is :ended(:meter_silent) { @history.shows_meter_is_quiet() }
 
+  // Nor is a valve said not to have closed, if it has read closed for the last 10 seconds.
+  claim if @shutoff.stage is :ended(:valve_not_closed) { not @history.shows_valve_stayed_closed() }
+
   // **No hasty verdict.** Water is said to keep running only once the pipe has had all of its time.
   // The 90 seconds can cut that short, but never if it's 30 or less.
   claim if @shutoff.stage is :ended(:still_flowing(_)) {
