@@ -29,6 +29,7 @@
     while it's full.
 14. While the server runs, my unread news never delays a shutoff's commands and measurements.
 15. I'm never told `confirmed` on the word of a valve that has since been cut off for what it sent.
+16. `valve_not_closed` never blames a valve that has read closed for the last 10 s.
 
 ## Other rules
 - Any operator may shut off or watch any valve, and may have any number of connections at once.

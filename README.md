@@ -83,9 +83,9 @@ watchers get only the latest, once a second. The final one is sent at once, and 
 | State | Meaning |
 |-|-|
 | `confirmed` | The valve read closed, and then its meter showed zero flow. |
-| `still_flowing` | Water was still running when the draining time was up, by a reading from the last 11 s. |
+| `still_flowing` | Water was still running when the draining time was up, by a reading from the last 11 s, or by the last one at 90 s (see below). |
 | `refused` | The valve refused. |
-| `valve_not_closed` | The valve didn't read closed within 60 s of the request, no longer did when the draining time was up, or closed again too late to be measured. |
+| `valve_not_closed` | The valve didn't read closed within 60 s of the request, no longer did when the draining time was up, or closed again too late to be measured. It's never said of one that has read closed for the last 10 s. |
 | `valve_silent` | The valve owed a reply for 10 s. It has to report at least that often until it's closed. |
 | `meter_silent` | The meter owed a reading for 10 s. |
 
@@ -94,9 +94,14 @@ the latest,** so a valve with 80 s gets all of them only if it closes within 10 
 
 If it's up with the valve closed but no reading from the last 11 s, the meter still has the rest of
 its 10 s, and its answer decides. A valve that reopens or reconnects in that time ends the shutoff
-as `valve_not_closed`. It also ends that way if the meter still has time left 90 s after the
-request, since the valve didn't stay closed long enough to be measured. The timer looks at these
-limits every 100 ms, so the news may follow one by that much.
+as `valve_not_closed`. If the meter still has time left 90 s after the request, it isn't called
+silent:
+- If the valve has read closed without a break since 80 s, the shutoff ends as `still_flowing`, on
+  the meter's last reading. Unless the server was held up, that's at most 11.1 s old.
+- Otherwise it ends as `valve_not_closed`, since the valve didn't stay closed long enough to be
+  measured.
+
+The timer looks at these limits every 100 ms, so the news may follow one by that much.
 
 A challenge is a random UUID. The meter gets its own, only once the valve reads closed, and a new
 one a second after each reading that shows flow. A device that connects during a shutoff gets a new
@@ -154,12 +159,13 @@ order:
   be connected.
 - It ends with the one outcome that the rules above give, including the draining time and the 10, 60
   and 90 second limits. A timely zero does confirm it, and a timely refusal does end it.
-- `valve_not_closed` isn't proved to be the valve's fault. It's also the outcome if, at 90 seconds,
-  there's no recent reading and the meter still has time, however long the valve has been closed.
+- It never ends as `valve_not_closed` if the valve has read closed for the last 10 seconds. If the
+  timer comes after the 90 seconds, those are the last 10 of the 90.
 - It's `still_flowing` only once the whole draining time has passed since the valve first read
   closed. The 90 seconds can cut that time short, but only if it's over 30 seconds.
 - `still_flowing` rests on a reading that wasn't zero, and came at most 11 seconds before the
-  draining time was up. With a short draining time, that may be the very first reading.
+  draining time was up. With a short draining time, that may be the very first reading. An older one
+  counts only at 90 seconds, if the valve has been closed for 10 and the meter still has time.
 - No device is called silent until a reply has been due from it for 10 seconds, counting any time
   that it wasn't connected. A reading is due a second after the last one, even if the timer hasn't
   yet asked for it.

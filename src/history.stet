@@ -242,20 +242,25 @@ pub spec fn History.ends_as(self, outcome: Outcome) -> Bool {
   is_time_up = before.is_time_up(step.now) and not was_valve_late and not was_meter_late
   recent_flow = before.recent_flow()
 
+  // If the 90 seconds don't let the meter have its time, a valve that has stayed closed is spared.
+  is_spared = before.awaits_reading() and @shows_valve_stayed_closed()
+  deciding_flow = if is_spared { before.last_answer()?.flow } else { recent_flow }
+
   match outcome {
     :confirmed => is_in_time
       and before.question() is some(owed)
       and step.event == :meter_replied(owed.challenge, 0)
     :refused(reason) => is_in_time and before.reply_in(step.event) == :refuse(reason)
     :valve_silent => was_valve_late
-    :valve_not_closed => is_time_up and (not before.reads_closed() or before.awaits_reading())
+    :valve_not_closed =>
+      is_time_up and (not before.reads_closed() or (before.awaits_reading() and not is_spared))
     :meter_silent => was_meter_late
       or (is_time_up
         and before.reads_closed()
         and before.question() is none
         and recent_flow is none)
     :still_flowing(flow) =>
-      is_time_up and before.reads_closed() and recent_flow == flow and flow != 0
+      is_time_up and before.reads_closed() and deciding_flow == flow and flow != 0
   }
 }
 
@@ -274,6 +279,7 @@ pub spec fn Shutoff.follows(self, history: History) -> Bool {
     and @last_sequence == history.highest_sequence()
     and (@stage is :measuring(_) | :pausing) == history.reads_closed()
     and (if @stage is :measuring(asked) { history.is_open_question(asked) } else { true })
+    and (if history.reads_closed() { history.closed_since() == @closed_at } else { true })
     and @has_closed == (history.first_closed_at() is not none)
     and @last_flow == history.last_answer()?.flow
     and (if history.last_answer() is some(answer) { @measured_at == answer.at } else { true })
@@ -281,6 +287,7 @@ pub spec fn Shutoff.follows(self, history: History) -> Bool {
       :measuring(asked) => history.question() is some(owed)
         and asked == owed.challenge
         and @stage_deadline == owed.since + 10s
+        and (owed.since == @closed_at or @last_flow is not none)
       :pausing => history.question() is none
         and history.last_answer() is some(answer)
         and @stage_deadline == answer.at + 1s

@@ -33,6 +33,7 @@ type Run {
   is_final: Bool = false,
   sequence: Int? = none,
   has_closed: Bool = false,
+  closed_at: Int = 0,
   probe: Id? = none,
   asked_at: Int = 0,
   flow: Int? = none,
@@ -117,6 +118,7 @@ pub fn Model.valve_says(edit self, pipe: Pipe, echo: Id, said: Said) {
         drained_at = @now + 1_000 * (@drain_seconds.get(pipe) else 30)
         if not run.has_closed { @runs[pipe].limit = min(drained_at, run.answer_due) }
         @runs[pipe].has_closed = true
+        @runs[pipe].closed_at = @now
         @runs[pipe].asked_at = @now
         @ask(pipe)
       }
@@ -211,7 +213,11 @@ fn Model.check_limits(edit self, pipe: Pipe) {
     quiet_for = (if is_flowing { time } else { min(@now, run.answer_due) }) - run.asked_at
     if run.probe is not none and quiet_for >= 10_000 { return @end(pipe, "meter_silent") }
     if time == run.limit and is_flowing { return @end(pipe, "still_flowing") }
-    if @now >= run.answer_due { @end(pipe, "valve_not_closed") }
+    if @now < run.answer_due { return }
+    @end(
+      pipe,
+      if run.answer_due - run.closed_at >= 10_000 { "still_flowing" } else { "valve_not_closed" },
+    )
   }
 }
 

@@ -13,6 +13,7 @@ import uuid
 const reply_time = 10s       // How long a device may be quiet while we wait for it.
 const closing_time = 60s     // From the request until the valve has to read closed.
 const answer_time = 90s      // From the request until its outcome, whatever the devices do.
+const steady_time = 10s      // A valve that has read closed for this long is never blamed.
 const reading_interval = 1s  // The pause after a reading that shows flow.
 
 // How long a reading says that water is still running: until the next one is due.
@@ -58,6 +59,7 @@ pub type Shutoff {
   pub readonly last_flow: Flow? = none,
   draining_time: Duration,  // from when the valve first reads closed until the flow has to be zero
   has_closed: Bool = false,
+  closed_at: MonotonicTime = MonotonicTime.distant_past(),  // when it last came to read closed
   measured_at: MonotonicTime = MonotonicTime.distant_past(),  // when last_flow came
   stage_deadline: MonotonicTime,  // when the awaited device is silent, or the pause is over
   deadline: MonotonicTime,  // when the closing or the draining time is up
@@ -65,6 +67,7 @@ pub type Shutoff {
 }
   // A zero reading ends it, so water is never said to be running at a flow of zero.
   claim if @last_flow == 0 { @stage is :ended(:confirmed) }
+  claim @deadline <= @answer_deadline
 
 pub fn Shutoff.new(command: Challenge, draining_time: Duration, now: MonotonicTime) -> Shutoff {
   Shutoff {
@@ -87,6 +90,9 @@ pub fn Shutoff.is_due(self, now: MonotonicTime) -> Bool {
 pub fn Shutoff.apply(edit self, event: Event, now: MonotonicTime, fresh: Challenge) -> Bool {
   spec was = old @stage
   spec is_in_time = now < (old self).time_limit() and now < old @stage_deadline
+
+  // The answer is due before the device that we're waiting for has had its time.
+  spec is_cut_short = old @answer_deadline <= now and old @answer_deadline < old @stage_deadline
 
   // **Confirming.** It takes a timely zero that echoes the meter's challenge, and that's enough.
   claim if was is not :ended(_) {
@@ -135,8 +141,7 @@ pub fn Shutoff.apply(edit self, event: Event, now: MonotonicTime, fresh: Challen
       :refused(reason) => event == :valve_replied(old @command, :refuse(reason))
       :valve_silent => old @stage_deadline <= min(now, old @deadline)
         and was is :commanded | :accepted | :open | :closing
-      :valve_not_closed if was is :measuring(_) =>
-        @answer_deadline <= now and @answer_deadline < old @stage_deadline
+      :valve_not_closed if was is :measuring(_) => is_cut_short
       :valve_not_closed => old @deadline <= now
         and old @deadline < old @stage_deadline
         and was is :commanded | :accepted | :open | :closing
@@ -145,7 +150,8 @@ pub fn Shutoff.apply(edit self, event: Event, now: MonotonicTime, fresh: Challen
         and was is :measuring(_) | :pausing
         and flow != 0
         and @last_flow == flow
-        and old @deadline <= @measured_at + 11s
+        and (old @deadline <= @measured_at + 11s
+          or (is_cut_short and @closed_at + 10s <= @answer_deadline))
     }
   }
 
@@ -211,9 +217,16 @@ fn Shutoff.timeout(self, now: MonotonicTime) -> Outcome? {
   if now < @time_limit() { return none }
   if not @reads_closed() { return :valve_not_closed }
   if @recent_flow() is some(flow) { return :still_flowing(flow) }
+  if @stage is :pausing { return :meter_silent }
 
-  // If the meter still has time to answer, the valve wasn't closed for long enough to be measured.
-  if @stage is :measuring(_) { :valve_not_closed } else { :meter_silent }
+  // The answer is due, and the meter still has time. If the valve has stayed closed, the meter has
+  // answered since, and that reading decides. Otherwise the valve closed too late to be measured.
+  has_stayed_closed = @closed_at + steady_time <= @answer_deadline
+  if has_stayed_closed and @last_flow is some(flow) {
+    :still_flowing(flow)
+  } else {
+    :valve_not_closed
+  }
 }
 
 fn Shutoff.wait_in(edit self, take stage: Stage, now: MonotonicTime) {
@@ -265,6 +278,7 @@ fn Shutoff.hear_position(edit self, position: Position, now: MonotonicTime, fres
     :closed => {
       if @reads_closed() { return }
       @wait_in(:measuring(fresh), now)
+      @closed_at = now
 
       // The deadline is set only once, or a valve that kept reopening could put it off forever.
       // The operator's answer doesn't wait for a pipe that's slow to drain.
