@@ -86,6 +86,34 @@ test "the server won't start on an entry that's neither a name nor a meter and a
   })
 }
 
+// Spells a name in JSON as many tools do, with an escape for each character that isn't ASCII.
+fn in_escapes(name: Str) -> Text {
+  name.char_list().map(char => if Int(char) < 128 { "{char}" } else { escape(char) }).join("")
+}
+
+fn escape(char: Char) -> Text {
+  above = Int(char) - 0x1_0000
+  units: List<Int> = if above < 0 {
+    [Int(char)]
+  } else {
+    [0xd800 + above / 1_024, 0xdc00 + above % 1_024]
+  }
+
+  units.map(unit => "\\u{unit.hex(4)}").join("")
+}
+
+test "the complaint about a bad entry has the valve's whole name, however the file spells it" {
+  scenarios.run(main, autostart: false, () => {
+    name = each("Küche", "厨房", "стояк-холодной-воды-1", "стояк-холодной-воды-2")
+    tokens = "{name} 2 {token_of("v")}\nm1 3 {token_of("m1")}\n"
+    spelling = each<Text>(name, in_escapes(name))
+    for rest in ["4", `60, "note": 1`] {
+      file = "\{\"{spelling}\": \{\"meter\": \"m1\", \"drain_seconds\": {rest}}}"
+      expect complaint(tokens, file).contains(name)
+    }
+  })
+}
+
 test "the server won't start unless each name is short and has one role" {
   scenarios.run(main, autostart: false, () => {
     two_roles = "v 2 {token_of("a")}\nv 3 {token_of("b")}\n"
