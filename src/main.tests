@@ -114,6 +114,32 @@ test "the complaint about a bad entry has the valve's whole name, however the fi
   })
 }
 
+// Each character of a name, and whether the file has it as an escape.
+type Spelling = List<(Char, Bool)> where it.size <= 64
+
+test "whatever is wrong with an entry, and however its name is spelled, the complaint has it" (
+  spelling: Spelling,
+) {
+  // A log always escapes the rest.
+  letters = spelling.filter(((char, _)) => not char.is_unsafe_to_print() and char is not '"' | '\\')
+  name = "valve " + letters.map(((char, _)) => "{char}").join("")
+  written = letters.map(((char, is_escaped)) => if is_escaped { escape(char) } else { "{char}" })
+  key = "\"valve {written.join("")}\""
+  scenarios.run(main, autostart: false, () => {
+    for entry in [
+      `{"meter": "m1", "drain_seconds": 81}`,
+      `{"meter": "m1"}`,
+      `{"meter": "m1", "drain_seconds": 60, "note": 1}`,
+      `{"meter": "m1", "drain_seconds": 60, "meter": "m1"}`,
+      "60",
+      "\"m1\", {json.quote(name)}: \"m1\"",
+      `"m1"`,
+    ] {
+      expect complaint(tokens_file("m1 3"), "\{{key}: {entry}}").contains(name)
+    }
+  })
+}
+
 test "the server won't start unless each name is short and has one role" {
   scenarios.run(main, autostart: false, () => {
     two_roles = "v 2 {token_of("a")}\nv 3 {token_of("b")}\n"
