@@ -26,7 +26,7 @@ place of `works`, try `refuses`, `leaks`, `valve-quiet` or `meter-quiet`.
 
   Both fields are required, and no others are allowed. `drain_seconds` is a whole number from 5 to
   80, with no point or exponent, and a plain name means 30. For any other entry, the server exits
-  with 2 and names the valve.
+  with 2 and gives the valve's whole name in plain UTF-8, however the file spells it.
 - **The data folder** has the holds, in `holds.json`, and is made if it's missing. The server exits
   with 2 if it can't read that file or save it, or if another server is using the folder.
 

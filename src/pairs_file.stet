@@ -18,14 +18,31 @@ Entry is Json { tag = :untagged }
 pub fn read(path: Path) -> Map<Text, Pipe> {
   contents = io.read(path) catch e { fail settings.invalid("--pairs", "can't be read: {e}") }
 
-  // `settings.json_file` would leave the valve's name out of a complaint.
-  entries = json.decode_strict<Map<Text, Entry>>(contents) catch json.Error(e) {
-    if e.path.is_empty() { fail settings.invalid("--pairs", "{path} {e.reason}") }
-    fail settings.invalid("--pairs", "{path}, at {e.path}: {e.reason}")
+  pipes_in(contents, path) catch json.Error(e) {
+    fail settings.invalid("--pairs", "{path} {e.reason}")
+  }
+}
+
+// Reads an entry at a time, since the path in a json.Error may garble a name or cut it off.
+fn pipes_in(contents: [u8], path: Path) -> Map<Text, Pipe> {
+  document = json.parse_with(contents, json.Options { allow_duplicates: true })
+  var pipes = Map<Text, Pipe>()
+  for member in document.root().entries() {
+    valve = member.name
+    if pipes.has(valve) {
+      fail settings.invalid("--pairs", "{path}, at {valve}: appears twice")
+    }
+
+    entry = member.value.decode_strict<Entry>() catch e {
+      var shortened = ""
+      json.add_path_step(edit shortened, valve)
+      place = valve + e.path.trim_prefix(shortened)
+      fail settings.invalid("--pairs", "{path}, at {place}: {e.reason}")
+    }
+
+    pipes[valve] = entry.pipe()
   }
 
-  var pipes = Map<Text, Pipe>()
-  for valve, entry in entries { pipes[valve] = entry.pipe() }
   pipes
 }
 
