@@ -1,10 +1,7 @@
 # Notes
 
 ## Open questions about the spec
-- What if a valve's draining time would run past the 90 s of rule 3, as when one with 80 s reads
-  closed at 20 s? For now rule 3 wins: the draining time ends 90 s after the request, so that pipe
-  gets 70 s, and may be called `still_flowing` though it would have drained. This can't happen with
-  30 s or less.
+None.
 
 ## Rules that must always hold
 1. I'm never told that the water is off unless the valve reads closed, and its own meter shows zero
@@ -53,18 +50,27 @@
 - A device's time runs even while the server is held up, so a long stall can get it called quiet.
 - A position report that comes before `accept` is ignored, but later ones still need a higher
   sequence.
-- A valve may refuse even after it has accepted.
+- A valve may refuse even after it has accepted. A reason of over 500 bytes is a bad message, so that
+  refusal is lost, and the valve counts as quiet.
 - A valve's entry that repeats a field is refused, like one with a third.
 - A draining time that's shorter than the meter's 10 s doesn't shorten those. If there's no reading
   yet when it's up, the first one decides.
+- A status doesn't say whether the 90 s cut a draining time short, so a pipe that would have drained
+  may be called `still_flowing`.
 - Backward flow, which is negative, counts as running water.
 - A name may have several tokens. One whose role isn't 1, 2 or 3 gets `bad_token`, and if a name has
   no other, the server won't start.
+- The server starts even if the tokens file has no operator, and then nobody can shut anything off.
 - A public address may try 30 wrong tokens, and then one every 2 s. Beyond that it gets `try_later`.
   A token of 16 bytes or more is always checked, and private addresses aren't limited.
-- A device's new connection replaces its old one, which gives up its place at once.
+- A device's new connection replaces its old one, which gives up its place at once. But a full server
+  turns the new one away.
 - A client that's silent for 10 s before signing in, takes 10 s over a frame, or falls 100,000
   messages behind is disconnected. Once signed in, it may stay silent for as long as it likes.
+- A client that reads nothing for a minute or two while its buffers are full is reset, with no
+  goodbye, even if it's far fewer than 100,000 messages behind.
+- An operator who closes only her sending side gets the replies that are ready by then. She gets no
+  later outcome or `held`, though the shutoff and the hold go ahead.
 - Replies count toward an operator's 100,000 as soon as her commands arrive, so many `holds` at once
   can pass it on any link. She then gets only what was already on its way, and `too_slow`.
 - A device that leaves its buffers full of unread messages isn't heard until it reads.
@@ -88,3 +94,7 @@
   `holds`, don't wait for them. A hold goes on starting requests until its release is saved.
 - Listing the holds doesn't follow them, and nor does `shut_off`.
 - Only one server may use a data folder. A second waits 5 s for it, and then doesn't start.
+- A full disk keeps the server from starting, even though its holds can be read.
+- The server doesn't notice if its data is changed under it. If `holds.json` is deleted, a repeated
+  `keep_off` still gets `held`, and a restart before the next save has no holds. If the folder is
+  replaced by a copy, a second server can start on that, and save over the first one's holds.

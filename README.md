@@ -46,7 +46,8 @@ with 1 before it listens, and says how to get more. Connections can have up to t
 hard limit on file descriptors (`ulimit -Hn`), whatever the soft limit is, and always leave 18 for
 saving and the server's other work. Set it to twice the connections that you need, and at least 36.
 Make that three times if they all come from one public address, which is never allowed to fill the
-server. The check doesn't count any descriptors that the server inherits, beyond the standard three.
+server. The check doesn't count any descriptors that the server inherits, beyond the standard three,
+so even two of those can keep a full server from saving a hold.
 
 No places are kept for operators, so a flood of connections from the network can still get an
 operator `try_later`.
