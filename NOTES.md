@@ -39,8 +39,8 @@ None.
 - Only holds outlast a restart. Requests don't, and earlier replies count for nothing.
 - A valve with no hold that comes back after `valve_silent` isn't sent the command. But one that's
   already on its way can't be called back, so that valve may yet close.
-- A valve that read closed still counts as closed once its connection has gone, until it reconnects.
-  That includes one that's disconnected as `too_slow`, as for half a frame.
+- A valve that read closed and is disconnected as `too_slow`, as for half a frame, counts as one
+  whose connection dropped. It still counts as closed until it reconnects.
 - A closed valve that reconnects, or is cut off for what it sent, too late to show again that it's
   closed gives `valve_not_closed`. The 10 s to come back don't extend the draining time.
 - Cutting off a meter, or a valve that doesn't read closed, changes nothing in its shutoff.
@@ -50,8 +50,8 @@ None.
 - A device's time runs even while the server is held up, so a long stall can get it called quiet.
 - A position report that comes before `accept` is ignored, but later ones still need a higher
   sequence.
-- A valve may refuse even after it has accepted. A reason of over 500 bytes is a bad message, so that
-  refusal is lost, and the valve counts as quiet.
+- A valve may refuse even after it has accepted. A reason of over 500 bytes is a bad message, so
+  that refusal is lost, and the valve counts as quiet.
 - A valve's entry that repeats a field is refused, like one with a third.
 - A draining time that's shorter than the meter's 10 s doesn't shorten those. If there's no reading
   yet when it's up, the first one decides.
@@ -63,8 +63,8 @@ None.
 - The server starts even if the tokens file has no operator, and then nobody can shut anything off.
 - A public address may try 30 wrong tokens, and then one every 2 s. Beyond that it gets `try_later`.
   A token of 16 bytes or more is always checked, and private addresses aren't limited.
-- A device's new connection replaces its old one, which gives up its place at once. But a full server
-  turns the new one away.
+- A device's new connection replaces its old one, which gives up its place at once. But a full
+  server turns the new one away.
 - A client that's silent for 10 s before signing in, takes 10 s over a frame, or falls 100,000
   messages behind is disconnected. Once signed in, it may stay silent for as long as it likes.
 - A client that reads nothing for a minute or two while its buffers are full is reset, with no

@@ -112,9 +112,9 @@ skip to the last.
 
 A valve that reads closed and is cut off with `bad_message`, `too_long` or `not_allowed` may have
 been trying to say that it had reopened. So its shutoff goes on as if it had reconnected: the state
-is `commanded` again, neither its word nor the meter's challenge counts, and it has 10 s to come back
-and accept. A valve whose connection just drops still counts as closed, and a request that has ended
-isn't affected.
+is `commanded` again, neither its word nor the meter's challenge counts, and it has 10 s to come
+back and accept. A valve whose connection just drops still counts as closed, and a request that has
+ended isn't affected.
 
 ## Slow links
 
@@ -186,8 +186,8 @@ order:
   requests have that time, including a hold's.
 - A device's replies reach its own valve's shutoff and no other, as does the news that it has
   connected.
-- When the server finds fault with a valve's message, that valve's shutoff is told that it's being cut
-  off, and no other is. Which messages are at fault is only tested.
+- When the server finds fault with a valve's message, that valve's shutoff is told that it's being
+  cut off, and no other is. Which messages are at fault is only tested.
 - Nothing that a connection says affects a request once the server has marked that connection as
   over. That it marks the right ones, such as one that's been replaced, is only tested.
 - The only messages that start a request are an operator's `shut_off` and `keep_off`. They do start
@@ -238,7 +238,7 @@ challenge with an old measurement.
 
 Besides examples, two tests play generated events against the whole server. One knows only what
 would be false comfort. The other (src/lockstep.tests) has two operators and two pairs, with
-refusals, watchers, holds, draining times, disconnections and restarts. In each turn of 0.9 s, it
-compares every message with what a plain model says (src/model.tests).
+refusals, watchers, holds, draining times, bad messages, disconnections and restarts. In each turn
+of 0.9 s, it compares every message with what a plain model says (src/model.tests).
 
 The size of a frame that the server sends is checked at run time.

@@ -37,5 +37,7 @@ fn write(folder: Path, holds: [Hold]) -> io.Error? {
 
 // Returns once these holds would survive a crash. Other tasks run meanwhile.
 pub fn save(take holds: List<Hold>) {
+  claim if succeeds { mailbox.call<List<Hold>, io.Error?> returned none }
+
   if mailbox.call(Saves, holds) is some(failure) { fail failure }
 }
