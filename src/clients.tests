@@ -6,6 +6,9 @@ import net
 import server/listener
 import server/scenarios { close, wait, write_bytes }
 
+pub const ping = `{"type":"ping"}`
+pub const pong = `{"type":"pong"}`
+
 pub fn frame(body: Str) -> List<u8> { concat([u32(body.size).be_bytes(), body]) }
 
 // Sends bytes on the named connection, which stays open, and returns the messages that come back.
@@ -65,6 +68,10 @@ pub fn sign_in(names: [Str]) {
 }
 
 pub fn field(message: Str, name: Str) -> Text { json.parse(message).at(name).text() }
+
+pub fn of_type(messages: [Text], kind: Str) -> List<Text> {
+  messages.filter(message => message != "closed" and field(message, "type") == kind)
+}
 
 // A client that reads only when it's told to. The simulated network holds 64 KB for it.
 pub type SlowClient { socket: net.Conn, connection: listener.Connection }

@@ -1,5 +1,5 @@
 // These tests run the real main on a simulated network and clock.
-import fake_net { Network }
+import fake_net
 import json
 import tasks
 import time
@@ -9,35 +9,21 @@ import server/scenarios {
   set_disk_fault, start, wait, write_bytes_until, write_file,
 }
 import ./clients {
-  Offense, SlowClient, offend, accept, challenge_in, field, first_reply_at, frame, goodbye, hello,
-  hello_with, ignored, keep_off, list_holds, position, reading, receive, refuse, release, send,
-  send_bytes, shut_off, sign_in, sign_in_on, story, token_of, watch,
+  Offense, SlowClient, accept, challenge_in, field, first_reply_at, frame, goodbye, hello,
+  hello_with, ignored, keep_off, list_holds, of_type, offend, ping, pong, position, reading,
+  receive, refuse, release, send, send_bytes, shut_off, sign_in, sign_in_on, story, token_of, watch,
 }
 import ./lockstep { Action, DrainSeconds, Lockstep, Reads }
 import ./model { Operator, Pipe }
+import ./setup {
+  arguments, members, pairs, places_taken, start_again, start_with_valves, tokens_file, with_server,
+}
+import ./steps {
+  close_riser, command_at, command_riser, expect_ending_at, hold_riser, play_meter, refuse_bo,
+  wait_until, with_confirmed_hold, with_riser,
+}
 
 with scenarios
-
-const ping = `{"type":"ping"}`
-const pong = `{"type":"pong"}`
-
-const arguments = "--listen 127.0.0.1:8090 --tokens tokens --pairs pairs.json --data data"
-const members = "ann 1, bo 1, riser 2, riser-meter 3, garden 2, garden-meter 3"
-const pairs = `{"riser": "riser-meter", "garden": "garden-meter"}`
-
-// Gives a token to each name and role in a list like `members`.
-fn tokens_file(list: Str) -> Text {
-  list.split_text(", ").map(member => "{member} {token_of(member.cut(' ').0)}\n").join("")
-}
-
-fn with_server(scenario: fn()) {
-  scenarios.run(
-    main,
-    settings: arguments.words().list(),
-    files: [("tokens", tokens_file(members)), ("pairs.json", pairs)],
-    scenario,
-  )
-}
 
 // ## Starting
 
@@ -293,9 +279,6 @@ fn Visit.bytes(self, device: Str) -> List<u8> {
   List.filled(@strays, stray).join([]) + ending
 }
 
-// How many connections the server has open.
-fn places_taken() -> Int { Network.open(1) }
-
 fn expect_one_place(device: Str, visits: [Visit]) {
   with_server(() => {
     expect sign_in_on("0", device) == []
@@ -368,26 +351,6 @@ test "a shutdown says goodbye to an idle client, and doesn't wait for it" {
 }
 
 // ## Shutoffs
-
-// Has ann ask to shut off the riser, and returns the valve's challenge.
-fn command_riser() -> Text {
-  expect story(send("ann", shut_off("riser"))) == "started, commanded"
-  challenge_in(receive("riser"), "close")
-}
-
-// Has the riser accept and close, and returns the meter's challenge.
-fn close_riser(command: Str) -> Text {
-  expect send("riser", accept(command)) + send("riser", position(command, 1, "closed")) == []
-  expect story(receive("ann")) == "accepted, measuring"
-  challenge_in(receive("riser-meter"), "measure")
-}
-
-fn with_riser(scenario: fn()) {
-  with_server(() => {
-    sign_in(["ann", "riser", "riser-meter"])
-    scenario()
-  })
-}
 
 test "an operator watches a shutoff from its command to its confirmation" {
   with_riser(() => {
@@ -620,8 +583,6 @@ test "a meter has its ten seconds, even if the valve closes again at the last mo
     expect story(receive("ann")) == ending
   })
 }
-
-fn wait_until(time: MonotonicTime) { wait(time - Clock.monotonic()) }
 
 // Has ann shut off a riser that reports every second, and reads closed only at these two. Returns
 // the meter's newest challenge.
@@ -1055,17 +1016,6 @@ test "the holds in the data folder are listed, and a new folder has none" {
 
 // ## Placing and releasing holds
 
-// Starts the server again once it has ended, and signs ann back in.
-fn start_again() {
-  start([])
-  close("ann")
-  sign_in(["ann"])
-}
-
-fn of_type(messages: [Text], kind: Str) -> List<Text> {
-  messages.filter(message => message != "closed" and field(message, "type") == kind)
-}
-
 fn held_valves() -> List<Text> {
   of_type(send("ann", list_holds), "held").map(held => field(held, "valve"))
 }
@@ -1206,19 +1156,6 @@ test "whatever fails, a hold or a release that was acknowledged survives a power
 
 // ## Following holds
 
-// Has bo shut off the riser, which refuses.
-fn refuse_bo() {
-  expect story(send("bo", shut_off("riser"))) == "started, commanded"
-  expect send("riser", refuse(challenge_in(receive("riser"), "close"), "jammed")) == []
-  expect story(receive("bo")) == "refused!"
-}
-
-// Has ann hold the riser, and returns the valve's challenge.
-fn hold_riser() -> Text {
-  expect story(send("ann", keep_off("riser"))) == "started, commanded, held riser by ann"
-  challenge_in(receive("riser"), "close")
-}
-
 test "a follower hears each request once, however often it asked, until the hold is released" {
   with_riser(() => {
     sign_in(["bo"])
@@ -1259,14 +1196,6 @@ test "an operator follows a hold while it's being saved, and not once it's rejec
   })
 }
 
-// Starts the server again once it has ended, with these valves and a meter for each.
-fn start_with_valves(valves: [Text]) {
-  devices = valves.map(valve => "{valve} 2, {valve}-meter 3")
-  write_file("tokens", tokens_file("ann 1, bo 1, {devices.join(", ")}"))
-  write_file("pairs.json", json.encode(Map.of(valves, valve => (valve, "{valve}-meter"))))
-  start([])
-}
-
 test "a hold keeps its first operator and time, is listed by name, and anyone may release it" {
   with_server(() => {
     kill()
@@ -1295,15 +1224,6 @@ test "a hold keeps its first operator and time, is listed by name, and anyone ma
 }
 
 // ## While a valve is held
-
-// Returns the challenge of the riser's next command, which has to come at this time, give or take
-// the timer's delay.
-fn command_at(time: MonotonicTime) -> Text {
-  wait_until(time - 110ms)
-  expect receive("riser") == []
-  wait_until(time + 10ms)
-  challenge_in(receive("riser"), "close")
-}
 
 test "a held valve is asked again 30 s after a failure, and 60 s after it's confirmed" {
   with_riser(() => {
@@ -1386,24 +1306,6 @@ test "a held valve is asked again when its meter connects, unless a request was 
     expect receive("riser") == []
     expect sign_in_on("late", "riser-meter") == []
     _ = challenge_in(receive("riser"), "close")
-  })
-}
-
-// Holds a riser that reads closed with sequence 5 and is confirmed at 1 s, and has it send two old
-// reports at 2 s. The scenario gets the time that this began, and the valve's challenge.
-fn with_confirmed_hold(scenario: fn(MonotonicTime, Str)) {
-  with_riser(() => {
-    began = Clock.monotonic()
-    command = hold_riser()
-    expect send("riser", accept(command)) + send("riser", position(command, 5, "closed")) == []
-    probe = challenge_in(receive("riser-meter"), "measure")
-    wait_until(began + 1s)
-    expect send("riser-meter", reading(probe, "0")) == []
-    expect story(receive("ann")) == "accepted, measuring, confirmed 0!"
-    wait_until(began + 2s)
-    expect send("riser", position(command, 5, "open")) == ignored(command)
-    expect send("riser", position(probe, 6, "open")) == ignored(probe)
-    scenario(began, command)
   })
 }
 
@@ -1571,28 +1473,6 @@ fn play_valve(valve: Str, began: MonotonicTime, reports: [(Int, Str)]) {
     wait_until(began + 1s * second)
     expect send(valve, position(command, second, reads)) == []
   }
-}
-
-// Has a meter answer each challenge with this flow, until the time comes.
-fn play_meter(meter: Str, flow: Str, until: MonotonicTime) {
-  var asked = List<Text>()
-  while Clock.monotonic() < until or asked != [] {
-    heard = if asked.last() is some(newest) {
-      send(meter, reading(field(newest, "challenge"), flow))
-    } else {
-      receive(meter)
-    }
-
-    asked = of_type(heard, "measure")
-  }
-}
-
-// Expects ann to be told this ending at this time, give or take the timer's delay, and none before.
-fn expect_ending_at(time: MonotonicTime, ending: Str) {
-  wait_until(time - 110ms)
-  expect not story(receive("ann")).contains("!")
-  wait_until(time + 10ms)
-  expect story(receive("ann")) == ending
 }
 
 // Has the riser make these reports while its meter reads 400, until it ends at this second.
