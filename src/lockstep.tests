@@ -2,12 +2,13 @@
 // client has to be sent exactly what the model says.
 import tasks
 import time
-import server/scenarios { checkpoint, close, kill, start, wait, write_file }
+import server/scenarios { checkpoint, close, kill, start, wait }
 import ./clients {
   Offense, offend, accept, field, keep_off, list_holds, position, reading, receive, refuse, release,
   send, shut_off, sign_in_on, story, watch,
 }
 import ./model { Id, Message, Model, Operator, Party, Pipe, Said }
+import ./setup { set_draining_time }
 
 // An action mustn't tie with a limit, or the network's delay would pick the winner. Only the 90 s
 // are a whole number of turns, so nobody acts as they run out. The clients listen after the first
@@ -68,8 +69,7 @@ pub fn Lockstep.new(riser_seconds: DrainSeconds?) -> Lockstep {
   var drain_seconds = Map<Pipe, Int>()
   if riser_seconds is some(seconds) {
     drain_seconds[:riser] = seconds
-    entry = "\{\"meter\": \"riser-meter\", \"drain_seconds\": {seconds}}"
-    write_file("pairs.json", "\{\"riser\": {entry}, \"garden\": \"garden-meter\"}")
+    set_draining_time(seconds)
   }
 
   var lockstep = Lockstep { model: Model(drain_seconds) }

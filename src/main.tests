@@ -16,7 +16,8 @@ import ./clients {
 import ./lockstep { Action, DrainSeconds, Lockstep, Reads }
 import ./model { Operator, Pipe }
 import ./setup {
-  arguments, members, pairs, places_taken, start_again, start_with_valves, tokens_file, with_server,
+  arguments, members, places_taken, set_draining_time, start_again, start_with_valves, tokens_file,
+  with_server,
 }
 import ./steps {
   close_riser, command_at, command_riser, expect_ending_at, hold_riser, play_meter, refuse_bo,
@@ -27,23 +28,27 @@ with scenarios
 
 // ## Starting
 
-// Returns what the server says as it refuses to start with these files.
-fn complaint(tokens: Str, pairs_json: Str) -> Text {
-  write_file("tokens", tokens)
-  write_file("pairs.json", pairs_json)
-  run = run_command(arguments)
+// Returns what the server says as it refuses to start with these arguments.
+fn complaint(words: Str) -> Text {
+  run = run_command(words)
   expect run.exit_code == 2 and run.stdout == ""
   run.stderr
+}
+
+fn complaint_about(tokens: Str, pairs: Str) -> Text {
+  write_file("tokens", tokens)
+  write_file("pairs.json", pairs)
+  complaint(arguments)
 }
 
 test "the server won't start unless each valve has a meter of its own" {
   scenarios.run(main, autostart: false, () => {
     tokens = tokens_file("v 2, w 2, m 3")
-    expect complaint(tokens, `{"v": "v"}`).contains("has no meter's token")
-    expect complaint(tokens, `{"m": "v"}`).contains("has no valve's token")
-    expect complaint(tokens, `{"v": "m", "w": "m"}`).contains("is paired with two valves")
-    expect complaint(tokens, `{"v": "m"}`).contains("isn't in any pair")
-    expect complaint(tokens, `{"v": "m", "v": "m"}`).contains("pairs.json")
+    expect complaint_about(tokens, `{"v": "v"}`).contains("has no meter's token")
+    expect complaint_about(tokens, `{"m": "v"}`).contains("has no valve's token")
+    expect complaint_about(tokens, `{"v": "m", "w": "m"}`).contains("is paired with two valves")
+    expect complaint_about(tokens, `{"v": "m"}`).contains("isn't in any pair")
+    expect complaint_about(tokens, `{"v": "m", "v": "m"}`).contains("pairs.json")
   })
 }
 
@@ -62,13 +67,13 @@ test "the server won't start on an entry that's neither a name nor a meter and a
       "60",
       "null",
     ] {
-      said = complaint(tokens, "\{\"v2\": \"m2\", \"v1\": {entry}}")
+      said = complaint_about(tokens, "\{\"v2\": \"m2\", \"v1\": {entry}}")
       expect said.contains(if entry.contains("m9") { "m9" } else { "v1" })
       expect not said.contains("v2")
     }
 
     shared = `{"v1": {"meter": "m1", "drain_seconds": 60}, "v2": "m1"}`
-    expect complaint(tokens, shared).contains(`"m1" is paired with two valves`)
+    expect complaint_about(tokens, shared).contains(`"m1" is paired with two valves`)
   })
 }
 
@@ -95,7 +100,7 @@ test "the complaint about a bad entry has the valve's whole name, however the fi
     spelling = each<Text>(name, in_escapes(name))
     for rest in ["4", `60, "note": 1`] {
       file = "\{\"{spelling}\": \{\"meter\": \"m1\", \"drain_seconds\": {rest}}}"
-      expect complaint(tokens, file).contains(name)
+      expect complaint_about(tokens, file).contains(name)
     }
   })
 }
@@ -121,7 +126,7 @@ test "whatever is wrong with an entry, and however its name is spelled, the comp
       "\"m1\", {json.quote(name)}: \"m1\"",
       `"m1"`,
     ] {
-      expect complaint(tokens_file("m1 3"), "\{{key}: {entry}}").contains(name)
+      expect complaint_about(tokens_file("m1 3"), "\{{key}: {entry}}").contains(name)
     }
   })
 }
@@ -129,9 +134,9 @@ test "whatever is wrong with an entry, and however its name is spelled, the comp
 test "the server won't start unless each name is short and has one role" {
   scenarios.run(main, autostart: false, () => {
     two_roles = "v 2 {token_of("a")}\nv 3 {token_of("b")}\n"
-    expect complaint(two_roles, `{"v": "v"}`).contains("two roles")
-    expect complaint(tokens_file("ann 4"), "\{}").contains("a role other than")
-    expect complaint(tokens_file("{"a".repeat(65)} 1"), "\{}").contains("too long")
+    expect complaint_about(two_roles, `{"v": "v"}`).contains("two roles")
+    expect complaint_about(tokens_file("ann 4"), "\{}").contains("a role other than")
+    expect complaint_about(tokens_file("{"a".repeat(65)} 1"), "\{}").contains("too long")
   })
 }
 
@@ -480,10 +485,7 @@ test "an operator can shut off all 10,000 valves of the largest site at once"
   valves = List.filled_by(10_000, i => "v{i}")
   with_server(() => {
     kill()
-    devices = valves.map(valve => "{valve} 2, {valve}-meter 3")
-    write_file("tokens", tokens_file("ann 1, {devices.join(", ")}"))
-    write_file("pairs.json", json.encode(Map.of(valves, valve => (valve, "{valve}-meter"))))
-    start([])
+    start_with_valves(valves)
     sign_in(["ann"])
     for batch in valves.chunks(500) {
       replies = send_bytes("ann", batch.flat_map(valve => frame(shut_off(valve))))
@@ -969,21 +971,14 @@ test "however little an operator has read, each command acts at once, and its re
 
 // ## The data folder
 
-// Returns what the server says as it refuses to start with these arguments.
-fn refusal(words: Str) -> Text {
-  run = run_command(words)
-  expect run.exit_code == 2 and run.stdout == ""
-  run.stderr
-}
-
 test "the server won't start without a data folder that it can use, and has to itself" {
   with_server(() => {
-    expect refusal(arguments.replace("8090", "8091")).contains("--data")
+    expect complaint(arguments.replace("8090", "8091")).contains("--data")
     kill()
-    expect refusal(arguments.replace(" --data data", "")).contains("--data")
-    expect refusal(arguments.replace("--data data", "--data tokens")).contains("--data")
+    expect complaint(arguments.replace(" --data data", "")).contains("--data")
+    expect complaint(arguments.replace("--data data", "--data tokens")).contains("--data")
     set_disk_fault(each(:full, :error))
-    expect refusal(arguments).contains("--data")
+    expect complaint(arguments).contains("--data")
   })
 }
 
@@ -994,7 +989,7 @@ test "the server won't start on holds that it can't read, and leaves them as the
     kill()
     damaged = each<Text>("", "\{}", cellar_file[..40], cellar_file.replace("cy", "y".repeat(65)))
     write_file("data/holds.json", damaged)
-    expect refusal(arguments).contains("can't be read")
+    expect complaint(arguments).contains("can't be read")
     expect read_file("data/holds.json") == damaged
   })
 }
@@ -1446,11 +1441,9 @@ test "a hold whose valve has left the site is kept, and starts nothing until the
 
 // ## Draining times
 
-// Starts the server again with this draining time for the riser, and a plain name for the garden.
 fn restart_with_draining_time(seconds: Int) {
   kill()
-  entry = "\{\"meter\": \"riser-meter\", \"drain_seconds\": {seconds}}"
-  write_file("pairs.json", pairs.replace(`"riser-meter"`, entry))
+  set_draining_time(seconds)
   start([])
 }
 

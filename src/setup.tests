@@ -7,11 +7,17 @@ import ./main
 
 pub const arguments = "--listen 127.0.0.1:8090 --tokens tokens --pairs pairs.json --data data"
 pub const members = "ann 1, bo 1, riser 2, riser-meter 3, garden 2, garden-meter 3"
-pub const pairs = `{"riser": "riser-meter", "garden": "garden-meter"}`
+const pairs = `{"riser": "riser-meter", "garden": "garden-meter"}`
 
 // Gives a token to each name and role in a list like `members`.
 pub fn tokens_file(list: Str) -> Text {
   list.split_text(", ").map(member => "{member} {token_of(member.cut(' ').0)}\n").join("")
+}
+
+// From the server's next start, the riser has this draining time. The garden keeps its plain name.
+pub fn set_draining_time(seconds: Int) {
+  entry = "\{\"meter\": \"riser-meter\", \"drain_seconds\": {seconds}}"
+  write_file("pairs.json", pairs.replace(`"riser-meter"`, entry))
 }
 
 pub fn with_server(scenario: fn()) {

@@ -80,19 +80,25 @@ pub fn with_confirmed_hold(scenario: fn(MonotonicTime, Str)) {
 
 // ## What comes when
 
-// Returns the challenge of the riser's next command, which has to come at this time, give or take
-// the timer's delay.
-pub fn command_at(time: MonotonicTime) -> Text {
+// Returns what a client is sent before this time, and then what it's sent at this time, give or
+// take the timer's delay.
+fn receive_around(connection: Str, time: MonotonicTime) -> (List<Text>, List<Text>) {
   wait_until(time - 110ms)
-  expect receive("riser") == []
+  early = receive(connection)
   wait_until(time + 10ms)
-  challenge_in(receive("riser"), "close")
+  (early, receive(connection))
 }
 
-// Expects ann to be told this ending at this time, give or take the timer's delay, and none before.
+// Returns the challenge of the riser's next command, which has to come at this time.
+pub fn command_at(time: MonotonicTime) -> Text {
+  (early, timely) = receive_around("riser", time)
+  expect early == []
+  challenge_in(timely, "close")
+}
+
+// Expects ann to be told this ending at this time, and none before.
 pub fn expect_ending_at(time: MonotonicTime, ending: Str) {
-  wait_until(time - 110ms)
-  expect not story(receive("ann")).contains("!")
-  wait_until(time + 10ms)
-  expect story(receive("ann")) == ending
+  (early, timely) = receive_around("ann", time)
+  expect not story(early).contains("!")
+  expect story(timely) == ending
 }
