@@ -1448,7 +1448,7 @@ fn restart_with_draining_time(seconds: Int) {
 }
 
 // Has ann shut off a riser with this draining time. The scenario gets the time that she asked.
-fn with_slow_riser(seconds: Int, scenario: fn(MonotonicTime)) {
+fn with_draining_time(seconds: Int, scenario: fn(MonotonicTime)) {
   with_server(() => {
     restart_with_draining_time(seconds)
     sign_in(["ann", "riser", "riser-meter"])
@@ -1482,7 +1482,7 @@ fn every_five_seconds(from: Int, until: Int, reads: Str) -> List<(Int, Str)> {
 }
 
 test "a valve's draining time is its own, and a plain name's is thirty seconds" {
-  with_slow_riser(60, began => {
+  with_draining_time(60, began => {
     sign_in(["garden", "garden-meter"])
     expect story(send("ann", shut_off("garden"))) == "started, commanded"
     _ = tasks.all(
@@ -1505,11 +1505,14 @@ test "a valve's draining time is its own, and a plain name's is thirty seconds" 
 
 test "water is said to keep running when its valve's draining time is up" {
   (seconds, end) = each((5, 7), (30, 32), (60, 62), (80, 82))
-  with_slow_riser(seconds, began => expect_leak(began, [(2, "closed")], end, "still_flowing 400!"))
+  with_draining_time(
+    seconds,
+    began => expect_leak(began, [(2, "closed")], end, "still_flowing 400!"),
+  )
 }
 
 test "a draining time counts from when the valve first reads closed" {
-  with_slow_riser(60, began => {
+  with_draining_time(60, began => {
     (later, ending) = each<(List<(Int, Str)>, Str)>(
       ([(40, "open"), (45, "closed")], "still_flowing 400!"),
       (every_five_seconds(40, 62, "open"), "valve_not_closed 400!"),
@@ -1519,7 +1522,7 @@ test "a draining time counts from when the valve first reads closed" {
 }
 
 test "a zero confirms at once, however long the draining time" {
-  with_slow_riser(80, began => {
+  with_draining_time(80, began => {
     play_valve("riser", began, [(2, "closed")])
     probe = challenge_in(receive("riser-meter"), "measure")
     expect send("riser-meter", reading(probe, "0")) == []
@@ -1528,7 +1531,7 @@ test "a zero confirms at once, however long the draining time" {
 }
 
 test "a long draining time buys no time for a quiet meter" {
-  with_slow_riser(80, began => {
+  with_draining_time(80, began => {
     play_valve("riser", began, [(2, "closed")])
     play_meter("riser-meter", "400", until: began + 38s)
     wait_until(began + 39800ms)
@@ -1540,7 +1543,7 @@ test "a long draining time buys no time for a quiet meter" {
 }
 
 test "a long draining time gives a valve no longer to close, and the answer no longer to come" {
-  with_slow_riser(80, began => {
+  with_draining_time(80, began => {
     (reports, end, ending) = each<(List<(Int, Str)>, Int, Str)>(
       (every_five_seconds(5, 60, "closing"), 60, "valve_not_closed!"),
       (every_five_seconds(5, 20, "closing") + [(20, "closed")], 90, "still_flowing 400!"),
@@ -1550,7 +1553,7 @@ test "a long draining time gives a valve no longer to close, and the answer no l
 }
 
 test "a valve that has been closed for seventy seconds isn't blamed, whenever its meter stops" {
-  with_slow_riser(80, began => {
+  with_draining_time(80, began => {
     // Just before 79 s, it depends on whether the timer asks the meter again by 80 s.
     (read_at, endings) = each<(Duration, List<Str>)>(
       (78_500ms, ["meter_silent 400!"]),
@@ -1571,7 +1574,7 @@ test "a valve that has been closed for seventy seconds isn't blamed, whenever it
 }
 
 test "a valve that closes again only at 85 s is blamed if its meter doesn't answer after that" {
-  with_slow_riser(80, began => {
+  with_draining_time(80, began => {
     reports = every_five_seconds(5, 20, "closing")
       + [(20, "closed")]
       + every_five_seconds(60, 85, "open")

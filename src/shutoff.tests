@@ -33,14 +33,15 @@ fn Bench.outcome(self) -> Outcome? {
   if @shutoff.stage is :ended(outcome) { outcome } else { none }
 }
 
-fn with_closed_valve(draining_time: Duration = 30s) -> Bench {
+// The valve has just accepted and read closed.
+fn Bench.closed(draining_time: Duration = 30s) -> Bench {
   var bench = Bench(draining_time)
   expect bench.reply(:accept) and bench.reply(:position(1, :closed))
   bench
 }
 
 test "a closed valve and then zero flow confirm a shutoff" {
-  var bench = with_closed_valve()
+  var bench = Bench.closed()
   expect bench.outcome() is none
   expect bench.measure(0) and bench.outcome() == :confirmed
 }
@@ -72,7 +73,7 @@ test "an old report can't close a valve whose newer one came before it accepted"
 }
 
 test "a valve may refuse, even after it has accepted" {
-  var bench = each(Bench(), with_closed_valve())
+  var bench = each(Bench(), Bench.closed())
   expect bench.reply(:refuse("jammed")) and bench.outcome() == :refused("jammed")
   expect not bench.reply(:accept) and bench.outcome() == :refused("jammed")
 }
@@ -89,7 +90,7 @@ test "a valve that keeps reporting has a minute to close" {
 }
 
 test "a valve that reopens voids the meter's challenge, and its old report can't close it" {
-  var bench = with_closed_valve()
+  var bench = Bench.closed()
   probe = bench.probe()
   expect bench.reply(:position(2, :open))
   expect not bench.reply(:position(each(1, 2), :closed))
@@ -101,7 +102,7 @@ test "a valve that reopens voids the meter's challenge, and its old report can't
 }
 
 test "a meter's challenge is good for one reading, and the valve's is good for none" {
-  var bench = with_closed_valve()
+  var bench = Bench.closed()
   probe = bench.probe()
   expect not bench.apply(:meter_replied(bench.shutoff.command, 0))
   expect bench.measure(500)
@@ -112,7 +113,7 @@ test "a meter's challenge is good for one reading, and the valve's is good for n
 }
 
 test "any flow, in either direction, has thirty seconds to stop" {
-  var bench = with_closed_valve()
+  var bench = Bench.closed()
   flow = each(1, -1, Int.max_value(), Int.min_value())
   for _ in 0..30 {
     expect bench.measure(flow)
@@ -123,7 +124,7 @@ test "any flow, in either direction, has thirty seconds to stop" {
 }
 
 test "a valve's reports buy no time for a quiet meter" {
-  var bench = with_closed_valve()
+  var bench = Bench.closed()
   bench.wait(9s)
   expect bench.reply(:position(2, :closed))
   bench.wait(1s)
@@ -131,7 +132,7 @@ test "a valve's reports buy no time for a quiet meter" {
 }
 
 test "a late reading doesn't count, even if it comes before the timer" {
-  var bench = with_closed_valve()
+  var bench = Bench.closed()
   bench.now += each(10s, 1h)
   expect not bench.measure(0) and bench.outcome() == :meter_silent
 }
@@ -139,7 +140,7 @@ test "a late reading doesn't count, even if it comes before the timer" {
 test "reconnecting buys no time for a device that owes a reply" {
   (start, event, outcome) = each(
     (Bench(), Event.valve_connected, Outcome.valve_silent),
-    (with_closed_valve(), Event.meter_connected, Outcome.meter_silent),
+    (Bench.closed(), Event.meter_connected, Outcome.meter_silent),
   )
   var bench = start
   bench.wait(9s)
@@ -149,7 +150,7 @@ test "reconnecting buys no time for a device that owes a reply" {
 }
 
 test "a valve that keeps reconnecting and closing can't put off the outcome" {
-  var bench = with_closed_valve()
+  var bench = Bench.closed()
   for _ in 0..6 {
     expect bench.apply(:valve_connected)
     expect bench.reply(:accept) and bench.reply(:position(1, :closed)) and bench.measure(70)
@@ -160,8 +161,8 @@ test "a valve that keeps reconnecting and closing can't put off the outcome" {
 }
 
 // 27 of the 30 seconds have passed, with no reading.
-fn with_reopened_valve() -> Bench {
-  var bench = with_closed_valve()
+fn Bench.reopened() -> Bench {
+  var bench = Bench.closed()
   for sequence in 2..5 {
     expect bench.reply(:position(sequence, :open))
     bench.wait(9s)
@@ -171,7 +172,7 @@ fn with_reopened_valve() -> Bench {
 }
 
 test "a valve that has reopened has until the thirty seconds are up, and then the meter has ten" {
-  var bench = with_reopened_valve()
+  var bench = Bench.reopened()
   (last_position, time, outcome) = each(
     (Position.open, 3s, Outcome.valve_not_closed),
     (Position.closed, 10s, Outcome.meter_silent),
@@ -184,7 +185,7 @@ test "a valve that has reopened has until the thirty seconds are up, and then th
 }
 
 test "after the thirty seconds, a valve that reopens or reconnects gets no other try" {
-  var bench = with_reopened_valve()
+  var bench = Bench.reopened()
   expect bench.reply(:position(5, :closed))
   bench.wait(3s)
   probe = bench.probe()
@@ -194,7 +195,7 @@ test "after the thirty seconds, a valve that reopens or reconnects gets no other
 }
 
 // The valve first reads closed at 55 s, reopens at once, and has just read closed again.
-fn with_valve_closed_again_at(time: Duration) -> Bench {
+fn Bench.closed_again_at(time: Duration) -> Bench {
   var bench = Bench()
   expect bench.reply(:accept)
   for second in 0..75 by 5 {
@@ -215,7 +216,7 @@ test "at ninety seconds the meter is blamed only if it has had its ten, however 
     (80_001ms, Outcome.valve_not_closed),
     (84_999ms, Outcome.valve_not_closed),
   )
-  var bench = with_valve_closed_again_at(closed_at)
+  var bench = Bench.closed_again_at(closed_at)
   bench.wait(90s - closed_at - 1ms)
   expect bench.outcome() is none
   bench.wait(each(1ms, 1h))
@@ -229,7 +230,7 @@ test "a reading decides until ninety seconds, and not then, even if it comes bef
     (90s, 0, Outcome.valve_not_closed),
     (90s, 70, Outcome.valve_not_closed),
   )
-  var bench = with_valve_closed_again_at(84s)
+  var bench = Bench.closed_again_at(84s)
   bench.now += time - 84s
   expect bench.measure(flow) == (time < 90s)
   bench.wait(0s)
@@ -237,7 +238,7 @@ test "a reading decides until ninety seconds, and not then, even if it comes bef
 }
 
 test "a meter that has died isn't hidden by a valve that keeps reconnecting" {
-  var bench = with_closed_valve()
+  var bench = Bench.closed()
   expect bench.measure(70)
   for _ in 0..3 {
     bench.wait(9s)
@@ -251,7 +252,7 @@ test "a meter that has died isn't hidden by a valve that keeps reconnecting" {
 
 test "water is said to be running only on a reading from the last eleven seconds" {
   age = each(11s, 11_001ms)
-  var bench = with_closed_valve()
+  var bench = Bench.closed()
   for sequence in 2..4 {
     expect bench.reply(:position(sequence, :open))
     bench.wait(9s)
@@ -277,7 +278,7 @@ test "water is said to be running only on a reading from the last eleven seconds
 // ## Draining times
 
 // The valve reports every second, and has just read closed for the first time.
-fn with_valve_closed_at(second: Int, draining_time: Duration) -> Bench {
+fn Bench.first_closed_at(second: Int, draining_time: Duration) -> Bench {
   var bench = Bench(draining_time)
   expect bench.reply(:accept)
   for sequence in 0..second {
@@ -300,7 +301,7 @@ test "a pipe gets all of its draining time that comes within ninety seconds of t
     (11, 80s, 90),
     (59, 80s, 90),
   )
-  var bench = with_valve_closed_at(closed_at, draining_time)
+  var bench = Bench.first_closed_at(closed_at, draining_time)
   for _ in closed_at..end - 1 {
     expect bench.measure(400)
     bench.wait(1s)
@@ -314,7 +315,7 @@ test "a pipe gets all of its draining time that comes within ninety seconds of t
 }
 
 test "a meter has its ten seconds, even if the pipe has less time to drain" {
-  var bench = with_closed_valve(each(5s, 9s, 10s))
+  var bench = Bench.closed(each(5s, 9s, 10s))
   (flow, outcome) =
     each<(Flow?, Outcome)>((0, :confirmed), (400, :still_flowing(400)), (none, :meter_silent))
   bench.wait(9_999ms)
@@ -325,7 +326,7 @@ test "a meter has its ten seconds, even if the pipe has less time to drain" {
 }
 
 test "a valve that closes late and reopens for good is given up on at ninety seconds" {
-  var bench = with_valve_closed_at(55, 80s)
+  var bench = Bench.first_closed_at(55, 80s)
   for second in 55..90 {
     expect bench.reply(:position(second + 1, :open))
     bench.wait(1s)
@@ -335,8 +336,8 @@ test "a valve that closes late and reopens for good is given up on at ninety sec
 }
 
 // The valve has 80 s to drain, and has read closed since 20 s. Its meter has just read 400.
-fn with_last_reading_at(time: Duration) -> Bench {
-  var bench = with_valve_closed_at(20, 80s)
+fn Bench.last_read_at(time: Duration) -> Bench {
+  var bench = Bench.first_closed_at(20, 80s)
   for _ in 20..76 {
     expect bench.measure(400)
     bench.wait(1s)
@@ -356,7 +357,7 @@ test "a valve that has long been closed isn't blamed if the meter still has time
     (77s, 8s, 90s, Outcome.still_flowing(400)),
     (79_200ms, 100ms, 90s, Outcome.still_flowing(400)),
   )
-  var bench = with_last_reading_at(read_at)
+  var bench = Bench.last_read_at(read_at)
   bench.wait(1s + timer_delay)
   bench.wait(end - read_at - 1s - timer_delay - 1ms)
   expect bench.outcome() is none
