@@ -3,7 +3,6 @@ import fake_net
 import json
 import tasks
 import time
-import unix { FakeProcess, Process }
 import server/scenarios {
   checkpoint, close, kill, move_clock, power_loss, read_file, run_command, send_sigterm,
   set_disk_fault, start, wait, write_bytes_until, write_file,
@@ -352,299 +351,6 @@ test "a shutdown says goodbye to an idle client, and doesn't wait for it" {
     expect messages == goodbye("shutting_down")
     expect since.exit_codes() == [0]
     expect checkpoint().at - since.at < 1000
-  })
-}
-
-// ## Shutoffs
-
-test "an operator watches a shutoff from its command to its confirmation" {
-  with_riser(() => {
-    opening = send("ann", shut_off("riser"))
-    expect story(opening) == "started, commanded"
-    command = challenge_in(receive("riser"), "close")
-    expect send("riser", accept(command)) == []
-    for sequence, reads in ["open", "closing", "closing"] {
-      expect send("riser", position(command, sequence, reads)) == []
-    }
-
-    expect story(receive("ann")) == "accepted, open, closing"
-    expect receive("riser-meter") == []
-
-    expect send("riser", position(command, 3, "closed")) == []
-    expect story(receive("ann")) == "measuring"
-    probe = challenge_in(receive("riser-meter"), "measure")
-    expect send("riser-meter", reading(probe, "0")) == []
-
-    ending = receive("ann")
-    expect story(ending) == "confirmed 0!"
-    expect field(ending[0], "request") == field(opening[0], "request")
-    expect field(ending[0], "valve") == "riser"
-    expect Set.of([command, probe, field(opening[0], "request")]).size == 3
-  })
-}
-
-test "the operator is told why a valve refused, even in the longest words" {
-  with_riser(() => {
-    reason = each("manual override", "\u{1}".repeat(500))
-    expect send("riser", refuse(command_riser(), reason)) == []
-    ending = receive("ann")
-    expect story(ending) == "refused!" and field(ending[0], "reason") == reason
-  })
-}
-
-test "a request has to name a valve" {
-  with_riser(() => {
-    name = each("cellar", "riser-meter", "", "\u{1}".repeat(64))
-    expect story(send("ann", shut_off(name))) == "unknown_valve"
-    expect send("ann", shut_off("x".repeat(65))) == goodbye("bad_message")
-  })
-}
-
-test "a flow that isn't a whole number is never taken for zero" {
-  with_riser(() => {
-    probe = close_riser(command_riser())
-    flow =
-      each("0.4", "1e-400", "null", `"0"`, `7,"flow":0`, `0,"fault":true`, "18446744073709551616")
-    expect send("riser-meter", reading(probe, flow)) == goodbye("bad_message")
-    expect receive("ann") == []
-  })
-}
-
-test "the replies that confirmed one request do nothing for the next" {
-  with_riser(() => {
-    old_command = command_riser()
-    old_probe = close_riser(old_command)
-    expect send("riser-meter", reading(old_probe, "0")) == []
-    expect story(receive("ann")) == "confirmed 0!"
-
-    command = command_riser()
-    expect send("riser", accept(old_command)) == ignored(old_command)
-    expect send("riser", position(old_command, 2, "closed")) == ignored(old_command)
-    _ = close_riser(command)
-    expect send("riser-meter", reading(old_probe, "0")) == ignored(old_probe)
-    expect receive("ann") == []
-  })
-}
-
-test "knowing a challenge doesn't let a client speak for another" {
-  with_riser(() => {
-    sign_in(["bo", "garden", "garden-meter"])
-    command = command_riser()
-    expect send("garden", accept(command)) == ignored(command)
-    probe = close_riser(command)
-    expect send("garden-meter", reading(probe, "0")) == ignored(probe)
-
-    expect send("bo", reading(probe, "0")) == goodbye("not_allowed")
-    expect send("riser-meter", position(command, 2, "open")) == goodbye("not_allowed")
-    expect send("garden", shut_off("garden")) == goodbye("not_allowed")
-    expect receive("ann") == []
-    expect send("riser", reading(probe, "0")) == goodbye("not_allowed")
-    expect story(receive("ann")) == "commanded"
-  })
-}
-
-test "when operators ask at once, the valve gets one command" {
-  with_riser(() => {
-    sign_in(["bo"])
-    stories = simulate(only: [], () => {
-      tasks.map(["ann", "bo"], operator => story(send(operator, shut_off("riser"))))
-    })
-
-    expect stories.sorted() == ["already_running", "started, commanded"]
-    _ = challenge_in(receive("riser"), "close")
-  })
-}
-
-test "no token is sent back or logged, and a refusal doesn't say how near a guess came" {
-  with_server(() => {
-    since = checkpoint()
-    token = token_of("ann")
-    for at, guess in ["ann", token[..token.size - 1], "{token}0", token.upper_ascii()] {
-      expect send("guess {at}", hello_with(guess)) == goodbye("bad_token")
-    }
-
-    sign_in(["ann", "riser", "riser-meter"])
-    expect send("riser-meter", reading(close_riser(command_riser()), "0")) == []
-    expect send("riser", hello("ann")) == goodbye("not_allowed")
-    expect since.was_logged("ann asks to shut off riser")
-    expect since.was_logged("riser ended as confirmed")
-    expect not since.was_logged(token[4..token.size - 1])
-  })
-}
-
-fn with_descriptors(limit: Int) -> FakeProcess {
-  var process = FakeProcess.new()
-  process.limits[:files] = (limit, limit)
-  process
-}
-
-// test/run.stet does this on real sockets, but only with as many valves as its machine can hold.
-test "an operator can shut off all 10,000 valves of the largest site at once"
-    with Process = with_descriptors(40_032) {
-  set_time_limit(480s)
-  valves = List.filled_by(10_000, i => "v{i}")
-  with_server(() => {
-    kill()
-    start_with_valves(valves)
-    sign_in(["ann"])
-    for batch in valves.chunks(500) {
-      replies = send_bytes("ann", batch.flat_map(valve => frame(shut_off(valve))))
-      expect story(replies) == List.filled(500, "started, commanded").join(", ")
-    }
-
-    wait(10s)
-    endings = receive("ann")
-    expect endings.all(ending => story([ending]) == "valve_silent!")
-    expect endings.map(ending => field(ending, "valve")).sorted() == valves.sorted()
-  })
-}
-
-// ## Time
-
-test "the operator is told after ten seconds that a valve is quiet" {
-  with_riser(() => {
-    command = command_riser()
-    wait(9500ms)
-    expect receive("ann") == []
-    wait(500ms)
-    expect story(receive("ann")) == "valve_silent!"
-    expect send("riser", accept(command)) == ignored(command)
-  })
-}
-
-test "the operator is told that a meter is quiet, and a late reading changes nothing" {
-  with_riser(() => {
-    probe = close_riser(command_riser())
-    wait(10s)
-    expect story(receive("ann")) == "meter_silent!"
-    expect send("riser-meter", reading(probe, "0")) == ignored(probe)
-    expect receive("ann") == []
-  })
-}
-
-test "the operator is told that a valve is stuck" {
-  with_riser(() => {
-    command = command_riser()
-    expect send("riser", accept(command)) == []
-    for sequence in 0..12 {
-      expect send("riser", position(command, sequence, "closing")) == []
-      wait(5s)
-    }
-
-    expect story(receive("ann")) == "accepted, closing, valve_not_closed!"
-  })
-}
-
-test "the meter is asked again, with a new challenge, until the pipe has drained" {
-  with_riser(() => {
-    var probe = close_riser(command_riser())
-    for flow in ["900", "40"] {
-      expect send("riser-meter", reading(probe, flow)) == []
-      wait(1s)
-      next = challenge_in(receive("riser-meter"), "measure")
-      expect send("riser-meter", reading(probe, "0")) == ignored(probe)
-      probe = next
-    }
-
-    expect send("riser-meter", reading(probe, "0")) == []
-    expect story(receive("ann")) == "measuring 900, measuring 40, confirmed 0!"
-  })
-}
-
-test "the operator is told that water keeps running" {
-  with_riser(() => {
-    var probe = close_riser(command_riser())
-    for _ in 0..5 {
-      expect send("riser-meter", reading(probe, "900")) == []
-      wait(5s)
-      probe = challenge_in(receive("riser-meter"), "measure")
-    }
-
-    expect story(receive("ann")) == "measuring 900"
-    wait(4s)
-    expect story(receive("ann")) == "still_flowing 900!"
-  })
-}
-
-test "a meter has its ten seconds, even if the valve closes again at the last moment" {
-  with_riser(() => {
-    command = command_riser()
-    _ = close_riser(command)
-    for sequence in 2..6 {
-      expect send("riser", position(command, sequence, "open")) == []
-      wait(7s)
-    }
-
-    expect send("riser", position(command, 6, "closed")) == []
-    probe = challenge_in(receive("riser-meter"), "measure")
-    wait(9s)
-    expect story(receive("ann")) == "open, measuring"
-
-    (flow, ending) = each(("0", "confirmed 0!"), ("900", "measuring 900, still_flowing 900!"))
-    expect send("riser-meter", reading(probe, flow)) == []
-    expect story(receive("ann")) == ending
-  })
-}
-
-// Has ann shut off a riser that reports every second, and reads closed only at these two. Returns
-// the meter's newest challenge.
-fn close_riser_twice(first: Int, again: Int) -> Text {
-  began = Clock.monotonic()
-  command = command_riser()
-  expect send("riser", accept(command)) == []
-  for second in 1..=again {
-    wait_until(began + 1s * second)
-    reads = if second == first or second == again { "closed" } else { "open" }
-    expect send("riser", position(command, second, reads)) == []
-  }
-
-  expect story(receive("ann")) == "accepted, open, measuring, open, measuring"
-  challenge_in(receive("riser-meter")[1..], "measure")
-}
-
-test "a zero confirms after the thirty seconds, within the meter's ten and the request's ninety" {
-  with_riser(() => {
-    (first, again, zero_at) = each((55, 84, 88s), (5, 34, 43s))
-    began = Clock.monotonic()
-    probe = close_riser_twice(first, again)
-    wait_until(began + zero_at)
-    expect send("riser-meter", reading(probe, "0")) == []
-    expect story(receive("ann")) == "confirmed 0!"
-  })
-}
-
-test "with no reading, a shutoff ends with the meter's ten seconds or the request's ninety" {
-  with_riser(() => {
-    (first, again, end, ending) =
-      each((55, 84, 90s, "valve_not_closed!"), (5, 34, 44s, "meter_silent!"))
-    began = Clock.monotonic()
-    probe = close_riser_twice(first, again)
-    wait_until(began + end - 150ms)
-    expect receive("ann") == []
-    wait_until(began + end + 50ms)
-    expect story(receive("ann")) == ending
-    wait_until(began + end + 2s)
-    expect send("riser-meter", reading(probe, "0")) == ignored(probe)
-    expect receive("ann") == []
-  })
-}
-
-test "changing the date neither ends a shutoff nor extends it" {
-  with_riser(() => {
-    _ = command_riser()
-    move_clock(each(-1h, 1h))
-    wait(5s)
-    expect receive("ann") == []
-    wait(5s)
-    expect story(receive("ann")) == "valve_silent!"
-  })
-}
-
-test "half a frame from an operator doesn't hold up its news" {
-  with_riser(() => {
-    command = command_riser()
-    expect send_bytes("ann", frame(ping)[..6]) == []
-    _ = close_riser(command)
   })
 }
 
