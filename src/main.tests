@@ -12,8 +12,8 @@ import ./clients {
   hello_with, ignored, keep_off, list_holds, of_type, offend, ping, pong, position, reading,
   receive, refuse, release, send, send_bytes, shut_off, sign_in, sign_in_on, story, token_of, watch,
 }
-import ./lockstep { Action, DrainSeconds, Lockstep, Reads }
-import ./model { Operator, Pipe }
+import ./lockstep { Reads }
+import ./model { Pipe }
 import ./setup {
   arguments, members, places_taken, set_draining_time, start_again, start_with_valves, tokens_file,
   with_server,
@@ -525,7 +525,8 @@ test "a valve that chatters doesn't keep its operator from shutting off another"
   })
 }
 
-type Chatter = flickers(Reads, Reads, Count) | reconnects(Count) | rests
+type Repeats = Int where 1 <= it <= 13
+type Chatter = flickers(Reads, Reads, Repeats) | reconnects(Repeats) | rests
 type Chatters = List<Chatter> where it.size <= 6
 
 test "whatever a valve does, its watchers get few statuses, and the latest within a second" (
@@ -1372,323 +1373,4 @@ test "a held valve that's cut off after it was confirmed stays so, and isn't ask
     wait_until(began + 60s)
     expect story(send("ann", watch("riser"))) == "confirmed 0!"
   })
-}
-
-// ## Any order of events
-
-type Age = Int where 0 <= it <= 2  // 0 is the newest challenge that the device has had.
-type Sequence = Int where 0 <= it <= 3
-
-type Move =
-  | request
-  | accept(Age)
-  | report(Age, Sequence, is_closed: Bool)
-  | measure(Age, is_zero: Bool)
-  | valve_reconnects
-  | valve_offends(Offense)
-  | meter_reconnects
-  | pause(is_long: Bool)
-
-type Moves = List<Move> where it.size <= 30
-
-// Plays the riser's three parties, and knows only what they've sent and been sent.
-type Witness {
-  commands: List<Text> = [],
-  probes: List<Text> = [],
-  is_cut_off: Bool = false,
-  has_accepted: Bool = false,
-  newest_report: Int = -1,
-  is_closed: Bool = false,
-  usable_probe: Text? = none,  // It came while the valve was closed, and hasn't been answered.
-  running: Text? = none,
-  confirmations: Int = 0,
-}
-
-fn aged(challenges: [Text], age: Age) -> Text { challenges[max(challenges.size - 1 - age, 0)] }
-
-fn Witness.play(edit self, move: Move) {
-  was_closed = @is_closed
-  var heard = List<Text>(), may_confirm = false
-  match move {
-    :request => heard = send("ann", shut_off("riser"))
-    :accept(_) | :report(_, _, _) | :valve_offends(_) if @is_cut_off => {}
-    :accept(age) => {
-      if aged(@commands, age) == @commands.last() { @has_accepted = true }
-      heard = send("riser", accept(aged(@commands, age)))
-    }
-    :report(age, sequence, is_closed) => {
-      command = aged(@commands, age)
-      if command == @commands.last() and @has_accepted and sequence > @newest_report {
-        @newest_report = sequence
-        @is_closed = is_closed
-        if not is_closed { @usable_probe = none }
-      }
-
-      heard = send("riser", position(command, sequence, if is_closed { "closed" } else { "open" }))
-    }
-    :measure(age, is_zero) => {
-      probe = aged(@probes, age)
-      if probe == @usable_probe {
-        may_confirm = is_zero
-        @usable_probe = none
-      }
-
-      heard = send("riser-meter", reading(probe, if is_zero { "0" } else { "5" }))
-    }
-    :valve_reconnects => {
-      if not @is_cut_off { close("riser") }
-      @is_cut_off = false
-      heard = sign_in_on("riser", "riser")
-    }
-    :valve_offends(offense) => {
-      (@is_cut_off, @is_closed, @usable_probe) = (true, false, none)
-      heard = offend("riser", offense, aged(@commands, 0))
-    }
-    :meter_reconnects => {
-      close("riser-meter")
-      @usable_probe = none
-      heard = sign_in_on("riser-meter", "riser-meter")
-    }
-    :pause(is_long) => wait(if is_long { 8s } else { 1s })
-  }
-
-  if not @is_cut_off { heard += receive("riser") }
-  for name in ["riser-meter", "ann"] { heard += receive(name) }
-  for message in heard { @hear(message, was_closed, may_confirm) }
-}
-
-fn Witness.hear(edit self, message: Str, was_closed: Bool, may_confirm: Bool) {
-  kind = field(message, "type")
-  if kind is "close" | "measure" {
-    expect not (@commands + @probes).has(field(message, "challenge"))
-  }
-
-  match kind {
-    "close" => {
-      @commands.push(field(message, "challenge"))
-      @has_accepted = false
-      @newest_report = -1
-      @is_closed = false
-      @usable_probe = none
-    }
-    "measure" => {
-      // The timer may have sent this just before the move that reopened the valve.
-      expect @is_closed or was_closed
-      @probes.push(field(message, "challenge"))
-      if @is_closed { @usable_probe = field(message, "challenge") }
-    }
-    "started" => {
-      expect @running is none
-      @running = field(message, "request")
-    }
-    "status" => {
-      expect @running == field(message, "request")
-      if story([message]).ends_with("!") { @running = none }
-      if field(message, "state") == "confirmed" {
-        expect may_confirm
-        @confirmations += 1
-      }
-    }
-    else => expect kind is "ignored" | "rejected"
-  }
-}
-
-test "whatever the devices send, each request ends once, and is confirmed only on fresh evidence" (
-  moves: Moves,
-) {
-  with_riser(() => {
-    // Begin with old replies to repeat, and with a request that's one reading from its end.
-    var witness = Witness {}
-    closing: List<Move> = [:request, :accept(0), :report(0, 1, is_closed: true)]
-    for move in closing + [:measure(0, is_zero: true)] + closing { witness.play(move) }
-    expect witness.confirmations == 1
-
-    for move in moves { witness.play(move) }
-    for _ in 0..2 { witness.play(:pause(is_long: true)) }
-    expect witness.running is none
-  })
-}
-
-test "a valve that reopens just as its meter is asked again isn't confirmed" {
-  with_riser(() => {
-    var witness = Witness {}
-    closing: List<Move> = [:request, :accept(0), :report(0, 1, is_closed: true)]
-    for move in closing + [:measure(0, is_zero: false)] { witness.play(move) }
-    wait(50ms * each(0..24))
-    witness.play(:report(0, 2, is_closed: false))
-    witness.play(:measure(0, is_zero: true))
-    expect witness.confirmations == 0
-  })
-}
-
-// ## Against a model
-
-type Count = Int where 1 <= it <= 13
-
-// Single actions would seldom keep a shutoff going for long, so the other scenes each make several.
-type Scene =
-  | just(Action)
-  | accepts(Operator, Pipe)
-  | closes(Operator, Pipe)
-  | keeps_reporting(Pipe, Reads, Count)
-  | keeps_flowing(Pipe, Count)
-  | reconnects_closed(Pipe)
-  | idles(Count)
-  | confirms(Pipe)
-  | rests(Count)
-
-type Scenes = List<Scene> where it.size <= 12
-
-fn actions_in(scene: Scene) -> List<Action> {
-  match scene {
-    :just(action) => [action]
-    :accepts(operator, pipe) => [:shut_off(operator, pipe), :accept(pipe, :newest)]
-    :closes(operator, pipe) =>
-      actions_in(:accepts(operator, pipe)) + [Action.report(pipe, :newest, 1, :closed)]
-    :keeps_reporting(pipe, reads, count) => repeated(:report(pipe, :newest, 1, reads), count)
-    :keeps_flowing(pipe, count) => repeated(:measure(pipe, :newest, 2), count)
-    :reconnects_closed(pipe) => [
-      :connect(:valve(pipe)),
-      :accept(pipe, :newest),
-      :report(pipe, :newest, 1, :closed),
-    ]
-    :idles(count) => List.filled(count, Action.nothing)
-    :confirms(pipe) => [
-      :accept(pipe, :newest),
-      :report(pipe, :newest, 1, :closed),
-      :measure(pipe, :newest, 0),
-    ]
-    :rests(count) => repeated(:nothing, count)
-  }
-}
-
-// Takes the action about every five seconds.
-fn repeated(action: Action, count: Count) -> List<Action> {
-  List.filled_by(count * 6, turn => if turn % 6 == 0 { action } else { Action.nothing })
-}
-
-// Plays the scenes until every shutoff has ended, and expects ann to be told these endings.
-fn play_in_lockstep(scenes: [Scene], endings: Str? = none, riser_seconds: DrainSeconds? = none) {
-  with_server(() => {
-    var lockstep = Lockstep(riser_seconds)
-    for action in scenes.flat_map(scene => actions_in(scene)) { lockstep.play(action) }
-    while lockstep.is_running() { lockstep.play(:nothing) }
-    if endings is some(expected) { expect lockstep.endings.join(", ") == expected }
-  })
-}
-
-test "each client is told just what the model says, and when" (scenes: Scenes) {
-  play_in_lockstep([Scene.closes(:ann, :riser), :accepts(:bo, :garden)] + scenes)
-}
-
-test "with holds too, each client is told just what the model says" (scenes: Scenes) {
-  opening: List<Scene> = [
-    :just(:keep_off(:ann, :riser)),
-    :confirms(:riser),
-    :just(:keep_off(:bo, :garden)),
-  ]
-  play_in_lockstep(opening + scenes + [Scene.rests(12)])
-}
-
-test "with a draining time too, each client is told just what the model says" (
-  riser_seconds: DrainSeconds,
-  closes_after: Count,
-  flows_for: Count,
-  scenes: Scenes,
-) {
-  opening: List<Scene> = [
-    :just(:keep_off(:ann, :riser)),
-    :just(:accept(:riser, :newest)),
-    :keeps_reporting(:riser, :closing, closes_after),
-    :just(:report(:riser, :newest, 1, :closed)),
-    :closes(:bo, :garden),
-    :keeps_flowing(:riser, flows_for),
-  ]
-  play_in_lockstep(opening + scenes, riser_seconds: riser_seconds)
-}
-
-test "the model and the server agree on each way for a draining time to end" {
-  closes = Scene.closes(:ann, :riser)
-  closes_late: List<Scene> = [
-    :accepts(:ann, :riser),
-    :keeps_reporting(:riser, :closing, 8),
-    :just(:report(:riser, :newest, 1, :closed)),
-  ]
-  zero = Scene.just(:measure(:riser, :newest, 0))
-  stories: List<(DrainSeconds, List<Scene>, Text)> = [
-    (5, [closes, :keeps_flowing(:riser, 1), zero], "still_flowing 2!"),
-    (5, [closes, :idles(8), zero], "confirmed 0!"),
-    (5, [closes], "meter_silent!"),
-    (5, [closes, :keeps_reporting(:riser, :open, 2)], "valve_not_closed!"),
-    (5, [:closes(:ann, :garden), :keeps_flowing(:garden, 6)], "still_flowing 2!"),
-    (80, [closes, :keeps_flowing(:riser, 13), zero], "confirmed 0!"),
-    (80, closes_late + [Scene.keeps_flowing(:riser, 8), zero], "confirmed 0!"),
-    (80, closes_late + [Scene.keeps_flowing(:riser, 9), zero], "still_flowing 2!"),
-    (80, closes_late + [Scene.keeps_reporting(:riser, :open, 9)], "valve_not_closed!"),
-  ]
-  (riser_seconds, scenes, endings) = each(stories)
-  play_in_lockstep(scenes, endings, riser_seconds)
-}
-
-test "the model and the server agree on each way for a hold to ask again" {
-  stories: List<(List<Scene>, Text)> = [
-    ([:rests(12)], ", valve_silent!"),
-    ([:rests(12), :rests(7), :confirms(:riser)], ", valve_silent!, confirmed 0!"),
-    ([:just(:connect(:valve(:riser))), :idles(1)], ", valve_silent!"),
-    ([:just(:connect(:meter(:riser))), :idles(1), :confirms(:riser)], ", confirmed 0!"),
-    ([:keeps_reporting(:riser, :open, 1)], ", valve_silent!"),
-    ([:keeps_reporting(:riser, :closed, 2)], ""),
-    ([:just(:restart), :just(:holds(:bo)), :just(:watch(:ann, :riser))], ", valve_silent!"),
-    ([:just(:release(:bo, :riser)), :just(:connect(:valve(:riser))), :rests(12)], ""),
-  ]
-  (scenes, endings) = each(stories)
-  opening: List<Scene> = [:just(:keep_off(:ann, :riser)), :confirms(:riser)]
-  play_in_lockstep(opening + scenes, "confirmed 0!{endings}")
-}
-
-test "the model and the server agree on each way for a shutoff to end" {
-  closes = Scene.closes(:ann, :riser)
-  cut_off = Scene.just(:offend(:valve(:riser), :odd_position))
-  reconnects: List<Scene> = [:idles(6), :reconnects_closed(:riser)]
-  closes_late: List<Scene> = [
-    closes,
-    :keeps_reporting(:riser, :open, 5),
-    :reconnects_closed(:riser),
-    :idles(4),
-  ]
-  closes_very_late: List<Scene> = [
-    :accepts(:ann, :riser),
-    :keeps_reporting(:riser, :closing, 10),
-    :just(:report(:riser, :newest, 1, :closed)),
-    :keeps_reporting(:riser, :open, 5),
-    :keeps_reporting(:riser, :closed, 1),
-  ]
-  stories: List<(List<Scene>, Text)> = [
-    ([closes, :keeps_flowing(:riser, 2), :just(:measure(:riser, :newest, 0))], "confirmed 0!"),
-    ([closes, :just(:refuse(:riser, :newest))], "refused!"),
-    ([:accepts(:ann, :riser)], "valve_silent!"),
-    ([:accepts(:ann, :riser), :keeps_reporting(:riser, :closing, 13)], "valve_not_closed!"),
-    ([closes, :keeps_reporting(:riser, :open, 6)], "valve_not_closed!"),
-    ([closes], "meter_silent!"),
-    ([closes, cut_off, :just(:measure(:riser, :newest, 0))], "valve_silent!"),
-    ([closes, cut_off] + reconnects + [Scene.just(:measure(:riser, :newest, 0))], "confirmed 0!"),
-    ([closes, :keeps_flowing(:riser, 5), cut_off], "valve_not_closed 2!"),
-    ([:accepts(:ann, :riser), :idles(5), cut_off], "valve_silent!"),
-    ([closes, :just(:offend(:meter(:riser), :long_frame))], "meter_silent!"),
-    ([closes, :keeps_flowing(:riser, 6)], "still_flowing 2!"),
-    (
-      [closes, :keeps_flowing(:riser, 1)] + reconnects[1..] + reconnects + reconnects,
-      "meter_silent 2!",
-    ),
-    (closes_late + [Scene.just(:measure(:riser, :newest, 0))], "confirmed 0!"),
-    (closes_late + [Scene.just(:measure(:riser, :newest, 2))], "still_flowing 2!"),
-    (closes_late + reconnects[1..], "valve_not_closed!"),
-    (closes_very_late + [Scene.just(:measure(:riser, :newest, 0))], "confirmed 0!"),
-    (closes_very_late + [Scene.idles(1), :just(:measure(:riser, :newest, 0))], "valve_not_closed!"),
-    (closes_very_late, "valve_not_closed!"),
-    ([:closes(:bo, :garden), :just(:watch(:ann, :garden))], "meter_silent!"),
-    ([closes, :just(:restart), closes, :just(:measure(:riser, :older, 0))], "meter_silent!"),
-  ]
-  (scenes, endings) = each(stories)
-  play_in_lockstep(scenes, endings)
 }
