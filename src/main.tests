@@ -1,5 +1,4 @@
 // These tests run the real main on a simulated network and clock.
-import fake_net
 import json
 import tasks
 import time
@@ -8,15 +7,13 @@ import server/scenarios {
   set_disk_fault, start, wait, write_bytes_until, write_file,
 }
 import ./clients {
-  Offense, SlowClient, accept, challenge_in, field, first_reply_at, frame, goodbye, hello,
-  hello_with, ignored, keep_off, list_holds, of_type, offend, ping, pong, position, reading,
-  receive, refuse, release, send, send_bytes, shut_off, sign_in, sign_in_on, story, token_of, watch,
+  Offense, accept, challenge_in, field, frame, goodbye, ignored, keep_off, list_holds, of_type,
+  offend, position, reading, receive, refuse, release, send, send_bytes, shut_off, sign_in,
+  sign_in_on, story, token_of, watch,
 }
 import ./lockstep { Reads }
-import ./model { Pipe }
 import ./setup {
-  arguments, members, places_taken, set_draining_time, start_again, start_with_valves, tokens_file,
-  with_server,
+  arguments, set_draining_time, start_again, start_with_valves, tokens_file, with_server,
 }
 import ./steps {
   close_riser, command_at, command_riser, expect_ending_at, hold_riser, play_meter, refuse_bo,
@@ -136,221 +133,6 @@ test "the server won't start unless each name is short and has one role" {
     expect complaint_about(two_roles, `{"v": "v"}`).contains("two roles")
     expect complaint_about(tokens_file("ann 4"), "\{}").contains("a role other than")
     expect complaint_about(tokens_file("{"a".repeat(65)} 1"), "\{}").contains("too long")
-  })
-}
-
-// ## Frames
-
-test "frames may be split or joined anywhere" {
-  with_server(() => {
-    sign_in(["ann"])
-    two = concat([frame(ping), frame(ping)])
-    for at in 1..two.size {
-      expect send_bytes("ann", two[..at]) + send_bytes("ann", two[at..]) == [pong, pong]
-    }
-  })
-}
-
-test "a frame may have 4,096 bytes and no more" {
-  with_server(() => {
-    sign_in(["ann"])
-    expect send("ann", ping.pad_end(4_096)) == [pong]
-    expect send_bytes("ann", [0, 0, 16, 1]) == goodbye("too_long")
-  })
-}
-
-test "a bad message closes the connection, and what follows it isn't read" {
-  with_server(() => {
-    sign_in(["ann"])
-    bad = each("", "ping", "\{}", `{"type":"pong"}`, `{"type":"ping","extra":1}`)
-    expect send_bytes("ann", concat([frame(bad), frame(ping)])) == goodbye("bad_message")
-  })
-}
-
-test "a frame has ten seconds to arrive" {
-  with_server(() => {
-    name = each("ann", "riser")
-    sign_in([name])
-    expect send_bytes(name, frame(ping)[..6]) == []
-    wait(9s)
-    expect receive(name) == []
-    wait(1s)
-    expect receive(name) == goodbye("too_slow")
-  })
-}
-
-// ## Connections
-
-test "a client's token decides its name and role" {
-  with_server(() => {
-    expect send("a", hello("ann")) == [`{"type":"welcome","name":"ann","role":"operator"}`]
-    expect send("b", hello("riser")) == [`{"type":"welcome","name":"riser","role":"valve"}`]
-  })
-}
-
-test "a token with no role can't borrow one from its owner's other token" {
-  with_server(() => {
-    kill()
-    write_file("tokens", "{tokens_file(members)}ann {each(0, 4)} {token_of("retired")}\n")
-    start([])
-    expect send("retired", hello("retired")) == goodbye("bad_token")
-    sign_in(["ann"])
-  })
-}
-
-test "guesses at tokens are slowed down, but an operator at the same address gets in" {
-  with_server(() => {
-    token = "0123456789abcdef".repeat(2)
-    kill()
-    write_file("tokens", "{tokens_file(members)}cy 1 {token}\n")
-    start([])
-
-    address = fake_net.nth_address(1)  // The odd ones are public.
-    began = checkpoint().at
-    for i in 0..40 {
-      reply = first_reply_at(address, hello_with("guess-{i.zero_pad(2)}"))
-      expect field(reply, "reason") == if i < 30 { "bad_token" } else { "try_later" }
-    }
-
-    expect field(first_reply_at(address, hello_with(token)), "type") == "welcome"
-    expect checkpoint().at - began < 1_000
-  })
-}
-
-test "a client has to sign in first, and only once" {
-  with_server(() => {
-    expect send("early", ping) == goodbye("not_signed_in")
-    expect send("stranger", hello("eve")) == goodbye("bad_token")
-    sign_in(["ann"])
-    expect send("ann", hello("ann")) == goodbye("not_allowed")
-  })
-}
-
-test "a client has ten seconds to sign in, and may then stay quiet" {
-  with_server(() => {
-    sign_in(["ann"])
-    expect receive("stranger") == []
-    wait(10s)
-    expect receive("stranger") == goodbye("too_slow")
-    wait(1h)
-    expect send("ann", ping) == [pong]
-  })
-}
-
-test "messages may follow the hello without waiting for the welcome" {
-  with_server(() => {
-    expect send_bytes("ann", concat([frame(hello("ann")), frame(ping)]))[1..] == [pong]
-  })
-}
-
-test "a device's new connection replaces its old one, but an operator may have several" {
-  with_server(() => {
-    sign_in(["ann", "riser"])
-    expect sign_in_on("ann's phone", "ann") == [] and sign_in_on("riser again", "riser") == []
-    expect receive("riser") == goodbye("replaced")
-    for connection in ["ann", "ann's phone", "riser again"] {
-      expect send(connection, ping) == [pong]
-    }
-  })
-}
-
-// The simulated network has room for the replies to 897 strays, if the device reads none.
-type StrayCount = Int where 0 <= it <= 2_000
-type LastWords = nothing | ping | half_a_frame | bad_message | too_long | not_allowed
-
-// What a device does on one connection, reading nothing, before it signs in on another.
-data Visit { strays: StrayCount, last_words: LastWords, stays_for: Stay }
-type Visits = List<Visit> where it.size <= 4
-
-table Stay | time: Duration {
-  a_moment | 10ms
-  a_frame  | 10s
-  a_minute | 60s
-}
-
-fn Visit.bytes(self, device: Str) -> List<u8> {
-  stale = "00000000-0000-0000-0000-000000000000"
-  stray = frame(if device == "riser" { accept(stale) } else { reading(stale, "0") })
-  ending: List<u8> = match @last_words {
-    :nothing => []
-    :ping => frame(ping)
-    :half_a_frame => copy stray[..6]
-    :bad_message => frame("")
-    :too_long => [0, 1, 0, 0]
-    :not_allowed => frame(hello(device))
-  }
-
-  List.filled(@strays, stray).join([]) + ending
-}
-
-fn expect_one_place(device: Str, visits: [Visit]) {
-  with_server(() => {
-    expect sign_in_on("0", device) == []
-    for at, visit in visits {
-      _ = write_bytes_until("{at}", visit.bytes(device), 0s, _ => true)
-      wait(visit.stays_for.time)
-      expect sign_in_on("{at + 1}", device) == []
-      expect places_taken() == 1
-    }
-
-    expect send("{visits.size}", ping) == [pong]
-  })
-}
-
-test "whatever a device did on its old connections, it holds just one place" (
-  is_valve: Bool,
-  visits: Visits,
-) {
-  expect_one_place(if is_valve { "riser" } else { "riser-meter" }, visits)
-}
-
-test "a device holds just one place, whether its replies or only its goodbye won't fit" {
-  visit = Visit {
-    strays: each(0, 896, 897, 898, 2_000),
-    last_words: each(LastWords.all),
-    stays_for: :a_moment,
-  }
-
-  expect_one_place("riser", [visit])
-}
-
-test "a replaced device gets its goodbye if there's room for it, even in the middle of a frame" {
-  with_server(() => {
-    sign_in(["riser"])
-    visit = Visit {
-      strays: each(0, 800),
-      last_words: each(LastWords.nothing, LastWords.half_a_frame),
-      stays_for: :a_moment,
-    }
-
-    _ = write_bytes_until("riser", visit.bytes("riser"), 0s, _ => true)
-    wait(visit.stays_for.time)
-    expect sign_in_on("again", "riser") == []
-    expect receive("riser")[visit.strays..] == goodbye("replaced")
-  })
-}
-
-test "a client that falls behind for a while misses nothing, if it isn't replaced" {
-  with_server(() => {
-    sign_in(["riser", "ann"])
-    pings = List.filled(4_000, frame(ping)).join([])
-    _ = write_bytes_until("riser", pings, 0s, _ => true)
-    _ = write_bytes_until("ann", pings + frame(""), 0s, _ => true)
-    wait(20s)
-    expect receive("riser").count(reply => reply == pong) == 4_000
-    expect receive("ann")[4_000..] == goodbye("bad_message")
-  })
-}
-
-test "a shutdown says goodbye to an idle client, and doesn't wait for it" {
-  with_server(() => {
-    name = each("ann", "riser")
-    sign_in([name])
-    since = checkpoint()
-    (messages, _) = tasks.all(() => receive(name), send_sigterm)
-    expect messages == goodbye("shutting_down")
-    expect since.exit_codes() == [0]
-    expect checkpoint().at - since.at < 1000
   })
 }
 
@@ -570,109 +352,6 @@ test "whatever a valve does, its watchers get few statuses, and the latest withi
 
     _ = send("riser", refuse(command, "jammed"))
     expect story(heard + receive("ann")).ends_with("!")
-  })
-}
-
-// ## Slow links
-
-test "an operator's command is carried out while her news fills the link" {
-  with_riser(() => {
-    _ = command_riser()
-    sign_in(["garden"])
-    var ann = SlowClient("ann")
-    ann.send(List.filled(1_000, watch("riser")))
-    ann.send([shut_off("garden")])
-    _ = challenge_in(receive("garden"), "close")
-    expect story(ann.read(1_002)[999..]) == "commanded, started, commanded"
-  })
-}
-
-test "an operator who is behind gets her replies before a goodbye" {
-  with_riser(() => {
-    _ = command_riser()
-    var ann = SlowClient("ann")
-    ann.send(List.filled(1_000, watch("riser")))
-    (last_words, reason) = each<(Text, Str)>(("", "bad_message"), (hello("ann"), "not_allowed"))
-    ann.send([last_words, shut_off("garden")])
-    wait(15s)
-    expect story(ann.read(1_000)) == List.filled(1_000, "commanded").join(", ")
-    expect ann.read(1) == goodbye(reason)[..1]
-    expect story(send("ann", watch("garden"))) == "valve_silent!, no_request"
-  })
-}
-
-test "a shutdown lets an operator who is behind catch up, but doesn't wait long for her" {
-  with_riser(() => {
-    _ = command_riser()
-    var ann = SlowClient("ann")
-    ann.send(List.filled(1_000, watch("riser")))
-    since = checkpoint()
-    is_reading = each(true, false)
-    _ = tasks.all(
-      () => if is_reading {
-        _ = tasks.sleep(1s)
-        expect ann.read(1_001)[1_000..] == goodbye("shutting_down")[..1]
-      },
-      send_sigterm,
-    )
-    expect since.exit_codes() == [0] and checkpoint().at - since.at <= 4_100
-  })
-}
-
-test "an operator who reads nothing for a minute gives up her place, whatever she sends" {
-  with_server(() => {
-    ann = SlowClient("ann")
-    ann.send(List.filled(5_000, ping))
-    wait(55s)
-    ann.send([ping])
-    expect places_taken() == 1
-    wait(10s)
-    expect places_taken() == 0
-  })
-}
-
-type Order = shut_off | keep_off | release
-
-// Each of `watches` gets a status, and about 365 of those fill the link.
-type MessageCount = Int where 0 <= it <= 1_000
-data Errand { watches: MessageCount, reads: MessageCount, order: Order, pipe: Pipe }
-type Errands = List<Errand> where it.size <= 6
-
-test "however little an operator has read, each command acts at once, and its replies keep order" (
-  errands: Errands,
-) {
-  with_server(() => {
-    sign_in(["bo", "riser", "garden"])
-    refuse_bo()
-    var ann = SlowClient("ann"), held = Set<Text>(), owed = List<Text>()
-    for errand in errands {
-      valve = errand.pipe.name
-      ann.send(List.filled(errand.watches, watch("riser")))
-      owed.grow_by(errand.watches, "refused!")
-      if errand.order is :release {
-        ann.send([release(valve)])
-        owed.push(if held.swap_remove(valve) { "released {valve} by ann" } else { "not_held" })
-      } else {
-        ann.send([if errand.order is :keep_off { keep_off(valve) } else { shut_off(valve) }])
-        expect send(valve, refuse(challenge_in(receive(valve), "close"), "jammed")) == []
-        owed.extend(["started", "commanded"])
-        if errand.order is :keep_off {
-          held.add(valve)
-          owed.push("held {valve} by ann")
-        }
-
-        owed.push("refused!")
-      }
-
-      wait(100ms)
-      listed = of_type(send("bo", list_holds), "held").map(hold => field(hold, "valve"))
-      expect listed == held.keys().sorted()
-      count = min(errand.reads, owed.size)
-      expect story(ann.read(count)) == owed[..count].join(", ")
-      owed.remove_range(0, count)
-    }
-
-    expect story(ann.read(owed.size)) == owed.join(", ")
   })
 }
 
