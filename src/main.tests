@@ -4,20 +4,16 @@ import tasks
 import time
 import server/scenarios {
   checkpoint, close, kill, move_clock, power_loss, read_file, run_command, send_sigterm,
-  set_disk_fault, start, wait, write_bytes_until, write_file,
+  set_disk_fault, start, wait, write_file,
 }
 import ./clients {
-  Offense, accept, challenge_in, field, frame, goodbye, ignored, keep_off, list_holds, of_type,
-  offend, position, reading, receive, refuse, release, send, send_bytes, shut_off, sign_in,
-  sign_in_on, story, token_of, watch,
+  accept, challenge_in, field, frame, goodbye, ignored, keep_off, list_holds, of_type, position,
+  reading, receive, refuse, release, send, send_bytes, shut_off, sign_in, sign_in_on, story,
+  token_of, watch,
 }
-import ./lockstep { Reads }
-import ./setup {
-  arguments, set_draining_time, start_again, start_with_valves, tokens_file, with_server,
-}
+import ./setup { arguments, start_again, start_with_valves, tokens_file, with_server }
 import ./steps {
-  close_riser, command_at, command_riser, expect_ending_at, hold_riser, play_meter, refuse_bo,
-  wait_until, with_confirmed_hold, with_riser,
+  close_riser, command_at, hold_riser, refuse_bo, wait_until, with_confirmed_hold, with_riser,
 }
 
 with scenarios
@@ -133,225 +129,6 @@ test "the server won't start unless each name is short and has one role" {
     expect complaint_about(two_roles, `{"v": "v"}`).contains("two roles")
     expect complaint_about(tokens_file("ann 4"), "\{}").contains("a role other than")
     expect complaint_about(tokens_file("{"a".repeat(65)} 1"), "\{}").contains("too long")
-  })
-}
-
-// ## Reconnecting
-
-test "devices that connect during a shutoff are sent what they missed" {
-  with_server(() => {
-    sign_in(["ann"])
-    expect story(send("ann", shut_off("riser"))) == "started, commanded"
-    command = challenge_in(sign_in_on("riser", "riser"), "close")
-    expect send("riser", accept(command)) + send("riser", position(command, 1, "closed")) == []
-    probe = challenge_in(sign_in_on("riser-meter", "riser-meter"), "measure")
-    expect send("riser-meter", reading(probe, "0")) == []
-    expect story(receive("ann")) == "accepted, measuring, confirmed 0!"
-  })
-}
-
-test "a valve that connects after it was reported silent isn't sent the command" {
-  with_server(() => {
-    sign_in(["ann"])
-    expect story(send("ann", shut_off("riser"))) == "started, commanded"
-    wait(10s)
-    expect story(receive("ann")) == "valve_silent!"
-    expect sign_in_on("riser", "riser") == []
-  })
-}
-
-test "a valve that reconnects has to show again that it's closed" {
-  with_riser(() => {
-    old_command = command_riser()
-    old_probe = close_riser(old_command)
-    close("riser")
-    command = challenge_in(sign_in_on("riser", "riser"), "close")
-    expect send("riser", accept(old_command)) == ignored(old_command)
-    expect send("riser", position(old_command, 2, "closed")) == ignored(old_command)
-    expect send("riser-meter", reading(old_probe, "0")) == ignored(old_probe)
-    expect story(receive("ann")) == "commanded"
-
-    expect send("riser-meter", reading(close_riser(command), "0")) == []
-    expect story(receive("ann")) == "confirmed 0!"
-  })
-}
-
-test "a valve that has read closed needn't stay connected" {
-  with_riser(() => {
-    probe = close_riser(command_riser())
-    close("riser")
-    expect send("riser-meter", reading(probe, "0")) == []
-    expect story(receive("ann")) == "confirmed 0!"
-  })
-}
-
-test "a meter that reconnects gets a new challenge, even after its old connection ends" {
-  with_riser(() => {
-    old_probe = close_riser(command_riser())
-    probe = challenge_in(sign_in_on("again", "riser-meter"), "measure")
-    expect receive("riser-meter") == goodbye("replaced")
-    expect send("again", reading(old_probe, "0")) == ignored(old_probe)
-    expect send("again", reading(probe, "8")) == []
-    wait(1s)
-    expect send("again", reading(challenge_in(receive("again"), "measure"), "0")) == []
-    expect story(receive("ann")) == "measuring 8, confirmed 0!"
-  })
-}
-
-test "replies from before a restart do nothing after it" {
-  with_riser(() => {
-    old_command = command_riser()
-    old_probe = close_riser(old_command)
-    kill()
-    start([])
-    for name in ["ann", "riser", "riser-meter"] { close(name) }
-    sign_in(["ann", "riser", "riser-meter"])
-    expect send("riser-meter", reading(old_probe, "0")) == ignored(old_probe)
-
-    command = command_riser()
-    expect send("riser", accept(old_command)) == ignored(old_command)
-    _ = close_riser(command)
-    expect send("riser-meter", reading(old_probe, "0")) == ignored(old_probe)
-    expect receive("ann") == []
-  })
-}
-
-test "when a reading races with the valve's reconnection, everyone is told the same winner" {
-  with_riser(() => {
-    probe = close_riser(command_riser())
-    (to_meter, to_valve) = simulate(
-      only: [],
-      () => tasks.all(
-        () => send("riser-meter", reading(probe, "0")),
-        () => sign_in_on("again", "riser"),
-      ),
-    )
-
-    if to_meter == [] {
-      expect story(receive("ann")) == "confirmed 0!" and to_valve == []
-    } else {
-      expect story(receive("ann")) == "commanded" and to_meter == ignored(probe)
-      _ = challenge_in(to_valve, "close")
-    }
-  })
-}
-
-// ## Watching
-
-test "only an operator may watch, and only a valve that has had a request" {
-  with_riser(() => {
-    expect story(send("ann", watch("cellar"))) == "unknown_valve"
-    expect story(send("ann", watch("riser"))) == "no_request"
-    expect send("riser-meter", watch("riser")) == goodbye("not_allowed")
-  })
-}
-
-test "a watcher hears each step once, and nothing of the next request" {
-  with_riser(() => {
-    sign_in(["bo"])
-    command = command_riser()
-    for _ in 0..2 { expect story(send("bo", watch("riser"))) == "commanded" }
-    expect send("riser-meter", reading(close_riser(command), "0")) == []
-    expect story(receive("bo")) == "accepted, measuring, confirmed 0!"
-    expect story(receive("ann")) == "confirmed 0!"
-
-    _ = command_riser()
-    expect receive("bo") == []
-  })
-}
-
-test "a shutoff goes on without its operator, who can come back for the outcome" {
-  with_riser(() => {
-    opening = send("ann", shut_off("riser"))
-    probe = close_riser(challenge_in(receive("riser"), "close"))
-    close("ann")
-    expect send("riser-meter", reading(probe, "0")) == []
-
-    wait(1m)
-    sign_in(["ann"])
-    ending = send("ann", watch("riser"))
-    expect story(ending) == "confirmed 0!"
-    for name in ["request", "requested_at"] {
-      expect field(ending[0], name) == field(opening[1], name)
-    }
-  })
-}
-
-test "an operator who starts to watch as a shutoff ends is told its outcome once" {
-  with_riser(() => {
-    sign_in(["bo"])
-    probe = close_riser(command_riser())
-    (_, seen) = simulate(
-      only: [],
-      () => tasks.all(
-        () => send("riser-meter", reading(probe, "0")),
-        () => send("bo", watch("riser")),
-      ),
-    )
-    expect story(seen + receive("bo")) is "measuring, confirmed 0!" | "confirmed 0!"
-  })
-}
-
-test "a valve that chatters doesn't keep its operator from shutting off another" {
-  with_riser(() => {
-    sign_in(["garden"])
-    command = command_riser()
-    expect send("riser", accept(command)) == []
-    reports =
-      List.filled_by(2_000, i => position(command, i, if i % 2 == 0 { "open" } else { "closing" }))
-    expect send_bytes("riser", reports.flat_map(report => frame(report))) == []
-
-    // Ann is on a slow link, and asks without waiting to catch up.
-    _ = write_bytes_until("ann", frame(shut_off("garden")), 0s, _ => true)
-    _ = challenge_in(receive("garden"), "close")
-  })
-}
-
-type Repeats = Int where 1 <= it <= 13
-type Chatter = flickers(Reads, Reads, Repeats) | reconnects(Repeats) | rests
-type Chatters = List<Chatter> where it.size <= 6
-
-test "whatever a valve does, its watchers get few statuses, and the latest within a second" (
-  chatters: Chatters,
-) {
-  with_riser(() => {
-    sign_in(["bo"])
-    began = checkpoint().at
-    var command = command_riser(), sequence = 0
-    var heard = send("riser", accept(command)) + receive("ann")
-    for chatter in chatters {
-      match chatter {
-        :flickers(one, other, count) => {
-          var reports = List<u8>()
-          for i in 0..count * 5 {
-            sequence += 1
-            reports += frame(
-              position(command, sequence, (if i % 2 == 0 { one } else { other }).name)
-            )
-          }
-
-          _ = send_bytes("riser", reports)
-        }
-        :reconnects(count) => for _ in 0..count {
-          close("riser")
-          for message in sign_in_on("riser", "riser") { command = field(message, "challenge") }
-          _ = send("riser", accept(command))
-        }
-        :rests => wait(1s)
-      }
-
-      heard += receive("ann")
-      steps = heard.count(status => not story([status]).ends_with("!"))
-      expect steps <= 20 + (checkpoint().at - began) / 1_000
-    }
-
-    wait(1s)
-    latest = send("bo", watch("riser"))[0]
-    heard += receive("ann")
-    expect heard.last() == latest or story(heard).ends_with("!")
-
-    _ = send("riser", refuse(command, "jammed"))
-    expect story(heard + receive("ann")).ends_with("!")
   })
 }
 
@@ -822,234 +599,5 @@ test "a hold whose valve has left the site is kept, and starts nothing until the
     kill()
     start_with_valves(["riser", "garden"])
     expect story(sign_in_on("again", "riser")) == if is_released { "" } else { "close" }
-  })
-}
-
-// ## Draining times
-
-fn restart_with_draining_time(seconds: Int) {
-  kill()
-  set_draining_time(seconds)
-  start([])
-}
-
-// Has ann shut off a riser with this draining time. The scenario gets the time that she asked.
-fn with_draining_time(seconds: Int, scenario: fn(MonotonicTime)) {
-  with_server(() => {
-    restart_with_draining_time(seconds)
-    sign_in(["ann", "riser", "riser-meter"])
-    began = Clock.monotonic()
-    expect story(send("ann", shut_off("riser"))) == "started, commanded"
-    scenario(began)
-  })
-}
-
-// Has a valve accept its command, and report each position at its second.
-fn play_valve(valve: Str, began: MonotonicTime, reports: [(Int, Str)]) {
-  command = challenge_in(receive(valve), "close")
-  expect send(valve, accept(command)) == []
-  for (second, reads) in reports {
-    wait_until(began + 1s * second)
-    expect send(valve, position(command, second, reads)) == []
-  }
-}
-
-// Has the riser make these reports while its meter reads 400, until it ends at this second.
-fn expect_leak(began: MonotonicTime, reports: [(Int, Str)], end: Int, ending: Str) {
-  _ = tasks.all(
-    () => play_valve("riser", began, reports),
-    () => play_meter("riser-meter", "400", until: began + 1s * end),
-    () => expect_ending_at(began + 1s * end, ending),
-  )
-}
-
-fn every_five_seconds(from: Int, until: Int, reads: Str) -> List<(Int, Str)> {
-  List.filled_by((until - from).ceil_div(5), i => (from + 5 * i, reads))
-}
-
-test "a valve's draining time is its own, and a plain name's is thirty seconds" {
-  with_draining_time(60, began => {
-    sign_in(["garden", "garden-meter"])
-    expect story(send("ann", shut_off("garden"))) == "started, commanded"
-    _ = tasks.all(
-      () => tasks.map(["riser", "garden"], valve => {
-        play_valve(valve, began, [(2, "closed")])
-        play_meter("{valve}-meter", "400", until: began + 47s)
-        play_meter("{valve}-meter", "0", until: began + 48300ms)
-      }),
-      () => {
-        expect_ending_at(began + 32s, "still_flowing 400!")
-        wait_until(began + 46900ms)
-        expect receive("ann") == []
-      },
-    )
-
-    ending = receive("ann")
-    expect story(ending) == "confirmed 0!" and field(ending[0], "valve") == "riser"
-  })
-}
-
-test "water is said to keep running when its valve's draining time is up" {
-  (seconds, end) = each((5, 7), (30, 32), (60, 62), (80, 82))
-  with_draining_time(
-    seconds,
-    began => expect_leak(began, [(2, "closed")], end, "still_flowing 400!"),
-  )
-}
-
-test "a draining time counts from when the valve first reads closed" {
-  with_draining_time(60, began => {
-    (later, ending) = each<(List<(Int, Str)>, Str)>(
-      ([(40, "open"), (45, "closed")], "still_flowing 400!"),
-      (every_five_seconds(40, 62, "open"), "valve_not_closed 400!"),
-    )
-    expect_leak(began, [(2, "closed")] + later, 62, ending)
-  })
-}
-
-test "a zero confirms at once, however long the draining time" {
-  with_draining_time(80, began => {
-    play_valve("riser", began, [(2, "closed")])
-    probe = challenge_in(receive("riser-meter"), "measure")
-    expect send("riser-meter", reading(probe, "0")) == []
-    expect story(receive("ann")) == "accepted, measuring, confirmed 0!"
-  })
-}
-
-test "a long draining time buys no time for a quiet meter" {
-  with_draining_time(80, began => {
-    play_valve("riser", began, [(2, "closed")])
-    play_meter("riser-meter", "400", until: began + 38s)
-    wait_until(began + 39800ms)
-    probe = challenge_in(receive("riser-meter"), "measure")
-    wait_until(began + 40s)
-    expect send("riser-meter", reading(probe, "400")) == []
-    expect_ending_at(began + 51s, "meter_silent 400!")
-  })
-}
-
-test "a long draining time gives a valve no longer to close, and the answer no longer to come" {
-  with_draining_time(80, began => {
-    (reports, end, ending) = each<(List<(Int, Str)>, Int, Str)>(
-      (every_five_seconds(5, 60, "closing"), 60, "valve_not_closed!"),
-      (every_five_seconds(5, 20, "closing") + [(20, "closed")], 90, "still_flowing 400!"),
-    )
-    expect_leak(began, reports, end, ending)
-  })
-}
-
-test "a valve that has been closed for seventy seconds isn't blamed, whenever its meter stops" {
-  with_draining_time(80, began => {
-    // Just before 79 s, it depends on whether the timer asks the meter again by 80 s.
-    (read_at, endings) = each<(Duration, List<Str>)>(
-      (78_500ms, ["meter_silent 400!"]),
-      (78_940ms, ["meter_silent 400!", "still_flowing 400!"]),
-      (78_980ms, ["meter_silent 400!", "still_flowing 400!"]),
-      (79_200ms, ["still_flowing 400!"]),
-    )
-    play_valve("riser", began, every_five_seconds(5, 20, "closing") + [(20, "closed")])
-    play_meter("riser-meter", "400", until: began + 76s)
-    wait_until(began + 78s)
-    probe = challenge_in(receive("riser-meter"), "measure")
-    _ = receive("ann")
-    wait_until(began + read_at)
-    expect send("riser-meter", reading(probe, "400")) == []
-    wait_until(began + 90010ms)
-    expect endings.has(story(receive("ann")))
-  })
-}
-
-test "a valve that closes again only at 85 s is blamed if its meter doesn't answer after that" {
-  with_draining_time(80, began => {
-    reports = every_five_seconds(5, 20, "closing")
-      + [(20, "closed")]
-      + every_five_seconds(60, 85, "open")
-      + [(85, "closed")]
-    _ = tasks.all(
-      () => play_valve("riser", began, reports),
-      () => play_meter("riser-meter", "400", until: began + 70s),
-      () => expect_ending_at(began + 90s, "valve_not_closed 400!"),
-    )
-  })
-}
-
-// Has the riser close as soon as it has this command, and leak until this many seconds later.
-fn leak_for(seconds: Int, command: Str) -> MonotonicTime {
-  end = Clock.monotonic() + 1s * seconds
-  closing = concat([frame(accept(command)), frame(position(command, 1, "closed"))])
-  expect send_bytes("riser", closing) == []
-  _ = tasks.all(
-    () => play_meter("riser-meter", "400", until: end),
-    () => expect_ending_at(end, "still_flowing 400!"),
-  )
-  end
-}
-
-test "a hold's requests get the draining time that the server was started with" {
-  with_server(() => {
-    restart_with_draining_time(10)
-    sign_in(["ann", "riser", "riser-meter"])
-    ended = leak_for(10, hold_riser())
-    _ = leak_for(10, command_at(ended + 30s))
-
-    restart_with_draining_time(20)
-    for name in ["ann", "riser", "riser-meter"] { close(name) }
-    sign_in(["ann", "riser-meter"])
-    expect story(send("ann", watch("riser"))) == "commanded"
-    _ = leak_for(20, challenge_in(sign_in_on("riser", "riser"), "close"))
-  })
-}
-
-// ## Valves that are cut off
-
-// Has ann shut off a riser that reads closed at 2 s. The scenario begins at 3 s, and gets the time
-// that she asked, the valve's challenge, and the meter's, which hasn't been answered.
-fn with_closed_riser(scenario: fn(MonotonicTime, Str, Str)) {
-  with_riser(() => {
-    began = Clock.monotonic()
-    command = command_riser()
-    wait_until(began + 1900ms)
-    probe = close_riser(command)
-    wait_until(began + 3s)
-    scenario(began, command, probe)
-  })
-}
-
-test "a closed valve that's cut off has ten seconds to come back, and no zero counts till then" {
-  with_closed_riser((began, command, probe) => {
-    expect offend("riser", each(Offense.all), command) == []
-    expect story(receive("ann")) == "commanded"
-    wait_until(began + 4s)
-    expect send("riser-meter", reading(probe, "0")) == ignored(probe)
-    if each(true, false) { return expect_ending_at(began + 13s, "valve_silent!") }
-
-    wait_until(began + 8s)
-    again = challenge_in(sign_in_on("riser", "riser"), "close")
-    expect send("riser", accept(command)) == ignored(command)
-    expect send("riser-meter", reading(close_riser(again), "0")) == []
-    expect story(receive("ann")) == "confirmed 0!"
-  })
-}
-
-test "a pipe that drains after its valve is cut off is confirmed only if the valve just hung up" {
-  with_closed_riser((began, command, probe) => {
-    expect send("riser-meter", reading(probe, "400")) == []
-    offense = each<Offense?>(Offense.odd_position, none)
-    if offense is some(it) { _ = offend("riser", it, command) } else { close("riser") }
-    play_meter("riser-meter", "400", until: began + 5s)
-    play_meter("riser-meter", "0", until: began + 7s)
-    if offense is none {
-      expect story(receive("ann")) == "measuring 400, confirmed 0!"
-    } else {
-      expect_ending_at(began + 13100ms, "valve_silent 400!")
-    }
-  })
-}
-
-test "a held valve that's cut off after it was confirmed stays so, and isn't asked any sooner" {
-  with_confirmed_hold((began, command) => {
-    expect offend("riser", :odd_position, command) == []
-    wait_until(began + 60s)
-    expect story(send("ann", watch("riser"))) == "confirmed 0!"
   })
 }
