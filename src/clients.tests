@@ -90,6 +90,12 @@ pub fn SlowClient.send(self, messages: [Text]) {
   wait(10ms)
 }
 
+// Sends a message, and at once closes only the sending side.
+pub fn SlowClient.send_last(self, message: Str) {
+  @socket.add(frame(message))
+  Net.shutdown(@socket)
+}
+
 pub fn SlowClient.read(edit self, count: Size) -> List<Text> {
   List.filled_by(count, _ => read_message(edit @connection))
 }

@@ -1,8 +1,12 @@
 // What the server does as it starts. Like the scenes in src/scenarios, which have the other
 // subjects, these run the real main on a simulated network, disk and clock.
 import json
+import net
 import server/scenarios { kill, read_file, run_command, set_disk_fault, start, write_file }
-import ./clients { list_holds, send, sign_in, token_of }
+import ./clients {
+  accept, challenge_in, field, hello, list_holds, position, reading, receive, send, shut_off,
+  sign_in, story, token_of,
+}
 import ./setup { arguments, tokens_file, with_server }
 
 with scenarios
@@ -21,6 +25,14 @@ fn complaint_about(tokens: Str, pairs: Str) -> Text {
 }
 
 // ## The tokens and pairs files
+
+test "the server won't start on a pairs file that's missing, or isn't an object" {
+  scenarios.run(main, autostart: false, () => {
+    write_file("tokens", tokens_file("v1 2, m1 3"))
+    if each<Str?>(none, "", "[]", "\{") is some(pairs) { write_file("pairs.json", pairs) }
+    expect complaint(arguments).contains("--pairs")
+  })
+}
 
 test "the server won't start unless each valve has a meter of its own" {
   scenarios.run(main, autostart: false, () => {
@@ -86,6 +98,24 @@ test "the complaint about a bad entry has the valve's whole name, however the fi
   })
 }
 
+test "a valve is the same one whether a file spells its name in UTF-8 or in escapes" {
+  with_server(() => {
+    kill()
+    write_file("tokens", "{tokens_file("ann 1, m1 3")}Küche 2 {token_of("v1")}\n")
+    write_file("pairs.json", `{"K\u00fcche": "m1"}`)
+    start([])
+    sign_in(["ann", "m1"])
+    expect field(send("v1", hello("v1"))[0], "name") == "Küche"
+
+    expect story(send("ann", shut_off("Küche"))) == "started, commanded"
+    command = challenge_in(receive("v1"), "close")
+    expect send("v1", accept(command)) + send("v1", position(command, 1, "closed")) == []
+    expect send("m1", reading(challenge_in(receive("m1"), "measure"), "0")) == []
+    news = receive("ann")
+    expect story(news) == "accepted, measuring, confirmed 0!" and field(news[2], "valve") == "Küche"
+  })
+}
+
 // Each character of a name, and whether the file has it as an escape.
 type Spelling = List<(Char, Bool)> where it.size <= 64
 
@@ -118,6 +148,17 @@ test "the server won't start unless each name is short and has one role" {
     expect complaint_about(two_roles, `{"v": "v"}`).contains("two roles")
     expect complaint_about(tokens_file("ann 4"), "\{}").contains("a role other than")
     expect complaint_about(tokens_file("{"a".repeat(65)} 1"), "\{}").contains("too long")
+  })
+}
+
+// ## The port
+
+test "the server exits with 1 if another program is listening on its port" {
+  with_server(() => {
+    kill()
+    _other = net.listen("127.0.0.1", 8090)
+    run = run_command(arguments)
+    expect run.exit_code == 1 and run.stdout == ""
   })
 }
 

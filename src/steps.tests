@@ -82,7 +82,7 @@ pub fn with_confirmed_hold(scenario: fn(MonotonicTime, Str)) {
 
 // Returns what a client is sent before this time, and then what it's sent at this time, give or
 // take the timer's delay.
-fn receive_around(connection: Str, time: MonotonicTime) -> (List<Text>, List<Text>) {
+pub fn receive_around(connection: Str, time: MonotonicTime) -> (List<Text>, List<Text>) {
   wait_until(time - 110ms)
   early = receive(connection)
   wait_until(time + 10ms)

@@ -5,10 +5,12 @@ import server/scenarios {
   checkpoint, kill, send_sigterm, start, wait, write_bytes_until, write_file,
 }
 import ../clients {
-  accept, field, first_reply_at, frame, goodbye, hello, hello_with, ping, pong, reading, receive,
-  send, send_bytes, sign_in, sign_in_on, token_of,
+  SlowClient, accept, challenge_in, field, first_reply_at, frame, goodbye, hello, hello_with,
+  keep_off, list_holds, ping, pong, reading, receive, send, send_bytes, sign_in, sign_in_on, story,
+  token_of, watch,
 }
-import ../setup { members, places_taken, tokens_file, with_server }
+import ../setup { members, places_taken, start_again, tokens_file, with_server }
+import ../steps { close_riser, command_riser, wait_until, with_riser }
 
 with scenarios
 
@@ -26,6 +28,20 @@ test "a token with no role can't borrow one from its owner's other token" {
     start([])
     expect send("retired", hello("retired")) == goodbye("bad_token")
     sign_in(["ann"])
+  })
+}
+
+test "a token may be listed by its hash, which is no good as a token" {
+  with_server(() => {
+    // This is what sha256sum prints for cy's token.
+    hash = "4900eeacadaf4ba67024021907735552b1caa9661621e8f8d69ae684fa10aa55"
+    kill()
+    write_file("tokens", "{tokens_file(members)}cy 1 sha256:{hash}\n")
+    start([])
+    expect send("cy", hello("cy")) == [`{"type":"welcome","name":"cy","role":"operator"}`]
+    for guess in [copy hash, "sha256:{hash}"] {
+      expect send(guess, hello_with(guess)) == goodbye("bad_token")
+    }
   })
 }
 
@@ -182,5 +198,35 @@ test "a shutdown says goodbye to an idle client, and doesn't wait for it" {
     expect messages == goodbye("shutting_down")
     expect since.exit_codes() == [0]
     expect checkpoint().at - since.at < 1000
+  })
+}
+
+test "a shutdown drops a running shutoff, with no outcome then or after a restart" {
+  with_riser(() => {
+    began = Clock.monotonic()
+    _ = close_riser(command_riser())
+    wait_until(began + 1s)
+    since = checkpoint()
+    clients: List<Text> = ["ann", "riser", "riser-meter"]
+    (heard, _) = tasks.all(() => tasks.map(clients, client => receive(client)), send_sigterm)
+    expect heard[0] == goodbye("shutting_down") and since.exit_codes() == [0]
+
+    start_again()
+    expect story(send("ann", watch("riser"))) == "no_request"
+  })
+}
+
+test "an operator who closes her sending side gets no outcome, but her hold is placed" {
+  with_server(() => {
+    sign_in(["bo", "riser"])
+    began = Clock.monotonic()
+    var ann = SlowClient("ann")
+    ann.send_last(keep_off("riser"))
+    expect story(ann.read(2)) == "started, commanded"
+    expect ann.read(1) fails :closed
+
+    _ = challenge_in(receive("riser"), "close")
+    wait_until(began + 1s)
+    expect story(send("bo", list_holds)) == "held riser by ann, commanded, end_of_holds 1"
   })
 }

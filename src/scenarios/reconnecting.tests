@@ -2,13 +2,13 @@
 import tasks
 import server/scenarios { close, kill, start, wait }
 import ../clients {
-  Offense, accept, challenge_in, goodbye, ignored, offend, position, reading, receive, send,
-  shut_off, sign_in, sign_in_on, story, watch,
+  Offense, accept, challenge_in, frame, goodbye, ignored, offend, position, reading, receive,
+  refuse, send, send_bytes, shut_off, sign_in, sign_in_on, story, watch,
 }
 import ../setup { with_server }
 import ../steps {
-  close_riser, command_riser, expect_ending_at, play_meter, wait_until, with_confirmed_hold,
-  with_riser,
+  close_riser, command_riser, expect_ending_at, play_meter, receive_around, wait_until,
+  with_confirmed_hold, with_riser,
 }
 
 with scenarios
@@ -156,6 +156,36 @@ test "a pipe that drains after its valve is cut off is confirmed only if the val
     } else {
       expect_ending_at(began + 13100ms, "valve_silent 400!")
     }
+  })
+}
+
+test "a closed valve that's too slow over a frame still counts as closed" {
+  with_riser(() => {
+    began = Clock.monotonic()
+    command = command_riser()
+    expect send("riser-meter", reading(close_riser(command), "400")) == []
+    _ = tasks.all(
+      () => play_meter("riser-meter", "400", until: began + 15s),
+      () => {
+        wait_until(began + 1s)
+        expect send_bytes("riser", frame(position(command, 2, "open"))[..6]) == []
+        expect receive_around("riser", began + 11s) == ([], goodbye("too_slow"))
+      },
+    )
+
+    expect story(receive("ann")) == "measuring 400"
+    wait_until(began + 16100ms)
+    probe = challenge_in(receive("riser-meter"), "measure")
+    expect send("riser-meter", reading(probe, "0")) == []
+    expect story(receive("ann")) == "confirmed 0!"
+  })
+}
+
+test "a refusal whose reason is too long is lost, and its valve counts as quiet" {
+  with_riser(() => {
+    began = Clock.monotonic()
+    expect send("riser", refuse(command_riser(), "x".repeat(501))) == goodbye("bad_message")
+    expect_ending_at(began + 10s, "valve_silent!")
   })
 }
 
