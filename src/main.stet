@@ -75,7 +75,7 @@ fn serve(options: Options, listening: listener.Options, tokens: config.Tokens, s
       listening,
       port => Console.line("listening on {options.listen.line_with_port(port)}"),
       connection => talk.handle_connection(edit connection, tokens),
-      talk.send_goodbye,
+      talk.on_end,
       background: () => _ = tasks.all(hub.run_timers, saver.run),
     )
 

@@ -1,5 +1,5 @@
 // Handles one connection, from its sign-in to its end.
-part talk/signing_in, talk/reading, talk/operator, talk/device
+part talk/signing_in, talk/reading, talk/operator, talk/device, talk/ending
 
 import net
 import shared_state
@@ -15,10 +15,15 @@ import ./protocol { FromClient, FromServer, GoodbyeReason }
 import ./sessions { Session, SessionId, Sessions }
 import ./site { Member, Role }
 
+const shutdown_time = 4s
+
+// The listener keeps this much of a shutdown for goodbyes (listener.Options.shutdown_timeout).
+const last_message_time = 600ms
+
 pub const options: listener.Options = listener.Options {
   idle_timeout: 10s,
   request_read_timeout: 10s,
-  shutdown_timeout: 4s,
+  shutdown_timeout: shutdown_time,
   files_per_connection: 0,
 }
 
@@ -43,13 +48,7 @@ pub fn handle_connection(edit connection: listener.Connection, tokens: config.To
     member = sign_in(edit connection, tokens)
     converse(edit connection, member)
   } catch GoodbyeReason(reason) {
-    connection.send(protocol.goodbye(reason).frame())
-    connection.flush()
-    connection.mark_idle()
-
-    // If this returned, the listener would keep the client's place for as long as 8 s while it went
-    // on sending, and a crowd of such clients would shut the operators out.
-    fail listener.EndReason.closed
+    hang_up(edit connection, reason)
   }
 }
 
@@ -72,16 +71,3 @@ fn converse(edit connection: listener.Connection, member: Member) {
 }
 
 fn has_news(id: SessionId) -> Bool { shared_state.read(Shared, hub => hub.sessions.has_news(id)) }
-
-// The listener calls this whenever a connection ends.
-pub fn send_goodbye(socket: net.Conn, end: listener.EndReason) {
-  reason: GoodbyeReason = match end {
-    :full => :try_later
-    :idle => :too_slow
-    :draining => :shutting_down
-    :too_long => :too_long
-    :stopped(_) | :closed | :aborted => return
-  }
-
-  _ = Net.write(socket, protocol.goodbye(reason).frame())
-}

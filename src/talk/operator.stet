@@ -1,46 +1,43 @@
 // Serves an operator, with one task for her commands and another for her news.
 part of talk
 
-// How much of a shutdown an operator has to read the news that she's owed.
-const catch_up_time = 3400ms
+// A shutdown gives her this long to read the news that she's owed, and then says goodbye.
+const catch_up_time = shutdown_time - last_message_time
 
-type Ending = goodbye(GoodbyeReason) | other(listener.EndReason)
-
-// Commands and news each have a task, so that a command never waits for the news to be read. If the
-// commands end first, the connection lasts until their replies have been sent.
+// A command never waits for the news to be read. If the commands end first, the connection lasts
+// until their replies have been sent. If the news fails, that cancels the commands, and it's the
+// news's failure that ends the connection.
 fn serve_operator(edit connection: listener.Connection, operator: Session) {
   socket = connection.socket
-  (ending, _) = tasks.all(
+  (commands_failure, _) = tasks.all(
     () => {
-      why = read_commands(edit connection, operator)
+      failure = failure_of(() => read_commands(edit connection, operator))
       shared_state.change(Shared, (hub, tx) => hub.sessions.finish(edit tx, operator.id))
-      why
+      failure
     },
-    () => with_time_to_finish(() => send_news(socket, operator.id)),
+    () => with_time_to_catch_up(() => send_news(socket, operator.id)),
   )
 
-  match ending {
-    :goodbye(reason) => fail reason
-    :other(reason) => fail reason
-  }
+  if commands_failure is some(failure) { fail failure }
+
+  // The commands were canceled, and not by the news, so the server is shutting down.
+  fail listener.EndReason.draining
 }
 
-fn read_commands(edit connection: listener.Connection, operator: Session) -> Ending {
-  connection.idle_timeout = forever
-  {
-    // The news needs its turns too, or a flood of commands would put even a fast reader behind.
-    while tasks.yield_now() {
-      connection.mark_idle()
-      message = read_message(edit connection)
-      shared_state.change(Shared, (hub, tx) => hub.receive(edit tx, operator, message))
-    }
+fn failure_of<E>(work: fn() fails E) -> E? {
+  work() catch failure { return failure }
+  none
+}
 
-    Ending.other(:draining)  // If it was the news that ended, its own failure is reported.
-  } catch failure {
-    match failure {
-      GoodbyeReason(reason) => :goodbye(reason)
-      listener.EndReason(reason) => :other(reason)
-    }
+// Only returns if it's canceled.
+fn read_commands(edit connection: listener.Connection, operator: Session) {
+  connection.idle_timeout = forever
+
+  // The news needs its turns too, or a flood of commands would put even a fast reader behind.
+  while tasks.yield_now() {
+    connection.mark_idle()
+    message = read_message(edit connection)
+    shared_state.change(Shared, (hub, tx) => hub.receive(edit tx, operator, message))
   }
 }
 
@@ -55,7 +52,7 @@ fn send_news(socket: net.ConnId, id: SessionId) {
 }
 
 // A shutdown cancels a connection that's between commands at once, even if it's behind on its news.
-fn with_time_to_finish<E>(work: fn() fails E) fails E {
+fn with_time_to_catch_up<E>(work: fn() fails E) fails E {
   tasks.uncanceled(forever, () => tasks.cancel_when(work, () => {
     _ = Signal.wait_for_term()
     _ = tasks.sleep(catch_up_time)
