@@ -17,13 +17,13 @@ const max_batch_size = 500
 pub type SessionId = distinct Int
 pub data Session { id: SessionId, member: Member }
 
-// Once `dismissal` is set, the session is told nothing else, and nothing that it says counts. The
-// same goes for `is_finished`, except that the messages that it has are still sent.
-data Outbox {
-  messages: Queue<FromServer> = Queue(),
-  dismissal: GoodbyeReason? = none,
-  is_finished: Bool = false,
-}
+// Unless a session is active, it's over: it's told nothing else, and nothing that it says counts.
+type Standing =
+  | active
+  | finishing  // Its commands have ended, and the messages that it has are still sent.
+  | dismissed(GoodbyeReason)  // Its messages have been dropped.
+
+data Outbox { messages: Queue<FromServer> = Queue(), standing: Standing = :active }
 
 pub type Sessions {
   outboxes: Table<SessionId, Outbox> = Table(),
@@ -69,18 +69,28 @@ pub fn Sessions.close(edit self, session: Session) {
 }
 
 pub fn Sessions.is_active(self, id: SessionId) -> Bool {
-  @outboxes.get(id) is some(outbox) and outbox.dismissal is none and not outbox.is_finished
+  @outboxes.get(id) is some(outbox) and outbox.standing is :active
 }
 
-pub fn Sessions.is_replaced(self, id: SessionId) -> Bool { @outboxes.at(id).dismissal == :replaced }
+pub fn Sessions.is_replaced(self, id: SessionId) -> Bool {
+  @outboxes.at(id).standing is :dismissed(:replaced)
+}
+
+// Whether the session was finishing, and its last message has now been taken.
+pub fn Sessions.is_finished(self, id: SessionId) -> Bool {
+  outbox = @outboxes.at(id)
+  outbox.standing is :finishing and outbox.messages.is_empty()
+}
 
 fn Sessions.dismiss(edit self, edit tx: Tx, id: SessionId, reason: GoodbyeReason) {
-  @outboxes.put(id, Outbox { dismissal: reason })
+  @outboxes.put(id, Outbox { standing: :dismissed(reason) })
   tx.wake_all(news_for(id))
 }
 
+// A session that has been dismissed stays so, since it's owed its goodbye.
 pub fn Sessions.finish(edit self, edit tx: Tx, id: SessionId) {
-  @outboxes.at_to_edit(id).is_finished = true
+  if not @is_active(id) { return }
+  @outboxes.at_to_edit(id).standing = :finishing
   tx.wake_all(news_for(id))
 }
 
@@ -97,6 +107,7 @@ pub fn Sessions.tell_device(edit self, edit tx: Tx, name: Str, take message: Fro
   if @devices.get(name) is some(id) { @tell(edit tx, id, message) }
 }
 
+// That the session is over counts as news too.
 pub fn Sessions.has_news(self, id: SessionId) -> Bool {
   not @is_active(id) or not @outboxes.at(id).messages.is_empty()
 }
@@ -104,7 +115,7 @@ pub fn Sessions.has_news(self, id: SessionId) -> Bool {
 // Takes the oldest, or fails if the session has been dismissed.
 pub fn Sessions.take_messages(edit self, id: SessionId) -> List<FromServer> fails GoodbyeReason {
   edit outbox = @outboxes.at_to_edit(id)
-  if outbox.dismissal is some(reason) { fail reason }
+  if outbox.standing is :dismissed(reason) { fail reason }
   var messages = List<FromServer>()
   while messages.size < max_batch_size and outbox.messages.pop_front() is some(message) {
     messages.push(message)
@@ -120,4 +131,16 @@ test "a client that falls too far behind is dismissed, and isn't left with a gap
   expect sessions.is_active(id)
   sessions.tell(edit tx, id, :pong)
   expect sessions.take_messages(id) fails :too_slow
+  sessions.finish(edit tx, id)
+  expect sessions.take_messages(id) fails :too_slow
+}
+
+test "a session that's finishing keeps the messages that it had, and gets no more" {
+  var sessions = Sessions(), tx = Tx.for_test()
+  id = sessions.open(edit tx, Member { name: "ann", role: :operator }).id
+  sessions.tell(edit tx, id, :pong)
+  sessions.finish(edit tx, id)
+  sessions.tell(edit tx, id, :pong)
+  expect not sessions.is_finished(id)
+  expect sessions.take_messages(id) == [FromServer.pong] and sessions.is_finished(id)
 }

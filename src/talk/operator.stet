@@ -43,8 +43,8 @@ fn read_commands(edit connection: listener.Connection, operator: Session) {
 
 fn send_news(socket: net.ConnId, id: SessionId) {
   while sessions.news_for(id).wait_until(() => has_news(id)) {
+    if shared_state.read(Shared, hub => hub.sessions.is_finished(id)) { return }
     outgoing = shared_state.change(Shared, (hub, _) => hub.sessions.take_messages(id))
-    if outgoing.is_empty() { return }
     bytes = outgoing.flat_map(message => message.frame())
     written = tasks.idle_write_timeout(options.write_timeout, () => Net.write(socket, bytes))
     if written is not :sent { fail listener.EndReason.aborted }
