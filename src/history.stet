@@ -279,15 +279,15 @@ pub spec fn Shutoff.follows(self, history: History) -> Bool {
     and @last_sequence == history.highest_sequence()
     and (@stage is :measuring(_) | :pausing) == history.reads_closed()
     and (if @stage is :measuring(asked) { history.is_open_question(asked) } else { true })
-    and (if history.reads_closed() { history.closed_since() == @closed_at } else { true })
-    and @has_closed == (history.first_closed_at() is not none)
-    and @last_flow == history.last_answer()?.flow
-    and (if history.last_answer() is some(answer) { @measured_at == answer.at } else { true })
+    and (if history.reads_closed() { history.closed_since() == @last_closed_at } else { true })
+    and @first_closed_at == history.first_closed_at()
+    and @last_reading?.flow == history.last_answer()?.flow
+    and @last_reading?.at == history.last_answer()?.at
     and match @stage {
       :measuring(asked) => history.question() is some(owed)
         and asked == owed.challenge
         and @stage_deadline == owed.since + 10s
-        and (owed.since == @closed_at or @last_flow is not none)
+        and (owed.since == @last_closed_at or @last_reading is not none)
       :pausing => history.question() is none
         and history.last_answer() is some(answer)
         and @stage_deadline == answer.at + 1s
@@ -296,7 +296,7 @@ pub spec fn Shutoff.follows(self, history: History) -> Bool {
     and @draining_time == history.draining_time()
     and @deadline == history.time_limit()
     and @answer_deadline == history.start() + 90s
-    and @deadline <= history.start() + if @has_closed { 90s } else { 60s }
+    and @deadline <= history.start() + if @first_closed_at is none { 60s } else { 90s }
     and (if history.first_closed_at() is some(closed) {
       closed < history.start() + 60s
     } else {

@@ -26,7 +26,7 @@ pub type Request {
 }
   claim @began_at == @history.start() and @last_step_at == @history.end()
   claim if @shutoff.stage is not :ended(_) { @shutoff.follows(@history) }
-  claim if @shutoff.stage is :ended(:still_flowing(flow)) { @shutoff.last_flow == flow }
+  claim if @shutoff.stage is :ended(:still_flowing(flow)) { @shutoff.last_reading?.flow == flow }
 
   // **No false comfort.** A shutoff is confirmed only on evidence that was made for it.
   claim if @shutoff.stage is :ended(:confirmed) { @history.shows_water_is_off() }
@@ -195,7 +195,7 @@ pub fn Request.status(self) -> Status {
     requested_at: @requested_at,
     state: state_of(@shutoff),
     final: not @shutoff.is_running(),
-    flow: @shutoff.last_flow,
+    flow: @shutoff.last_reading?.flow,
     reason: if @shutoff.stage is :ended(:refused(reason)) { reason } else { none },
   }
 }

@@ -25,6 +25,8 @@ pub type Position = open | closing | closed
 // Milliliters a minute. It's negative if the water runs backward.
 pub type Flow = Int
 
+pub data Measurement { flow: Flow, at: MonotonicTime }
+
 pub type ValveReply = accept | refuse(reason: Text) | position(sequence: Int, position: Position)
 
 pub type Event =
@@ -56,17 +58,16 @@ pub type Shutoff {
   pub readonly stage: Stage = :commanded,
   pub readonly command: Challenge,
   pub readonly last_sequence: Int? = none,  // of the position reports for this command
-  pub readonly last_flow: Flow? = none,
+  pub readonly last_reading: Measurement? = none,
   draining_time: Duration,  // from when the valve first reads closed until the flow has to be zero
-  has_closed: Bool = false,
-  closed_at: MonotonicTime = MonotonicTime.distant_past(),  // when it last came to read closed
-  measured_at: MonotonicTime = MonotonicTime.distant_past(),  // when last_flow came
+  first_closed_at: MonotonicTime? = none,  // when the valve first came to read closed
+  last_closed_at: MonotonicTime? = none,  // when it last did, after a break or for the first time
   stage_deadline: MonotonicTime,  // when the awaited device is silent, or the pause is over
   deadline: MonotonicTime,  // when the closing or the draining time is up
   answer_deadline: MonotonicTime,
 }
   // A zero reading ends it, so water is never said to be running at a flow of zero.
-  claim if @last_flow == 0 { @stage is :ended(:confirmed) }
+  claim if @last_reading?.flow == 0 { @stage is :ended(:confirmed) }
   claim @deadline <= @answer_deadline
 
 pub fn Shutoff.new(command: Challenge, draining_time: Duration, now: MonotonicTime) -> Shutoff {
@@ -149,9 +150,10 @@ pub fn Shutoff.apply(edit self, event: Event, now: MonotonicTime, fresh: Challen
       :still_flowing(flow) => now >= old @deadline
         and was is :measuring(_) | :pausing
         and flow != 0
-        and @last_flow == flow
-        and (old @deadline <= @measured_at + 11s
-          or (is_cut_short and @closed_at + 10s <= @answer_deadline))
+        and @last_reading is some(reading)
+        and reading.flow == flow
+        and (old @deadline <= reading.at + 11s
+          or (is_cut_short and @last_closed_at is some(since) and since + 10s <= @answer_deadline))
     }
   }
 
@@ -197,7 +199,8 @@ fn Shutoff.reads_closed(self) -> Bool { @stage is :measuring(_) | :pausing }
 // The last reading, if it still says that water is running at the deadline. A valve that reopens or
 // reconnects restarts the meter's time, so it may be too old.
 fn Shutoff.recent_flow(self) -> Flow? {
-  if @deadline <= @measured_at + reading_lifetime { @last_flow } else { none }
+  reading = try @last_reading
+  if @deadline <= reading.at + reading_lifetime { reading.flow } else { none }
 }
 
 // When the shutoff fails, however much the devices say. With no recent reading to go by, the one
@@ -221,9 +224,9 @@ fn Shutoff.timeout(self, now: MonotonicTime) -> Outcome? {
 
   // The answer is due, and the meter still has time. If the valve has stayed closed, the meter has
   // answered since, and that reading decides. Otherwise the valve closed too late to be measured.
-  has_stayed_closed = @closed_at + steady_time <= @answer_deadline
-  if has_stayed_closed and @last_flow is some(flow) {
-    :still_flowing(flow)
+  has_stayed_closed = @last_closed_at is some(since) and since + steady_time <= @answer_deadline
+  if has_stayed_closed and @last_reading is some(reading) {
+    :still_flowing(reading.flow)
   } else {
     :valve_not_closed
   }
@@ -278,19 +281,20 @@ fn Shutoff.hear_position(edit self, position: Position, now: MonotonicTime, fres
     :closed => {
       if @reads_closed() { return }
       @wait_in(:measuring(fresh), now)
-      @closed_at = now
+      @last_closed_at = now
 
       // The deadline is set only once, or a valve that kept reopening could put it off forever.
       // The operator's answer doesn't wait for a pipe that's slow to drain.
-      if not @has_closed { @deadline = min(now + @draining_time, @answer_deadline) }
-      @has_closed = true
+      if @first_closed_at is none {
+        @first_closed_at = now
+        @deadline = min(now + @draining_time, @answer_deadline)
+      }
     }
   }
 }
 
 fn Shutoff.hear_meter(edit self, flow: Flow, now: MonotonicTime) {
-  @last_flow = flow
-  @measured_at = now
+  @last_reading = Measurement { flow, at: now }
   @stage = if flow == 0 { :ended(:confirmed) } else { :pausing }
   @stage_deadline = now + reading_interval
 }
