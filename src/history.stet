@@ -155,7 +155,7 @@ pub spec fn History.draining_time(self) -> Duration {
 
 // The valve has 60 seconds to close. Then the flow has the draining time to stop, or as much of it
 // as comes within 90 seconds of the request.
-spec fn History.time_limit(self) -> MonotonicTime {
+spec fn History.closing_or_draining_deadline(self) -> MonotonicTime {
   closed = @first_closed_at() else return @start() + 60s
   min(closed + @draining_time(), @start() + 90s)
 }
@@ -182,18 +182,18 @@ spec fn History.is_meter_late(self, time: MonotonicTime) -> Bool {
   @question() is some(owed) and time >= owed.since + 10s
 }
 
-// The last reading, if it came no more than 11 seconds before the time limit.
+// The last reading, if it came no more than 11 seconds before the draining time is up.
 spec fn History.recent_flow(self) -> Flow? {
   answer = try @last_answer()
-  if @time_limit() <= answer.at + 11s { answer.flow } else { none }
+  if @closing_or_draining_deadline() <= answer.at + 11s { answer.flow } else { none }
 }
 
-// The time limit waits for a reading that's owed, if there's no recent one.
+// The outcome waits past the draining time for a reading that's owed, if there's no recent one.
 spec fn History.awaits_reading(self) -> Bool { @question() is not none and @recent_flow() is none }
 
 // But it doesn't wait past 90 seconds from the request.
 spec fn History.time_up_at(self) -> MonotonicTime {
-  if @awaits_reading() { @start() + 90s } else { @time_limit() }
+  if @awaits_reading() { @start() + 90s } else { @closing_or_draining_deadline() }
 }
 
 spec fn History.is_time_up(self, time: MonotonicTime) -> Bool { time >= @time_up_at() }
@@ -294,9 +294,8 @@ pub spec fn Shutoff.follows(self, history: History) -> Bool {
       else => @stage_deadline == history.valve_quiet_since() + 10s
     }
     and @draining_time == history.draining_time()
-    and @deadline == history.time_limit()
+    and @closing_deadline == history.start() + 60s
     and @answer_deadline == history.start() + 90s
-    and @deadline <= history.start() + if @first_closed_at is none { 60s } else { 90s }
     and (if history.first_closed_at() is some(closed) {
       closed < history.start() + 60s
     } else {

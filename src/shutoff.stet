@@ -63,19 +63,19 @@ pub type Shutoff {
   first_closed_at: MonotonicTime? = none,  // when the valve first came to read closed
   last_closed_at: MonotonicTime? = none,  // when it last did, after a break or for the first time
   stage_deadline: MonotonicTime,  // when the awaited device is silent, or the pause is over
-  deadline: MonotonicTime,  // when the closing or the draining time is up
-  answer_deadline: MonotonicTime,
+  closing_deadline: MonotonicTime,  // when the valve has to have first read closed
+  answer_deadline: MonotonicTime,  // when the operator has to have the outcome
 }
   // A zero reading ends it, so water is never said to be running at a flow of zero.
   claim if @last_reading?.flow == 0 { @stage is :ended(:confirmed) }
-  claim @deadline <= @answer_deadline
+  claim @closing_or_draining_deadline() <= @answer_deadline
 
 pub fn Shutoff.new(command: Challenge, draining_time: Duration, now: MonotonicTime) -> Shutoff {
   Shutoff {
     command,
     draining_time,
     stage_deadline: now + reply_time,
-    deadline: now + closing_time,
+    closing_deadline: now + closing_time,
     answer_deadline: now + answer_time,
   }
 }
@@ -84,13 +84,14 @@ pub fn Shutoff.is_running(self) -> Bool { @stage is not :ended(_) }
 
 // Whether the shutoff has something to do on :time_passed.
 pub fn Shutoff.is_due(self, now: MonotonicTime) -> Bool {
-  @is_running() and now >= min(@stage_deadline, @time_limit())
+  @is_running() and now >= min(@stage_deadline, @next_limit().at)
 }
 
 // Returns false if the event was ignored. `fresh` has to be a challenge that has never been used.
 pub fn Shutoff.apply(edit self, event: Event, now: MonotonicTime, fresh: Challenge) -> Bool {
   spec was = old @stage
-  spec is_in_time = now < (old self).time_limit() and now < old @stage_deadline
+  spec closing_or_draining = (old self).closing_or_draining_deadline()
+  spec is_in_time = now < (old self).next_limit().at and now < old @stage_deadline
 
   // The answer is due before the device that we're waiting for has had its time.
   spec is_cut_short = old @answer_deadline <= now and old @answer_deadline < old @stage_deadline
@@ -140,19 +141,19 @@ pub fn Shutoff.apply(edit self, event: Event, now: MonotonicTime, fresh: Challen
     match outcome {
       :confirmed => true
       :refused(reason) => event == :valve_replied(old @command, :refuse(reason))
-      :valve_silent => old @stage_deadline <= min(now, old @deadline)
+      :valve_silent => old @stage_deadline <= min(now, closing_or_draining)
         and was is :commanded | :accepted | :open | :closing
       :valve_not_closed if was is :measuring(_) => is_cut_short
-      :valve_not_closed => old @deadline <= now
-        and old @deadline < old @stage_deadline
+      :valve_not_closed => closing_or_draining <= now
+        and closing_or_draining < old @stage_deadline
         and was is :commanded | :accepted | :open | :closing
       :meter_silent => not is_in_time and was is :measuring(_) | :pausing
-      :still_flowing(flow) => now >= old @deadline
+      :still_flowing(flow) => now >= closing_or_draining
         and was is :measuring(_) | :pausing
         and flow != 0
         and @last_reading is some(reading)
         and reading.flow == flow
-        and (old @deadline <= reading.at + 11s
+        and (closing_or_draining <= reading.at + 11s
           or (is_cut_short and @last_closed_at is some(since) and since + 10s <= @answer_deadline))
     }
   }
@@ -160,8 +161,9 @@ pub fn Shutoff.apply(edit self, event: Event, now: MonotonicTime, fresh: Challen
   if not @is_running() { return false }
 
   // Look at the time first, so that a late reply can't win a race with the timer.
-  if @timeout(now) is some(outcome) {
-    @stage = :ended(outcome)
+  limit = @next_limit()
+  if now >= limit.at {
+    @stage = :ended(limit.outcome)
     return false
   }
 
@@ -196,41 +198,60 @@ pub fn Shutoff.apply(edit self, event: Event, now: MonotonicTime, fresh: Challen
 
 fn Shutoff.reads_closed(self) -> Bool { @stage is :measuring(_) | :pausing }
 
-// The last reading, if it still says that water is running at the deadline. A valve that reopens or
-// reconnects restarts the meter's time, so it may be too old.
-fn Shutoff.recent_flow(self) -> Flow? {
-  reading = try @last_reading
-  if @deadline <= reading.at + reading_lifetime { reading.flow } else { none }
-}
+// ## Time limits
 
-// When the shutoff fails, however much the devices say. With no recent reading to go by, the one
-// that the meter owes will decide, so it has the rest of its time to give it, unless the
-// operator's answer is due sooner.
-fn Shutoff.time_limit(self) -> MonotonicTime {
-  is_undecided = @stage is :measuring(_) and @recent_flow() is none
-  if is_undecided { min(max(@deadline, @stage_deadline), @answer_deadline) } else { @deadline }
-}
+// When a shutoff's time runs out, and how it then ends.
+data Limit { at: MonotonicTime, outcome: Outcome }
 
-// If both limits have passed, the earlier one decides.
-fn Shutoff.timeout(self, now: MonotonicTime) -> Outcome? {
-  if @stage is not :pausing and @stage_deadline <= min(now, @time_limit()) {
-    return if @reads_closed() { :meter_silent } else { :valve_silent }
+// The limit that will end a running shutoff, unless an event comes first.
+fn Shutoff.next_limit(self) -> Limit {
+  deadline = @closing_or_draining_deadline()
+  if not @reads_closed() {
+    return @unless_silent_first(:valve_silent, Limit { at: deadline, outcome: :valve_not_closed })
   }
 
-  if now < @time_limit() { return none }
-  if not @reads_closed() { return :valve_not_closed }
-  if @recent_flow() is some(flow) { return :still_flowing(flow) }
-  if @stage is :pausing { return :meter_silent }
+  if @stage is :pausing {
+    // The meter hasn't been asked again. If its reading is too old, the timer was held up.
+    return @leak_limit() else Limit { at: deadline, outcome: :meter_silent }
+  }
 
-  // The answer is due, and the meter still has time. If the valve has stayed closed, the meter has
-  // answered since, and that reading decides. Otherwise the valve closed too late to be measured.
+  // With no recent reading, the one that the meter owes will decide, even after the draining time.
+  @unless_silent_first(:meter_silent, @leak_limit() else @answer_limit())
+}
+
+// The draining time counts from the first closing, or a valve that kept reopening could put it off
+// forever. The operator's answer doesn't wait for a pipe that's slow to drain.
+fn Shutoff.closing_or_draining_deadline(self) -> MonotonicTime {
+  closed_at = @first_closed_at else return @closing_deadline
+  min(closed_at + @draining_time, @answer_deadline)
+}
+
+// The device that owes a reply is blamed if its own time is up no later than the other limit.
+fn Shutoff.unless_silent_first(self, take silence: Outcome, take other: Limit) -> Limit {
+  if @stage_deadline <= other.at { Limit { at: @stage_deadline, outcome: silence } } else { other }
+}
+
+// The end of the draining time, if the last reading will still say that water is running then. A
+// valve that reopens or reconnects restarts the meter's time, so that reading may be too old.
+fn Shutoff.leak_limit(self) -> Limit? {
+  reading = try @last_reading
+  deadline = @closing_or_draining_deadline()
+  if deadline > reading.at + reading_lifetime { return none }
+  Limit { at: deadline, outcome: :still_flowing(reading.flow) }
+}
+
+// The answer falls due while the meter still has time. If the valve has stayed closed, the meter
+// has answered since, and that reading decides. Otherwise the valve closed too late to be measured.
+fn Shutoff.answer_limit(self) -> Limit {
   has_stayed_closed = @last_closed_at is some(since) and since + steady_time <= @answer_deadline
   if has_stayed_closed and @last_reading is some(reading) {
-    :still_flowing(reading.flow)
+    Limit { at: @answer_deadline, outcome: :still_flowing(reading.flow) }
   } else {
-    :valve_not_closed
+    Limit { at: @answer_deadline, outcome: :valve_not_closed }
   }
 }
+
+// ## Moving between stages
 
 fn Shutoff.wait_in(edit self, take stage: Stage, now: MonotonicTime) {
   proved require @is_running()
@@ -281,14 +302,8 @@ fn Shutoff.hear_position(edit self, position: Position, now: MonotonicTime, fres
     :closed => {
       if @reads_closed() { return }
       @wait_in(:measuring(fresh), now)
+      if @first_closed_at is none { @first_closed_at = now }
       @last_closed_at = now
-
-      // The deadline is set only once, or a valve that kept reopening could put it off forever.
-      // The operator's answer doesn't wait for a pipe that's slow to drain.
-      if @first_closed_at is none {
-        @first_closed_at = now
-        @deadline = min(now + @draining_time, @answer_deadline)
-      }
     }
   }
 }
