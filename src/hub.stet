@@ -21,9 +21,7 @@ pub shared port Shared = SharedState<Hub>
 
 pub type Hub {
   pub sessions: Sessions = Sessions(),
-  meters: Table<Text, Text>,                 // by valve
-  valves: Table<Text, Text>,                 // by meter
-  draining_times: Table<Text, Duration>,     // by valve
+  site: Frozen<Site>,
   requests: Table<Text, Request> = Table(),  // each valve's latest
   pub readonly holds: Holds,
 }
@@ -31,27 +29,13 @@ pub type Hub {
     if @requests.get(valve) is some(latest) { latest.valve == valve }
   }
 
-  // A meter belongs to one valve, and that never changes.
-  claim every valve: Text {
-    every meter: Text {
-      (@meters.get(valve) == meter) == (@valves.get(meter) == valve)
-    }
-  }
+  // Each valve keeps its meter and its draining time.
+  claim every method { @site == old @site }
 
-  claim every method {
-    every valve: Text { @meters.get(valve) == (old @meters).get(valve) }
-  }
-
-  // **Its own time.** Each request has its valve's draining time, which never changes.
+  // **Its own time.** Each request has its valve's draining time.
   claim every valve: Text {
     if @requests.get(valve) is some(latest) {
-      @draining_times.get(valve) == latest.history.draining_time()
-    }
-  }
-
-  claim every method {
-    every valve: Text {
-      @draining_times.get(valve) == (old @draining_times).get(valve)
+      @site.pipes.get(valve)?.draining_time == latest.history.draining_time()
     }
   }
 
@@ -77,9 +61,6 @@ pub type Hub {
 
 fn Hub.visit_tables(edit self, edit visitor: Visitor) {
   @sessions.visit_tables(edit visitor)
-  @meters.visit(edit visitor)
-  @valves.visit(edit visitor)
-  @draining_times.visit(edit visitor)
   @requests.visit(edit visitor)
   @holds.visit_tables(edit visitor)
 }
@@ -89,22 +70,9 @@ pub fn new(site: Site, saved: [Hold]) -> SharedState<Hub> {
 }
 
 fn Hub.new(site: Site, saved: [Hold]) -> Hub {
-  claim every pair in site.pairs { result.meters.get(pair.valve) == pair.meter }
-  claim every pair in site.pairs { result.draining_times.get(pair.valve) == pair.draining_time }
+  claim result.site.value == site
 
-  var meters = Table<Text, Text>(), valves = Table<Text, Text>()
-  var draining_times = Table<Text, Duration>()
-  for at, pair in site.pairs {
-    invariant every later in site.pairs[at..] {
-      not meters.has(later.valve) and not valves.has(later.meter)
-    }
-
-    meters.put(pair.valve, pair.meter)
-    valves.put(pair.meter, pair.valve)
-    draining_times.put(pair.valve, pair.draining_time)
-  }
-
-  Hub { meters, valves, draining_times, holds: Holds(saved) }
+  Hub { site: Frozen.of(site), holds: Holds(saved) }
 }
 
 // A counter would repeat itself after a restart, and a device could answer ahead of time.
@@ -136,7 +104,7 @@ pub fn Hub.connect(edit self, edit tx: Tx, member: Member) -> Session {
   match member.role {
     :operator => {}
     :valve => _ = @advance(edit tx, member.name, :valve_connected)
-    :meter => _ = @advance(edit tx, @valves.at(member.name), :meter_connected)
+    :meter => _ = @advance(edit tx, @site.valves[member.name], :meter_connected)
   }
 
   session
@@ -157,7 +125,7 @@ pub fn Hub.receive(edit self, edit tx: Tx, session: Session, message: FromClient
       and target.valve == valve
     if is_active and @speaks_for(session.member, valve) and event_in(message, role) is some(event) {
       succeeds and has_heard(before, after, event)
-    } else if is_active and asks and @meters.has(valve) and not is_running(before) {
+    } else if is_active and asks and @site.pipes.has(valve) and not is_running(before) {
       succeeds and is_new(after, old @holds, asker: session.id)
     } else {
       is_unchanged(before, after)
@@ -217,7 +185,7 @@ pub fn Hub.cut_off(edit self, edit tx: Tx, device: Session) {
 
 // A second request can't share one that's running, whose replies are older than it is.
 fn Hub.shut_off(edit self, edit tx: Tx, operator: Session, valve: Str) fails RejectionReason {
-  if not @meters.has(valve) { fail RejectionReason.unknown_valve }
+  if not @site.has_valve(valve) { fail RejectionReason.unknown_valve }
   if @requests.get(valve) is some(latest) and latest.shutoff.is_running() {
     fail RejectionReason.already_running
   }
@@ -234,9 +202,9 @@ fn Hub.start_request(edit self, edit tx: Tx, valve: Str, asker: Session?) {
 
   claim @requests.get(valve) is some(it)
     and it.valve == valve
-    and @draining_times.get(valve) == it.history.draining_time()
+    and @site.pipes.get(valve)?.draining_time == it.history.draining_time()
 
-  draining_time = @draining_times.at(valve)
+  draining_time = @site.pipes[valve].draining_time
   var started =
     Request(random_id(), valve, Clock.now(), random_id(), draining_time, Clock.monotonic())
   started.watchers = @holds.watchers_of(valve)
@@ -261,7 +229,7 @@ fn Hub.watch(edit self, edit tx: Tx, operator: Session, valve: Str) fails Reject
     is_unchanged(before, after) and after?.valve == before?.valve
   }
 
-  if not @meters.has(valve) { fail RejectionReason.unknown_valve }
+  if not @site.has_valve(valve) { fail RejectionReason.unknown_valve }
   @holds.follow(valve, operator.id, @sessions)
   edit latest = @requests.get_to_edit(valve) else fail RejectionReason.no_request
   latest.watchers.retain(watcher => @sessions.is_active(watcher))
@@ -296,7 +264,10 @@ fn Hub.keep_off(edit self, edit tx: Tx, operator: Session, valve: Str) fails Rej
 }
 
 fn Hub.release(edit self, edit tx: Tx, operator: Session, valve: Str) fails RejectionReason {
-  if not @meters.has(valve) and not @holds.saved.has(valve) { fail RejectionReason.unknown_valve }
+  if not @site.has_valve(valve) and not @holds.saved.has(valve) {
+    fail RejectionReason.unknown_valve
+  }
+
   @holds.ask(edit tx, Change { valve, operator, intent: :release })
 }
 
@@ -347,7 +318,7 @@ fn Hub.list_holds(edit self, edit tx: Tx, operator: Session) {
 
 fn Hub.needs_renewal(self, valve: Str, now: MonotonicTime) -> Bool {
   if @requests.get(valve) is some(latest) and not latest.needs_renewal(now) { return false }
-  @holds.is_held(valve) and @meters.has(valve)
+  @holds.is_held(valve) and @site.has_valve(valve)
 }
 
 fn Hub.due_renewals(self, now: MonotonicTime) -> List<Text> {
@@ -364,13 +335,13 @@ pub fn Hub.renew(edit self, edit tx: Tx, valve: Str, now: MonotonicTime) {
     identical(@requests.get(other), (old @requests).get(other))
       or (other == valve
         and @holds.is_held(valve)
-        and @meters.has(valve)
+        and @site.pipes.has(valve)
         and not is_running(before)
         and is_new(@requests.get(valve), @holds, asker: none))
   }
 
   // **No forgotten hold.** A minute after its last request, a held valve has another running.
-  claim if @holds.saved.has(valve) and @meters.has(valve) and is_neglected(before, now) {
+  claim if @holds.saved.has(valve) and @site.pipes.has(valve) and is_neglected(before, now) {
     is_running(@requests.get(valve))
   }
 
@@ -393,7 +364,7 @@ fn Hub.hear_valve(edit self, edit tx: Tx, valve: Session, echo: Challenge, take 
 }
 
 fn Hub.hear_meter(edit self, edit tx: Tx, meter: Session, echo: Challenge, flow: shutoff.Flow) {
-  if not @advance(edit tx, @valves.at(meter.member.name), :meter_replied(echo, flow)) {
+  if not @advance(edit tx, @site.valves[meter.member.name], :meter_replied(echo, flow)) {
     @sessions.tell(edit tx, meter.id, :ignored(Challenged { challenge: echo }))
   }
 }
@@ -420,7 +391,7 @@ fn Hub.advance(edit self, edit tx: Tx, valve: Str, event: Event) -> Bool {
     or (@holds.is_held(valve) and after.hear_afterward(event))
   if after.shutoff.command != before.shutoff.command { @send_command(edit tx, after) }
   if after.shutoff.stage is :measuring(challenge) and after.shutoff.stage != before.shutoff.stage {
-    @sessions.tell_device(edit tx, @meters.at(valve), :measure(Challenged { challenge }))
+    @sessions.tell_device(edit tx, @site.pipes[valve].meter, :measure(Challenged { challenge }))
   }
 
   // Progress may have to wait its turn, but an outcome never does.

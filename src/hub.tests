@@ -1,11 +1,6 @@
 // A scene can't time a message to arrive between a session's replacement and its goodbye.
 test "a valve's old session says nothing once a new one has replaced it" {
-  var meters = Table<Text, Text>(), valves = Table<Text, Text>()
-  meters.put("riser", "riser-meter")
-  valves.put("riser-meter", "riser")
-  var draining_times = Table<Text, Duration>()
-  draining_times.put("riser", 30s)
-  var hub = Hub { meters, valves, draining_times, holds: Holds([]) }, tx = Tx.for_test()
+  var hub = Hub(site.of_one_pair("riser", "riser-meter"), []), tx = Tx.for_test()
   ann = hub.connect(edit tx, Member { name: "ann", role: :operator })
   replaced = hub.connect(edit tx, Member { name: "riser", role: :valve })
   current = hub.connect(edit tx, Member { name: "riser", role: :valve })

@@ -60,9 +60,8 @@ fn serve(options: Options, listening: listener.Options, tokens: config.Tokens, s
     fail settings.invalid("--data", "has holds that can't be read or saved: {e}")
   }
 
-  valves = Set.of(site.pairs.map(pair => copy pair.valve))
   for hold in holds {
-    if not valves.has(hold.valve) {
+    if not site.has_valve(hold.valve) {
       Log.line("hold on {hold.valve}: it starts nothing, since the valve isn't in the pairs file")
     }
   }

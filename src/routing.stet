@@ -6,7 +6,7 @@ spec fn Hub.speaks_for(self, member: Member, valve: Text) -> Bool {
   match member.role {
     :operator => false
     :valve => member.name == valve
-    :meter => @meters.get(valve) == member.name
+    :meter => @site.pipes.get(valve)?.meter == member.name
   }
 }
 

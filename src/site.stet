@@ -14,13 +14,15 @@ pub table Role | code: Int {
 }
 
 pub data Member { name: Text, role: Role }
-pub data Pair { valve: Text, meter: Text, draining_time: Duration }
 
-pub type Site { pub readonly pairs: List<Pair> }
+pub type Site {
+  pub readonly pipes: Map<Text, Pipe>,   // by valve
+  pub readonly valves: Map<Text, Text>,  // by meter
+}
   // Each valve has one meter of its own, and each meter has one valve.
-  claim every j in 0..@pairs.size {
-    every i in 0..j {
-      @pairs[i].valve != @pairs[j].valve and @pairs[i].meter != @pairs[j].meter
+  claim every valve: Text {
+    every meter: Text {
+      (@pipes.get(valve)?.meter == meter) == (@valves.get(meter) == valve)
     }
   }
 
@@ -44,35 +46,31 @@ BadSite is Shown {
 // `pipes` has the pipe for each valve. Whatever looks like a slip is refused, since it would
 // otherwise first show when a pipe has burst.
 pub fn Site.new(tokens: config.Tokens, pipes: Map<Text, Pipe>) -> Site {
-  claim if succeeds {
-    result.pairs.size == pipes.size and every pair in result.pairs {
-      pipes.get(pair.valve) == Pipe { meter: pair.meter, draining_time: pair.draining_time }
-    }
-  }
+  claim if succeeds { result.pipes == pipes }
 
   roles = roles_in(tokens)
-  var pairs = List<Pair>(), paired = Set<Text>()
+  var valves = Map<Text, Text>()
   for valve, pipe in pipes {
-    invariant every pair in pairs { paired.has(pair.meter) and not _rest.has(pair.valve) }
-
-    Pipe { meter, draining_time } = pipe
-    if pairs.size == max_valves { fail BadSite { name: valve, problem: :too_many } }
+    meter = pipe.meter
+    if valves.size == max_valves { fail BadSite { name: valve, problem: :too_many } }
     if roles.get(valve) != :valve { fail BadSite { name: valve, problem: :not_a_valve } }
     if roles.get(meter) != :meter { fail BadSite { name: meter, problem: :not_a_meter } }
-    if paired.has(meter) { fail BadSite { name: meter, problem: :shared } }
-    paired.extend([valve, meter])
-    pairs.push(Pair { valve, meter, draining_time })
+    if valves.has(meter) { fail BadSite { name: meter, problem: :shared } }
+    valves[meter] = valve
   }
 
   for name, role in roles {
-    if role is not :operator and not paired.has(name) { fail BadSite { name, problem: :unpaired } }
+    is_paired = pipes.has(name) or valves.has(name)
+    if role is not :operator and not is_paired { fail BadSite { name, problem: :unpaired } }
   }
 
-  Site { pairs }
+  Site { pipes, valves }
 }
 
+pub fn Site.has_valve(self, valve: Str) -> Bool { @pipes.has(valve) }
+
 // With fewer than this, the site's own devices could fill the server.
-pub fn Site.connections_needed(self) -> Int { @pairs.size * 2 + spare_connections }
+pub fn Site.connections_needed(self) -> Int { @pipes.size * 2 + spare_connections }
 
 fn roles_in(tokens: config.Tokens) -> Map<Text, Role> {
   var roles = Map<Text, Role>()
