@@ -1,6 +1,6 @@
 // The state that all connections share, and what each message does to it. A change runs on a draft,
 // so if it fails or panics, the state stays as it was and the other connections carry on.
-part routing
+part hub_spec
 
 import shared_state { SharedState, Table, Tx, Visitor }
 import tasks
@@ -142,24 +142,18 @@ pub fn Hub.receive(edit self, edit tx: Tx, session: Session, message: FromClient
   match message {
     :hello(_) => panic("nobody may sign in twice")
     :ping => @sessions.tell(edit tx, session.id, :pong)
-    :shut_off(target) => @shut_off(edit tx, session, target.valve) catch reason {
-      @reject(edit tx, session, target.valve, reason)
-    }
-    :watch(target) => @watch(edit tx, session, target.valve) catch reason {
-      @reject(edit tx, session, target.valve, reason)
-    }
-    :keep_off(target) => @keep_off(edit tx, session, target.valve) catch reason {
-      @reject(edit tx, session, target.valve, reason)
-    }
-    :release(target) => @release(edit tx, session, target.valve) catch reason {
-      @reject(edit tx, session, target.valve, reason)
-    }
+    :shut_off(target) => @shut_off(edit tx, session, target.valve)
+    :watch(target) => @watch(edit tx, session, target.valve)
+    :keep_off(target) => @keep_off(edit tx, session, target.valve)
+    :release(target) => @release(edit tx, session, target.valve)
     :holds => @list_holds(edit tx, session)
     :accept(it) => @hear_valve(edit tx, session, it.challenge, :accept)
     :refuse(it) => @hear_valve(edit tx, session, it.challenge, :refuse(it.reason))
     :position(it) =>
       @hear_valve(edit tx, session, it.challenge, :position(it.sequence, it.position))
     :reading(it) => @hear_meter(edit tx, session, it.challenge, it.flow)
+  } catch Rejected(rejected) {
+    @sessions.tell(edit tx, session.id, :rejected(rejected))
   }
 }
 
@@ -184,10 +178,10 @@ pub fn Hub.cut_off(edit self, edit tx: Tx, device: Session) {
 // ## Operators
 
 // A second request can't share one that's running, whose replies are older than it is.
-fn Hub.shut_off(edit self, edit tx: Tx, operator: Session, valve: Str) fails RejectionReason {
-  if not @site.has_valve(valve) { fail RejectionReason.unknown_valve }
+fn Hub.shut_off(edit self, edit tx: Tx, operator: Session, valve: Str) fails Rejected {
+  if not @site.has_valve(valve) { fail Rejected { valve, reason: :unknown_valve } }
   if @requests.get(valve) is some(latest) and latest.shutoff.is_running() {
-    fail RejectionReason.already_running
+    fail Rejected { valve, reason: :already_running }
   }
 
   @start_request(edit tx, valve, operator)
@@ -223,22 +217,18 @@ fn Hub.start_request(edit self, edit tx: Tx, valve: Str, asker: Session?) {
 
 // Shows the valve's latest request, and follows it to its end if it's still running. If the valve
 // is held, it follows the later ones too.
-fn Hub.watch(edit self, edit tx: Tx, operator: Session, valve: Str) fails RejectionReason {
+fn Hub.watch(edit self, edit tx: Tx, operator: Session, valve: Str) fails Rejected {
   claim every other: Text {
     (before, after) = ((old @requests).get(other), @requests.get(other))
     is_unchanged(before, after) and after?.valve == before?.valve
   }
 
-  if not @site.has_valve(valve) { fail RejectionReason.unknown_valve }
+  if not @site.has_valve(valve) { fail Rejected { valve, reason: :unknown_valve } }
   @holds.follow(valve, operator.id, @sessions)
-  edit latest = @requests.get_to_edit(valve) else fail RejectionReason.no_request
+  edit latest = @requests.get_to_edit(valve) else fail Rejected { valve, reason: :no_request }
   latest.watchers.retain(watcher => @sessions.is_active(watcher))
   if latest.shutoff.is_running() { latest.watchers.push_unique(operator.id) }
   @sessions.tell(edit tx, operator.id, :status(latest.status()))
-}
-
-fn Hub.reject(edit self, edit tx: Tx, operator: Session, valve: Str, reason: RejectionReason) {
-  @sessions.tell(edit tx, operator.id, :rejected(Rejected { valve, reason }))
 }
 
 fn Hub.publish(edit self, edit tx: Tx, valve: Str) {
@@ -258,14 +248,17 @@ fn Hub.publish(edit self, edit tx: Tx, valve: Str) {
 
 // ## Holds
 
-fn Hub.keep_off(edit self, edit tx: Tx, operator: Session, valve: Str) fails RejectionReason {
-  @shut_off(edit tx, operator, valve) catch :already_running { @watch(edit tx, operator, valve) }
+fn Hub.keep_off(edit self, edit tx: Tx, operator: Session, valve: Str) fails Rejected {
+  @shut_off(edit tx, operator, valve) catch Rejected { reason: :already_running, .. } {
+    @watch(edit tx, operator, valve)
+  }
+
   @holds.ask(edit tx, Change { valve, operator, intent: :keep_off(Clock.now()) })
 }
 
-fn Hub.release(edit self, edit tx: Tx, operator: Session, valve: Str) fails RejectionReason {
+fn Hub.release(edit self, edit tx: Tx, operator: Session, valve: Str) fails Rejected {
   if not @site.has_valve(valve) and not @holds.saved.has(valve) {
-    fail RejectionReason.unknown_valve
+    fail Rejected { valve, reason: :unknown_valve }
   }
 
   @holds.ask(edit tx, Change { valve, operator, intent: :release })
@@ -302,6 +295,10 @@ pub fn Hub.settle(edit self, edit tx: Tx, change: Change, is_saved: Bool) {
       for follower in followers { @sessions.tell(edit tx, follower, :released(released)) }
     }
   }
+}
+
+fn Hub.reject(edit self, edit tx: Tx, operator: Session, valve: Str, reason: RejectionReason) {
+  @sessions.tell(edit tx, operator.id, :rejected(Rejected { valve, reason }))
 }
 
 fn Hub.list_holds(edit self, edit tx: Tx, operator: Session) {
