@@ -1,7 +1,9 @@
 // The file in the data folder that has all of the holds. Each save replaces it whole, so a crash
 // leaves either the old holds or the new.
+import cores
 import io
 import json { Json }
+import server/mailbox
 import ./protocol { Hold }
 
 // Long enough for a server that's shutting down to let go of the folder.
@@ -21,8 +23,45 @@ pub fn read(folder: Path) -> List<Hold> {
   json.decode_strict<Contents>(contents).holds
 }
 
-pub fn save(folder: Path, holds: [Hold]) {
-  io.save(path_in(folder), json.encode(Contents { holds }))
+fn path_in(folder: Path) -> Path { "{folder}/holds.json" }
+
+// ## The thread that saves
+
+// `cores.without_blocking` can't stand in for this. Under the limits in package.stet it leaves a
+// rename to the caller's thread, where every shutoff would wait.
+locked port Thread = cores.Crew<()>
+
+// Each request has all of the holds, and its reply says why they weren't saved.
+pub locked port Saves = mailbox.Mailbox<List<Hold>, io.Error?>
+
+pub data NoThread {}
+
+NoThread is Shown {
+  fn text(self) -> LogLine { "the system won't start a thread for saving holds" }
 }
 
-fn path_in(folder: Path) -> Path { "{folder}/holds.json" }
+// Runs the thread until it's canceled. Only main's own task can call this.
+pub fn run_thread(folder: Path) {
+  with Thread = cores.Crew<()>.new(1) {
+    cores.with_threads(
+      Thread,
+      () => if not Thread.start(()) { fail NoThread {} },
+      _ => mailbox.serve(Saves, holds => replace_file(folder, holds)),
+    )
+  }
+}
+
+// Returns once these holds would survive a crash. Other tasks run meanwhile.
+pub fn save_on_thread(take holds: List<Hold>) {
+  claim if succeeds { mailbox.call<List<Hold>, io.Error?> returned none }
+
+  if mailbox.call(Saves, holds) is some(failure) { fail failure }
+}
+
+// A failure is returned, so that it can go back to the other thread as the reply.
+fn replace_file(folder: Path, holds: [Hold]) -> io.Error? {
+  claim if result is none { io.save returned _ }
+
+  io.save(path_in(folder), json.encode(Contents { holds })) catch e { return e }
+  none
+}

@@ -9,8 +9,7 @@ import tasks
 import server/config
 import server/listener
 import server/mailbox
-import ./disk { Saves }
-import ./hold_file
+import ./hold_file { Saves }
 import ./holds { Holds }
 import ./hub { Hub, Shared }
 import ./pairs_file
@@ -51,7 +50,7 @@ fn main() {
   folder = options.data.path()
   _lock = hold_file.lock(folder) catch e { fail settings.invalid("--data", "can't be used: {e}") }
   with Saves = mailbox.new() {
-    _ = tasks.all(() => disk.run(folder), () => serve(options, listening, tokens, site))
+    _ = tasks.all(() => hold_file.run_thread(folder), () => serve(options, listening, tokens, site))
   }
 }
 

@@ -2,7 +2,6 @@
 import io
 import shared_state
 import tasks
-import ./disk
 import ./hold_file
 import ./holds { Change }
 import ./hub { Shared }
@@ -18,7 +17,7 @@ const descriptor_interval = 10ms
 // durable even if the last server was killed partway through a save.
 pub fn recover(folder: Path) -> List<Hold> {
   saved = hold_file.read(folder)
-  disk.save(saved)
+  hold_file.save_on_thread(saved)
   saved
 }
 
@@ -38,7 +37,7 @@ pub fn run() {
     changes = shared_state.change(Shared, (hub, _) => hub.take_changes())
     altering = shared_state.read(Shared, hub => changes.filter(it => hub.holds.is_altered_by(it)))
     for change in altering { in_doubt.add(change.valve) }
-    if not in_doubt.is_empty() and try_save(changes) { in_doubt.clear() }
+    if not in_doubt.is_empty() and save_or_log(changes) { in_doubt.clear() }
     for change in changes {
       is_saved = not in_doubt.has(change.valve)
       shared_state.change(Shared, (hub, tx) => hub.settle(edit tx, change, is_saved))
@@ -46,11 +45,13 @@ pub fn run() {
   }
 }
 
-fn try_save(changes: [Change]) -> Bool {
-  claim if result { disk.save returned _ }
+// Saves the holds as these changes would leave them. A failure is only logged if a change was
+// waiting on it, or the retries would fill the log.
+fn save_or_log(changes: [Change]) -> Bool {
+  claim if result { hold_file.save_on_thread returned _ }
 
   next = shared_state.read(Shared, hub => hub.holds.after(changes))
-  save_when_able(next) catch e {
+  save_waiting_for_descriptors(next) catch e {
     if not changes.is_empty() { Log.line("the holds couldn't be saved: {e}") }
     return false
   }
@@ -60,10 +61,10 @@ fn try_save(changes: [Change]) -> Bool {
 
 // A client that's being turned away has a descriptor for a moment, and the listener doesn't stop a
 // crowd of them from taking those that are kept for saving.
-fn save_when_able(holds: [Hold]) {
+fn save_waiting_for_descriptors(holds: [Hold]) {
   deadline = Clock.monotonic() + descriptor_wait
   loop {
-    disk.save(copy holds) catch io.Error(e) {
+    hold_file.save_on_thread(copy holds) catch io.Error(e) {
       if e.reason is not :too_many or Clock.monotonic() >= deadline { fail e }
       if tasks.sleep(descriptor_interval) is not :woke { fail e }
       continue
