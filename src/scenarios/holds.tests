@@ -194,6 +194,30 @@ test "an operator follows a hold while it's being saved, and not once it's rejec
   })
 }
 
+test "an operator whose keep_off waits behind a release hears of that only if she was watching" {
+  with_riser(() => {
+    sign_in(["bo"])
+    _ = send("bo", keep_off("riser"))
+    expect send("riser", refuse(challenge_in(receive("riser"), "close"), "jammed")) == []
+    is_watching = each(true, false)
+    if is_watching { expect story(send("ann", watch("riser"))) == "refused!" }
+
+    set_disk_fault(:stalled("data"))
+    expect story(send("bo", release("riser"))) == "refused!"
+    expect story(send("ann", keep_off("riser"))) == "started, commanded"
+    set_disk_fault(:ok)
+    wait(1s)
+    released = if is_watching { "released riser by bo, " } else { "" }
+    expect story(receive("ann")) == "{released}held riser by ann"
+
+    // She follows the new hold, and he doesn't.
+    expect send("riser", refuse(challenge_in(receive("riser"), "close"), "jammed")) == []
+    expect story(receive("bo")) == "commanded, released riser by bo, refused!"
+    wait(31s)
+    expect story(receive("ann")) == "refused!, commanded" and receive("bo") == []
+  })
+}
+
 test "a hold keeps its first operator and time, is listed by name, and anyone may release it" {
   with_server(() => {
     kill()
