@@ -10,11 +10,18 @@ pub const change_added: tasks.Notify = tasks.Notify.new()
 pub type Intent = keep_off(since: Moment) | release
 pub data Change { valve: Text, operator: Session, intent: Intent }
 
+// A session that hears each of a held valve's requests. It follows from when it watches the valve
+// or sends `keep_off`.
+data Follower {
+  unanswered_keep_offs: Int = 0,   // With any of these, it goes on following after a release.
+  hears_of_release: Bool = false,  // once it has watched, or had a `keep_off` answered
+}
+
 pub type Holds {
   pub readonly saved: Table<Text, Hold>,  // by valve
   waiting: Queue<Change> = Queue(),
-  placing: Table<Text, Map<SessionId, Int>> = Table(),  // each session's unanswered `keep_off`s
-  followers: Table<Text, List<SessionId>> = Table(),
+  placing: Table<Text, Int> = Table(),  // how many unanswered `keep_off`s each valve has, if any
+  followers: Table<Text, Map<SessionId, Follower>> = Table(),  // by valve
 }
 
 pub fn Holds.new(holds: [Hold]) -> Holds {
@@ -42,40 +49,40 @@ pub fn Holds.valves_where(self, passes: fn(Text) -> Bool) -> List<Text> {
 // ## Followers
 
 pub spec fn Holds.is_followed_by(self, valve: Str, id: SessionId) -> Bool {
-  (@followers.get(valve) is some(followers) and followers.has(id))
-    or (@placing.get(valve) is some(askers) and askers.has(id))
+  @followers.get(valve) is some(followers) and followers.has(id)
+}
+
+pub fn Holds.followers_of(self, valve: Str) -> List<SessionId> {
+  claim every id: SessionId { result.has(id) == @is_followed_by(valve, id) }
+
+  followers = @followers.get(valve) else return []
+  followers.keys()
+}
+
+pub fn Holds.who_hears_of_release(self, valve: Str) -> List<SessionId> {
+  followers = @followers.get(valve) else return []
+  followers.filter_map((id, follower) => if follower.hears_of_release { id } else { none })
 }
 
 // Does nothing if the valve isn't held.
 pub fn Holds.follow(edit self, valve: Str, id: SessionId, sessions: Sessions) {
   if not @is_held(valve) { return }
-  edit followers = @followers.get_or_insert(valve, [])
-  followers.retain(follower => sessions.is_active(follower))
-  followers.push_unique(id)
+  edit followers = @followers.get_or_insert(valve, Map())
+  followers.retain((other, it) => it.unanswered_keep_offs > 0 or sessions.is_active(other))
+  followers.get_or_insert(id, Follower {}).hears_of_release = true
 }
 
-// Those who are to be told of the hold's release.
-pub fn Holds.followers_of(self, valve: Str) -> List<SessionId> { @followers.get(valve) else [] }
-
-// Those who watch each of the valve's requests from its start.
-pub fn Holds.watchers_of(self, valve: Str) -> List<SessionId> {
-  claim every id: SessionId { result.has(id) == @is_followed_by(valve, id) }
-
-  var watchers = @followers_of(valve)
-  if @placing.get(valve) is some(askers) {
-    for id, _ in askers { watchers.push_unique(id) }
-  }
-
-  watchers
+// After a release, only those who are waiting to place a new hold are left.
+fn Holds.drop_released_followers(edit self, valve: Str) {
+  edit followers = @followers.at_to_edit(valve)
+  followers.retain((_, follower) => follower.unanswered_keep_offs > 0)
+  for _, edit follower in followers { follower.hears_of_release = false }
 }
 
 // ## Changes
 
 pub fn Holds.ask(edit self, edit tx: Tx, take change: Change) {
-  if change.intent is :keep_off(_) {
-    @placing.get_or_insert(change.valve, Map()).increment(change.operator.id)
-  }
-
+  if change.intent is :keep_off(_) { @start_placing(change.valve, change.operator.id) }
   @waiting.push_back(change)
   tx.wake_all(change_added)
 }
@@ -105,15 +112,22 @@ pub fn Holds.settle(edit self, change: Change, is_saved: Bool) {
   had_hold = @saved.has(valve)
   if is_saved { change.apply_to(edit @saved) }
   if change.intent is :keep_off(_) { @stop_placing(valve, change.operator.id) }
-  is_released = had_hold and not @saved.has(valve)
-  if is_released or not @is_held(valve) { @followers.remove(valve) }
+  if not @is_held(valve) {
+    @followers.remove(valve)
+  } else if had_hold and not @saved.has(valve) {
+    @drop_released_followers(valve)
+  }
+}
+
+fn Holds.start_placing(edit self, valve: Str, id: SessionId) {
+  @placing.get_or_insert(valve, 0) += 1
+  @followers.get_or_insert(valve, Map()).get_or_insert(id, Follower {}).unanswered_keep_offs += 1
 }
 
 fn Holds.stop_placing(edit self, valve: Str, id: SessionId) {
-  edit askers = @placing.at_to_edit(valve)
-  askers[id] -= 1
-  if askers[id] == 0 { _ = askers.swap_remove(id) }
-  if askers.is_empty() { @placing.remove(valve) }
+  @placing.at_to_edit(valve) -= 1
+  if @placing.at(valve) == 0 { @placing.remove(valve) }
+  @followers.at_to_edit(valve)[id].unanswered_keep_offs -= 1
 }
 
 fn Change.apply_to(self, edit holds: Table<Text, Hold>) {

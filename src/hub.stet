@@ -201,7 +201,7 @@ fn Hub.start_request(edit self, edit tx: Tx, valve: Str, asker: Session?) {
   draining_time = @site.pipes[valve].draining_time
   var started =
     Request(random_id(), valve, Clock.now(), random_id(), draining_time, Clock.monotonic())
-  started.watchers = @holds.watchers_of(valve)
+  started.watchers = @holds.followers_of(valve)
   if asker is some(operator) {
     started.watchers.push_unique(operator.id)
     tx.log_after_commit("request {started.id}: {operator.member.name} asks to shut off {valve}")
@@ -275,7 +275,7 @@ pub fn Hub.settle(edit self, edit tx: Tx, change: Change, is_saved: Bool) {
 
   Change { valve, operator, intent } = change
   had_hold = @holds.saved.has(valve)
-  var followers = @holds.followers_of(valve)
+  var hearers = @holds.who_hears_of_release(valve)
   @holds.settle(change, is_saved)
   if intent is :keep_off(_) { @holds.follow(valve, operator.id, @sessions) }
   if not is_saved { return @reject(edit tx, operator, valve, :not_saved) }
@@ -291,8 +291,8 @@ pub fn Hub.settle(edit self, edit tx: Tx, change: Change, is_saved: Bool) {
       if not had_hold { return @reject(edit tx, operator, valve, :not_held) }
       tx.log_after_commit("hold on {valve}: released by {operator.member.name}")
       released = Released { valve, by: operator.member.name }
-      followers.push_unique(operator.id)
-      for follower in followers { @sessions.tell(edit tx, follower, :released(released)) }
+      hearers.push_unique(operator.id)
+      for hearer in hearers { @sessions.tell(edit tx, hearer, :released(released)) }
     }
   }
 }
