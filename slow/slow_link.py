@@ -17,7 +17,7 @@ import time
 sys.path.insert(0, os.path.join(os.path.dirname(__file__), "..", "test"))
 
 from devices import playing
-from harness import answer, frame, receive, sign_in, started
+from harness import answer, frame, receive, serving, sign_in
 
 _, DESCRIPTORS = resource.getrlimit(resource.RLIMIT_NOFILE)
 resource.setrlimit(resource.RLIMIT_NOFILE, (DESCRIPTORS, DESCRIPTORS))
@@ -42,11 +42,10 @@ def site(valves, drain_seconds=None):
     """Every meter but that of the valve "dry" reads between 380 and 420, differently each time."""
     flows = collections.defaultdict(lambda: itertools.cycle(range(380, 421)), dry=itertools.repeat(0))
     shutil.rmtree("data", ignore_errors=True)
-    with open("log", "w") as log, started(valves, DESCRIPTORS, stderr=log, drain_seconds=drain_seconds) as server:
-        assert server.stdout.readline(), "the server didn't start"
+    with open("log", "w") as log, serving(valves, DESCRIPTORS, stderr=log, drain_seconds=drain_seconds):
         with playing(valves, lambda valve: next(flows[valve])) as commanded_at:
-            with sign_in("ann") as ann, sign_in("bob") as bob, concurrent.futures.ThreadPoolExecutor() as pool:
-                yield ann, bob, commanded_at, pool
+            with sign_in("ann") as ann, sign_in("bo") as bo, concurrent.futures.ThreadPoolExecutor() as pool:
+                yield ann, bo, commanded_at, pool
 
 
 def sleep_until(moment):
@@ -68,14 +67,14 @@ def read_first_requests(link, valves):
 
 def check_many_commands():
     valves = [f"v{i}" for i in range(2_000)]
-    with site(valves) as (ann, bob, commanded_at, pool):
+    with site(valves) as (ann, bo, commanded_at, pool):
         began = time.monotonic()
         news = pool.submit(read_first_requests, SlowLink(ann, 125_000), valves)
         pool.submit(ann.sendall, b"".join(frame(type="keep_off", valve=valve) for valve in valves))
         sleep_until(began + 10)
         closes = len(commanded_at)
-        bob.sendall(frame(type="holds"))
-        while (reply := answer(bob))["type"] == "held":
+        bo.sendall(frame(type="holds"))
+        while (reply := answer(bo))["type"] == "held":
             pass
 
         if closes != 2_000 or reply["count"] != 2_000:
@@ -89,7 +88,7 @@ def check_many_commands():
 
 def check_later_command():
     valves = [f"v{i}" for i in range(500)]
-    with site(valves + ["dry"], drain_seconds=80) as (ann, bob, commanded_at, _):
+    with site(valves + ["dry"], drain_seconds=80) as (ann, bo, commanded_at, _):
         began, link = time.monotonic(), SlowLink(ann, 16_000)
         ann.sendall(b"".join(frame(type="keep_off", valve=valve) for valve in valves))
         while time.monotonic() < began + 45:
@@ -100,8 +99,8 @@ def check_later_command():
             receive(link)
 
         assert "dry" in commanded_at and commanded_at["dry"] < began + 46, "the command waited"
-        bob.sendall(frame(type="watch", valve="dry"))
-        assert receive(bob)["state"] == "confirmed"
+        bo.sendall(frame(type="watch", valve="dry"))
+        assert receive(bo)["state"] == "confirmed"
 
 
 check_many_commands()

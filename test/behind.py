@@ -5,15 +5,15 @@ send more than that at once.
 import subprocess
 import threading
 
-from harness import answer, frame, read_exact, receive, sign_in, started
+from harness import answer, frame, read_exact, receive, serving, sign_in
 
 HELD = [f"v{i}" for i in range(100)]
 
 
 def check_limit():
-    with sign_in("ann") as ann, sign_in("bob") as bob, sign_in("garden") as valve:
-        bob.sendall(b"".join(frame(type="keep_off", valve=name) for name in HELD))
-        assert all(answer(bob)["type"] == "held" for _ in HELD)
+    with sign_in("ann") as ann, sign_in("bo") as bo, sign_in("garden") as valve:
+        bo.sendall(b"".join(frame(type="keep_off", valve=name) for name in HELD))
+        assert all(answer(bo)["type"] == "held" for _ in HELD)
 
         # Each listing is 201 messages.
         ann.sendall(frame(type="holds") * 497 + frame(type="shut_off", valve="garden"))
@@ -39,7 +39,6 @@ def check_flood():
         sender.join()
 
 
-with started(HELD + ["garden"], 512, stderr=subprocess.DEVNULL) as server:
-    assert server.stdout.readline(), "the server didn't start"
+with serving(HELD + ["garden"], 512, stderr=subprocess.DEVNULL):
     check_limit()
     check_flood()

@@ -18,14 +18,14 @@ def token_of(name):
 
 @contextlib.contextmanager
 def started(valves, descriptors, soft_limit=None, stderr=None, drain_seconds=None):
-    """Starts a server for ann, bob, these valves, and a meter for each, such as riser-meter."""
+    """Starts a server for ann, bo, these valves, and a meter for each, such as riser-meter."""
     pairs = {valve: f"{valve}-meter" for valve in valves}
     timed = {valve: {"meter": meter, "drain_seconds": drain_seconds} for valve, meter in pairs.items()}
     with open("pairs.json", "w") as file:
         json.dump(timed if drain_seconds else pairs, file)
 
     with open("tokens", "w") as file:
-        for role, names in enumerate([["ann", "bob"], pairs.keys(), pairs.values()], start=1):
+        for role, names in enumerate([["ann", "bo"], pairs.keys(), pairs.values()], start=1):
             for name in names:
                 print(name, role, token_of(name), file=file)
 
@@ -44,10 +44,11 @@ def started(valves, descriptors, soft_limit=None, stderr=None, drain_seconds=Non
 
 
 @contextlib.contextmanager
-def serving(valves, descriptors, soft_limit=None):
-    with started(valves, descriptors, soft_limit) as server:
+def serving(valves, descriptors, **options):
+    """Like started, but waits until the server is listening."""
+    with started(valves, descriptors, **options) as server:
         assert server.stdout.readline(), "the server didn't start"
-        yield
+        yield server
 
 
 def frame(**message):

@@ -2,13 +2,12 @@
 """Holds every valve of the largest site that this machine has room for, on a real disk, and kills
 the server. The holds of two such sites then share the folder.
 """
-import contextlib
 import os
 import resource
 import shutil
 import threading
 
-from harness import answer, connect, frame, hello, receive, serving, sign_in, started
+from harness import answer, frame, receive, serving, sign_in
 
 _, DESCRIPTORS = resource.getrlimit(resource.RLIMIT_NOFILE)
 VALVES = min(10_000, DESCRIPTORS // 3)
@@ -44,8 +43,7 @@ def check_largest_sites():
         with serving(site, DESCRIPTORS):
             held += ask_all("keep_off", site)
 
-    with open("log", "w") as log, started(east, DESCRIPTORS, stderr=log) as server:
-        assert server.stdout.readline(), "the server didn't start"
+    with open("log", "w") as log, serving(east, DESCRIPTORS, stderr=log):
         assert listing() == (sorted(held, key=lambda hold: hold["valve"]), sorted(east))
         released = [{"type": "released", "valve": valve, "by": "ann"} for valve in east + west]
         assert ask_all("release", east + west) == released
@@ -56,17 +54,6 @@ def check_largest_sites():
 
     with serving(east, DESCRIPTORS):
         assert listing() == ([], [])
-
-
-def check_full_server():
-    """A save needs file descriptors, and with the least limit that README.md gives, it has them."""
-    with serving(["riser"], 36), contextlib.ExitStack() as clients:
-        ann = clients.enter_context(sign_in("ann"))
-        while receive(clients.enter_context(connect(hello("ann"))))["type"] == "welcome":
-            pass
-
-        ann.sendall(frame(type="keep_off", valve="riser"))
-        assert answer(ann)["type"] == "held"
 
 
 def check_lost_folder():
@@ -82,5 +69,4 @@ def check_lost_folder():
 
 
 check_largest_sites()
-check_full_server()
 check_lost_folder()

@@ -92,8 +92,7 @@ def check_low_limit(pairs, descriptors):
 def check_no_descriptors():
     """A save that never gets a descriptor is given up after 5 s, and holds up no shutoff."""
     shutil.rmtree("data")
-    with started(site(2), 128) as server:
-        assert server.stdout.readline(), "the server didn't start"
+    with serving(site(2), 128) as server:
         with sign_in("ann") as ann, sign_in("v1") as valve:
             resource.prlimit(server.pid, resource.RLIMIT_NOFILE, (3, 128))
             began = time.monotonic()

@@ -3,7 +3,7 @@
 import time
 
 from devices import playing
-from harness import answer, frame, sign_in, started
+from harness import answer, frame, serving, sign_in
 from strace import check_time, outcome, renames
 
 VALVES = ["v0", "v1", "v2"]
@@ -18,20 +18,19 @@ def send_at(second, operator, kind, valve):
     operator.sendall(frame(type=kind, valve=valve))
 
 
-with started(VALVES, 128) as server:
-    assert server.stdout.readline(), "the server didn't start"
-    with playing(VALVES, flow_of), sign_in("ann") as ann, sign_in("bob") as bob, renames(server, "delay_enter=40s"):
+with serving(VALVES, 128) as server:
+    with playing(VALVES, flow_of), sign_in("ann") as ann, sign_in("bo") as bo, renames(server, "delay_enter=40s"):
         ann.settimeout(60)
         began = time.monotonic()
-        send_at(0, bob, "shut_off", "v2")
+        send_at(0, bo, "shut_off", "v2")
         send_at(1, ann, "keep_off", "v0")
         assert outcome(ann) == "confirmed"
         check_time("v0's outcome", began, 1)
 
-        send_at(1.5, bob, "shut_off", "v1")
-        assert outcome(bob) == "confirmed"
+        send_at(1.5, bo, "shut_off", "v1")
+        assert outcome(bo) == "confirmed"
         check_time("v1's outcome", began, 1.5)
-        assert outcome(bob) == "confirmed"
+        assert outcome(bo) == "confirmed"
         check_time("v2's outcome", began, 5)
         assert answer(ann)["type"] == "held"
         check_time("held", began, 41)

@@ -11,7 +11,7 @@ import os
 import re
 import time
 
-from harness import answer, frame, sign_in, started
+from harness import answer, frame, serving, sign_in
 from strace import check_time, shut_off, tracing
 
 CHANGES = itertools.cycle([("keep_off", "held"), ("release", "released")])
@@ -41,8 +41,7 @@ def wait_for(step):
         time.sleep(0.01)
 
 
-with open("log", "w") as log, started(["v0", "v1"], 512, stderr=log) as server, contextlib.ExitStack() as clients:
-    assert server.stdout.readline(), "the server didn't start"
+with open("log", "w") as log, serving(["v0", "v1"], 512, stderr=log) as server, contextlib.ExitStack() as clients:
     ann, valve, meter = (clients.enter_context(sign_in(name)) for name in ["ann", "v1", "v1-meter"])
     with tracing(server):
         assert change(ann) == answer(ann)["type"]
@@ -54,7 +53,7 @@ with open("log", "w") as log, started(["v0", "v1"], 512, stderr=log) as server, 
             reply = change(ann)
             wait_for((name, number))
             began = time.monotonic()
-            assert shut_off(clients.enter_context(sign_in("bob")), "v1", valve, meter) == "confirmed"
+            assert shut_off(clients.enter_context(sign_in("bo")), "v1", valve, meter) == "confirmed"
             check_time(f"with call {number} of {name} hung, v1's outcome", began, 0)
 
         assert answer(ann)["type"] == reply
