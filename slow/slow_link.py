@@ -18,6 +18,7 @@ sys.path.insert(0, os.path.join(os.path.dirname(__file__), "..", "test"))
 
 from devices import playing
 from harness import answer, frame, receive, serving, sign_in
+from steps import for_each, sleep_until
 
 _, DESCRIPTORS = resource.getrlimit(resource.RLIMIT_NOFILE)
 resource.setrlimit(resource.RLIMIT_NOFILE, (DESCRIPTORS, DESCRIPTORS))
@@ -48,10 +49,6 @@ def site(valves, drain_seconds=None):
                 yield ann, bo, commanded_at, pool
 
 
-def sleep_until(moment):
-    time.sleep(max(moment - time.monotonic(), 0))
-
-
 def read_first_requests(link, valves):
     """Reads until each valve's first request has ended, and returns the steps that it took."""
     steps, running = {valve: [] for valve in valves}, set(valves)
@@ -70,7 +67,7 @@ def check_many_commands():
     with site(valves) as (ann, bo, commanded_at, pool):
         began = time.monotonic()
         news = pool.submit(read_first_requests, SlowLink(ann, 125_000), valves)
-        pool.submit(ann.sendall, b"".join(frame(type="keep_off", valve=valve) for valve in valves))
+        pool.submit(ann.sendall, for_each("keep_off", valves))
         sleep_until(began + 10)
         closes = len(commanded_at)
         bo.sendall(frame(type="holds"))
@@ -90,7 +87,7 @@ def check_later_command():
     valves = [f"v{i}" for i in range(500)]
     with site(valves + ["dry"], drain_seconds=80) as (ann, bo, commanded_at, _):
         began, link = time.monotonic(), SlowLink(ann, 16_000)
-        ann.sendall(b"".join(frame(type="keep_off", valve=valve) for valve in valves))
+        ann.sendall(for_each("keep_off", valves))
         while time.monotonic() < began + 45:
             receive(link)
 

@@ -6,13 +6,14 @@ import subprocess
 import threading
 
 from harness import answer, frame, read_exact, receive, serving, sign_in
+from steps import for_each
 
 HELD = [f"v{i}" for i in range(100)]
 
 
 def check_limit():
     with sign_in("ann") as ann, sign_in("bo") as bo, sign_in("garden") as valve:
-        bo.sendall(b"".join(frame(type="keep_off", valve=name) for name in HELD))
+        bo.sendall(for_each("keep_off", HELD))
         assert all(answer(bo)["type"] == "held" for _ in HELD)
 
         # Each listing is 201 messages.

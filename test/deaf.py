@@ -6,7 +6,8 @@ The server gets so few file descriptors that the device's old connections would 
 import contextlib
 import socket
 
-from harness import frame, receive, serving, sign_in
+from harness import frame, serving, sign_in
+from steps import shut_off
 
 DESCRIPTORS = 128
 STALE = "00000000-0000-0000-0000-000000000000"
@@ -25,15 +26,7 @@ def jam(name, stray):
 
 def check_shutoff(name):
     with sign_in("ann") as ann, sign_in(name) as valve, sign_in(f"{name}-meter") as meter:
-        ann.sendall(frame(type="shut_off", valve=name))
-        command = receive(valve)["challenge"]
-        valve.sendall(frame(type="accept", challenge=command))
-        valve.sendall(frame(type="position", challenge=command, sequence=1, position="closed"))
-        meter.sendall(frame(type="reading", challenge=receive(meter)["challenge"], flow=0))
-        while not (status := receive(ann)).get("final"):
-            pass
-
-        assert status["state"] == "confirmed", f"{name} ended as {status}"
+        assert (state := shut_off(ann, name, valve, meter)) == "confirmed", f"{name} ended as {state}"
 
 
 for name, stray in [

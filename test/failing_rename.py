@@ -3,7 +3,8 @@
 import time
 
 from harness import answer, frame, serving, sign_in
-from strace import check_time, renames, shut_off
+from steps import check_time, shut_off
+from strace import renames
 
 with serving(["v0", "v1"], 128) as server:
     with sign_in("ann") as ann, sign_in("bo") as bo, sign_in("v1") as valve, sign_in("v1-meter") as meter:

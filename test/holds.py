@@ -8,6 +8,7 @@ import shutil
 import threading
 
 from harness import answer, frame, receive, serving, sign_in
+from steps import for_each
 
 _, DESCRIPTORS = resource.getrlimit(resource.RLIMIT_NOFILE)
 VALVES = min(10_000, DESCRIPTORS // 3)
@@ -16,8 +17,7 @@ VALVES = min(10_000, DESCRIPTORS // 3)
 def ask_all(kind, valves):
     """Sends a message for each valve without waiting, and returns the answers."""
     with sign_in("ann") as ann:
-        frames = b"".join(frame(type=kind, valve=valve) for valve in valves)
-        sender = threading.Thread(target=ann.sendall, args=[frames])
+        sender = threading.Thread(target=ann.sendall, args=[for_each(kind, valves)])
         sender.start()
         answers = [answer(ann) for _ in valves]
         sender.join()

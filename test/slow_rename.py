@@ -4,7 +4,8 @@ import time
 
 from devices import playing
 from harness import answer, frame, serving, sign_in
-from strace import check_time, outcome, renames
+from steps import check_time, outcome, sleep_until
+from strace import renames
 
 VALVES = ["v0", "v1", "v2"]
 
@@ -14,7 +15,7 @@ def flow_of(valve):
 
 
 def send_at(second, operator, kind, valve):
-    time.sleep(max(began + second - time.monotonic(), 0))
+    sleep_until(began + second)
     operator.sendall(frame(type=kind, valve=valve))
 
 

@@ -12,7 +12,8 @@ import re
 import time
 
 from harness import answer, frame, serving, sign_in
-from strace import check_time, shut_off, tracing
+from steps import check_time, shut_off
+from strace import tracing
 
 CHANGES = itertools.cycle([("keep_off", "held"), ("release", "released")])
 
